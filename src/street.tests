@@ -1,0 +1,49 @@
+fn street_for(seed: Int, kind: Kind) -> Street {
+  var rng = random.new(seed)
+  generate(edit rng, kind)
+}
+
+fn features_at(street: Street, along: Along) -> Int {
+  var features = 0
+  for lane in 0..lane_count {
+    if street.ground(Spot { along, lane }) is not :bare { features += 1 }
+  }
+
+  features
+}
+
+test "a seed gives the same street each time, and another seed gives another" {
+  expect street_for(7, :mixed) == street_for(7, :mixed)
+  expect street_for(7, :mixed).cells != street_for(8, :mixed).cells
+}
+
+test "the start and the finish are clear, and features never wall off the gutter" (
+  seed: Int,
+  kind: Kind,
+) {
+  street = street_for(seed, kind)
+  for along in 0..length {
+    expect features_at(street, along) <= if 6 <= along <= 60 { 1 } else { 0 }
+  }
+}
+
+test "downspouts are only at the edges" (seed: Int, kind: Kind) {
+  street = street_for(seed, kind)
+  lane: Lane = each(1, 2)
+  for along in 0..length { expect street.ground(Spot { along, lane }) is not :downspout }
+}
+
+test "a grove has more leaves than a close" {
+  var in_groves = 0, in_closes = 0
+  for seed in 0..20 {
+    in_groves += street_for(seed, :leafy).cells.count(ground => ground is :leaves)
+    in_closes += street_for(seed, :quiet).cells.count(ground => ground is :leaves)
+  }
+
+  expect in_groves > in_closes > 0
+}
+
+test "a lane at the edge has one neighbor" {
+  expect Spot { along: 5, lane: 0 }.neighbors() == [Spot { along: 5, lane: 1 }]
+  expect Spot { along: 5, lane: 2 }.neighbors().map(spot => spot.lane) == [1, 3]
+}
