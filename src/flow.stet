@@ -1,0 +1,63 @@
+// How the water runs down a street, one tick at a time.
+import ./gutter { Gutter }
+import ./street { Along, Spot, Street, lane_count, length }
+
+// The most that a cell passes on in one tick, so that a surge takes a while to go by.
+const max_flow = 9
+const drain_gulp = 2
+const downspout_gush = 3
+
+// Water spills into the next lane only when that's shallower by this much, so lanes stay different.
+const spill_drop = 3
+
+// Returns the gutter as the storm left it, with the water running steadily from end to end.
+pub fn after_storm(street: Street) -> Gutter {
+  var gutter = Gutter.dry()
+  for _ in 0..length { tick(edit gutter, street) }
+  gutter
+}
+
+// Moves the water one cell downstream.
+pub fn tick(edit gutter: Gutter, street: Street) {
+  // Going upstream means that no unit moves twice.
+  for along in reverse 0..length {
+    for lane in 0..lane_count { run_on(edit gutter, Spot { along, lane }) }
+  }
+
+  for lane in 0..lane_count { gutter.pour(Spot { along: 0, lane }, street.runoff[lane]) }
+
+  for along in 0..length {
+    level_out(edit gutter, along)
+    for lane in 0..lane_count { meet_ground(edit gutter, street, Spot { along, lane }) }
+  }
+}
+
+fn run_on(edit gutter: Gutter, spot: Spot) {
+  units = min(gutter.depth(spot), max_flow)
+  if Along.of(spot.along + 1) is some(along) {
+    gutter.shift(spot, Spot { along, lane: spot.lane }, units)
+  } else {
+    gutter.send_off_end(spot, units)
+  }
+}
+
+fn level_out(edit gutter: Gutter, along: Along) {
+  for lane in 1..lane_count {
+    near = Spot { along, lane: lane - 1 }
+    far = Spot { along, lane }
+    drop = gutter.depth(near) - gutter.depth(far)
+    if drop >= spill_drop { gutter.shift(near, far, 1) }
+    if -drop >= spill_drop { gutter.shift(far, near, 1) }
+  }
+}
+
+fn meet_ground(edit gutter: Gutter, street: Street, spot: Spot) {
+  depth = gutter.depth(spot)
+  match street.ground(spot) {
+    :bare => {}
+    :leaves => for side in spot.neighbors() { gutter.shift(spot, side, depth / 3) }
+    // A drain takes half at most, so that it never leaves a boat on dry ground for good.
+    :drain => gutter.send_down_drain(spot, min(depth / 2, drain_gulp))
+    :downspout => gutter.pour(spot, downspout_gush)
+  }
+}
