@@ -10,6 +10,15 @@ const downspout_gush = 3
 // Water spills into the next lane only when that's shallower by this much, so lanes stay different.
 const spill_drop = 3
 
+// A stranded boat, as the water sees it. `pool` is the cell behind the boat, which keeps up to
+// `capacity` units and lets the rest spill past. Leaves make a dam wider, so that it also draws on
+// the lanes beside it.
+pub data Dam { pool: Spot, capacity: Size, has_leaves: Bool = false }
+
+fn dam_at(dams: [Dam], spot: Spot) -> Dam? { dams.first_where(dam => dam.pool == spot) }
+
+fn is_pool(dams: [Dam], spot: Spot) -> Bool { dam_at(dams, spot) is not none }
+
 // Returns the gutter as the storm left it, with the water running steadily from end to end.
 pub fn after_storm(street: Street) -> Gutter {
   var gutter = Gutter.dry()
@@ -18,22 +27,27 @@ pub fn after_storm(street: Street) -> Gutter {
 }
 
 // Moves the water one cell downstream.
-pub fn tick(edit gutter: Gutter, street: Street) {
+pub fn tick(edit gutter: Gutter, street: Street, dams: [Dam] = []) {
   // Going upstream means that no unit moves twice.
   for along in reverse 0..length {
-    for lane in 0..lane_count { run_on(edit gutter, Spot { along, lane }) }
+    for lane in 0..lane_count { run_on(edit gutter, dams, Spot { along, lane }) }
   }
 
   for lane in 0..lane_count { gutter.pour(Spot { along: 0, lane }, street.runoff[lane]) }
 
   for along in 0..length {
-    level_out(edit gutter, along)
-    for lane in 0..lane_count { meet_ground(edit gutter, street, Spot { along, lane }) }
+    level_out(edit gutter, dams, along)
+    for lane in 0..lane_count { meet_ground(edit gutter, street, dams, Spot { along, lane }) }
+  }
+
+  for dam in dams {
+    if dam.has_leaves { draw_from_sides(edit gutter, dams, dam) }
   }
 }
 
-fn run_on(edit gutter: Gutter, spot: Spot) {
-  units = min(gutter.depth(spot), max_flow)
+fn run_on(edit gutter: Gutter, dams: [Dam], spot: Spot) {
+  held = dam_at(dams, spot)?.capacity else 0
+  units = min(max(gutter.depth(spot) - held, 0), max_flow)
   if Along.of(spot.along + 1) is some(along) {
     gutter.shift(spot, Spot { along, lane: spot.lane }, units)
   } else {
@@ -41,23 +55,35 @@ fn run_on(edit gutter: Gutter, spot: Spot) {
   }
 }
 
-fn level_out(edit gutter: Gutter, along: Along) {
+fn level_out(edit gutter: Gutter, dams: [Dam], along: Along) {
   for lane in 1..lane_count {
     near = Spot { along, lane: lane - 1 }
     far = Spot { along, lane }
+    if is_pool(dams, near) or is_pool(dams, far) { continue }
+
     drop = gutter.depth(near) - gutter.depth(far)
     if drop >= spill_drop { gutter.shift(near, far, 1) }
     if -drop >= spill_drop { gutter.shift(far, near, 1) }
   }
 }
 
-fn meet_ground(edit gutter: Gutter, street: Street, spot: Spot) {
+fn meet_ground(edit gutter: Gutter, street: Street, dams: [Dam], spot: Spot) {
   depth = gutter.depth(spot)
   match street.ground(spot) {
     :bare => {}
+    :leaves if is_pool(dams, spot) => {}
     :leaves => for side in spot.neighbors() { gutter.shift(spot, side, depth / 3) }
     // A drain takes half at most, so that it never leaves a boat on dry ground for good.
     :drain => gutter.send_down_drain(spot, min(depth / 2, drain_gulp))
     :downspout => gutter.pour(spot, downspout_gush)
+  }
+}
+
+fn draw_from_sides(edit gutter: Gutter, dams: [Dam], dam: Dam) {
+  for side in dam.pool.neighbors() {
+    if is_pool(dams, side) { continue }
+
+    room = max(dam.capacity - gutter.depth(dam.pool), 0)
+    gutter.shift(side, dam.pool, min(gutter.depth(side) / 2, room))
   }
 }

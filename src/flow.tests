@@ -47,3 +47,48 @@ test "water arrives only as runoff or from a downspout" (seed: Int, kind: Kind) 
   downspouts = street.cells.count(ground => ground is :downspout)
   expect after_storm(street).arrived == 64 * (4 * kind.runoff + 3 * downspouts)
 }
+
+fn after_damming(street: Street, dams: [Dam], ticks: Int) -> Gutter {
+  var gutter = after_storm(street)
+  for _ in 0..ticks { tick(edit gutter, street, dams) }
+  gutter
+}
+
+test "a dam pools its lane's water, and starves the lane below" {
+  gutter = after_damming(street_with([]), [Dam { pool: at(10, 1), capacity: 40 }], 6)
+  expect depths_at(gutter, 9) == [3, 3, 3, 3]
+  expect depths_at(gutter, 10) == [3, 21, 3, 3]
+  expect depths_at(gutter, 16) == [2, 1, 3, 3]
+  expect depths_at(gutter, 17) == [3, 3, 3, 3]
+}
+
+test "a full pool spills past its dam" {
+  gutter = after_damming(street_with([]), [Dam { pool: at(10, 1), capacity: 12 }], 20)
+  expect depths_at(gutter, 10) == [3, 15, 3, 3] and depths_at(gutter, 11) == [3, 3, 3, 3]
+}
+
+test "a leaf dam also draws on the lanes beside it" {
+  dam = Dam { pool: at(10, 1), capacity: 40, has_leaves: true }
+  gutter = after_damming(street_with([]), [dam], 6)
+  expect depths_at(gutter, 10) == [2, 33, 2, 3] and depths_at(gutter, 15) == [2, 0, 2, 3]
+}
+
+test "a leaf dam doesn't rob the pool beside it" {
+  dams = [
+    Dam { pool: at(10, 0), capacity: 40, has_leaves: true },
+    Dam { pool: at(10, 1), capacity: 40 },
+  ]
+  expect depths_at(after_damming(street_with([]), dams, 6), 10) == [21, 21, 3, 3]
+}
+
+test "a pool over a drain leaks" {
+  street = street_with([(at(10, 1), :drain)])
+  expect after_damming(street, [Dam { pool: at(10, 1), capacity: 40 }], 6).depth(at(10, 1)) == 8
+}
+
+test "a dam leaves the water upstream of its pool alone" (seed: Int, kind: Kind, pool: Spot) {
+  street = generated_street(seed, kind)
+  dammed = after_damming(street, [Dam { pool, capacity: 40, has_leaves: true }], 6)
+  free = after_storm(street)
+  for along in 0..pool.along { expect depths_at(dammed, along) == depths_at(free, along) }
+}
