@@ -2,6 +2,9 @@
 import ./gutter { Gutter }
 import ./street { Along, Spot, Street, lane_count, length }
 
+// Water is much quicker than paper, which is how a dam reaches the boats ahead.
+pub const ticks_per_round = 12
+
 // The most that a cell passes on in one tick, so that a surge takes a while to go by.
 const max_flow = 9
 const drain_gulp = 2

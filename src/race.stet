@@ -1,0 +1,147 @@
+// One race, as everyone on the pavement sees it. It holds nobody's cards.
+import arrays
+import ./boat { Boat }
+import ./cards { Card }
+import ./flow
+import ./gutter { Gutter }
+import ./sailing { Move }
+import ./street { Lane, Spot, Street }
+
+pub const seat_count = 4
+
+// Identifies a child, and their boat.
+pub type Seat = Int where 0 <= it < seat_count
+pub const seats: List<Seat> = [0, 1, 2, 3]
+
+// After this many rounds the children are called in for tea, and the boats rank as they lie.
+pub const max_rounds = 40
+
+pub data Turn { seat: Seat, move: Move }
+
+// What happened in a round: the boats' moves in order, and then the water after each tick.
+pub data Round { turns: List<Turn>, waters: List<Gutter> }
+
+pub type Race {
+  pub readonly street: Street,
+  pub readonly gutter: Gutter,
+  pub readonly boats: [Boat; seat_count],
+  pub readonly rounds_played: Size = 0,
+  pub readonly finishers: List<Seat> = [],
+}
+  claim are_apart(@boats)
+  claim @rounds_played <= max_rounds
+
+// No two boats that are still racing share a cell.
+spec fn are_apart(boats: [Boat; seat_count]) -> Bool {
+  every a in 0..seat_count {
+    every b in 0..seat_count {
+      a == b
+        or not boats[a].is_racing()
+        or not boats[b].is_racing()
+        or boats[a].spot != boats[b].spot
+    }
+  }
+}
+
+// Seat 0 starts in `first_lane`, and the others in the lanes that follow it.
+pub fn Race.new(take street: Street, first_lane: Lane = 0) -> Race {
+  gutter = flow.after_storm(street)
+  boats = arrays.map([0, 1, 2, 3], seat => Boat.at_start((first_lane + seat) % seat_count))
+  Race { street, gutter, boats }
+}
+
+// There's no need to wait for the last boat, whose place is settled.
+pub fn Race.is_over(self) -> Bool {
+  @finishers.size >= seat_count - 1 or @rounds_played == max_rounds
+}
+
+// The boats that are still racing, from farthest downstream, and then from the pavement outward.
+pub fn Race.move_order(self) -> List<Seat> {
+  claim every seat: Seat { result.count_of(seat) == if @boats[seat].is_racing() { 1 } else { 0 } }
+  claim every later in 0..result.size {
+    every earlier in 0..later {
+      @boats[result[earlier]].spot.along >= @boats[result[later]].spot.along
+    }
+  }
+
+  seats
+    .filter(seat => @boats[seat].is_racing())
+    .sorted_by(seat => (-@boats[seat].spot.along, @boats[seat].spot.lane))
+}
+
+// Everyone from first to last: the finishers as they crossed the line, and the rest as they lie.
+pub fn Race.placings(self) -> List<Seat> {
+  claim is_permutation(result, seats)
+
+  seats.sorted_by(seat => {
+    spot = @boats[seat].spot
+    (@finishers.find(seat) else seat_count, -spot.along, spot.lane)
+  })
+}
+
+// Where the boats are that could get in this one's way.
+pub fn Race.others(self, seat: Seat) -> List<Spot> {
+  seats
+    .filter(other => other != seat and @boats[other].is_racing())
+    .map(other => @boats[other].spot)
+}
+
+// Plays a round with everyone's card. A card is ignored if its boat has finished.
+pub fn Race.play(edit self, cards: [Card; seat_count]) -> Round {
+  require not @is_over()
+
+  claim @rounds_played == old @rounds_played + 1
+
+  // The boats move in `move_order`, each by its own card.
+  claim result.turns.map(turn => turn.seat) == (old self).move_order()
+  claim every turn in result.turns { turn.move.card == cards[turn.seat] }
+
+  claim every seat: Seat { is_fair_progress((old @boats)[seat], @boats[seat], old @gutter) }
+
+  var turns = List<Turn>()
+  order = @move_order()
+  for done, seat in order {
+    invariant turns.map(turn => turn.seat) == order[..done]
+    invariant every other: Seat {
+      if order[..done].has(other) {
+        is_fair_progress((old @boats)[other], @boats[other], @gutter)
+      } else {
+        @boats[other] == (old @boats)[other]
+      }
+    }
+
+    turns.push(Turn { seat, move: @move_boat(seat, cards[seat]) })
+  }
+
+  waters = @run_water()
+  @rounds_played += 1
+  Round { turns, waters }
+}
+
+// Over a whole round, a boat gains no more than its water and a puff allow, and its paper never
+// gets stronger.
+spec fn is_fair_progress(before: Boat, after: Boat, gutter: Gutter) -> Bool {
+  0 <= after.spot.along - before.spot.along <= before.reach(gutter) + 1
+    and after.paper <= before.paper
+}
+
+fn Race.move_boat(edit self, seat: Seat, card: Card) -> Move {
+  claim result.card == card and is_fair_progress((old @boats)[seat], @boats[seat], @gutter)
+  claim every other: Seat { other == seat or @boats[other] == (old @boats)[other] }
+
+  move = sailing.sail(@boats[seat], card, @street, @gutter, @others(seat))
+  @boats[seat] = move.after
+  if move.after.footing is :finished { @finishers.push(seat) }
+  move
+}
+
+fn Race.run_water(edit self) -> List<Gutter> {
+  dams = @boats.filter_map(boat => boat.dam(@street))
+  var waters = List<Gutter>()
+  for _ in 0..flow.ticks_per_round {
+    flow.tick(edit @gutter, @street, dams)
+    waters.push(@gutter)
+  }
+
+  waters
+}

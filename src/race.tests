@@ -1,0 +1,80 @@
+import arrays
+import ./helpers { at, generated_street, street_with }
+import ./street { Kind }
+
+const all_straight: [Card; 4] = [:straight; 4]
+
+fn race_from(spots: [Spot; 4]) -> Race {
+  Race { ..Race.new(street_with([])), boats: arrays.map(spots, spot => Boat { spot }) }
+}
+
+fn alongs(race: Race) -> List<Int> { race.boats.map(boat => Int(boat.spot.along)) }
+
+test "the starting lanes rotate" {
+  expect Race.new(street_with([]), 2).boats.map(boat => boat.spot.lane) == [2, 3, 0, 1]
+}
+
+test "the leader moves first, and the pavement side breaks a tie" {
+  var race = race_from([at(5, 2), at(9, 0), at(5, 1), at(20, 3)])
+  expect race.play(all_straight).turns.map(turn => turn.seat) == [3, 1, 2, 0]
+}
+
+test "a boat that has moved on makes room, and one that has dammed is in the way" {
+  var race = race_from([at(5, 0), at(6, 0), at(5, 3), at(6, 3)])
+  _ = race.play([:straight, :straight, :straight, :dam])
+  expect alongs(race) == [8, 9, 7, 8]
+}
+
+test "a dam starves the leader, and then carries its boat a long way" {
+  var race = race_from([at(10, 1), at(16, 1), at(5, 3), at(2, 3)])
+  _ = race.play([:dam, :straight, :straight, :straight])
+  expect alongs(race)[..2] == [12, 19]
+  expect race.boats[0].pool(race.gutter) == 39 and race.boats[1].reach(race.gutter) == 1
+
+  _ = race.play([:dam, :straight, :straight, :straight])
+  expect alongs(race)[..2] == [12, 20]
+
+  _ = race.play(all_straight)
+  expect alongs(race)[..2] == [23, 21] and race.boats[0].paper == 6
+}
+
+test "boats finish in the order that they move, and the race ends with the third" {
+  var race = race_from([at(61, 0), at(62, 1), at(58, 2), at(30, 3)])
+  _ = race.play(all_straight)
+  expect race.finishers == [1, 0] and not race.is_over()
+  expect race.play(all_straight).turns.map(turn => turn.seat) == [2, 3]
+  expect race.is_over() and race.placings() == [1, 0, 2, 3]
+}
+
+test "if nobody will let go, the race ends at teatime with the boats as they lie" {
+  var race = race_from([at(5, 0), at(20, 2), at(20, 1), at(9, 3)])
+  while not race.is_over() { _ = race.play([:dam; 4]) }
+  expect race.rounds_played == 40 and race.placings() == [2, 1, 3, 0]
+}
+
+test "whatever is played, the water adds up and boats keep to it" (
+  seed: Int,
+  kind: Kind,
+  rounds: List<[Card; 4]>,
+) {
+  var race = Race.new(generated_street(seed, kind))
+  for cards in rounds {
+    if race.is_over() { break }
+
+    before = copy race
+    round = race.play(cards)
+    expect round.waters.last() == race.gutter
+
+    var counted = 0
+    for along in 0..64 {
+      for lane in 0..4 { counted += race.gutter.depth(at(along, lane)) }
+    }
+
+    expect counted + race.gutter.drained + race.gutter.left_the_end == race.gutter.arrived
+    for seat in seats {
+      (was, now) = (before.boats[seat], race.boats[seat])
+      expect 0 <= now.spot.along - was.spot.along <= was.reach(before.gutter) + 1
+      expect now.paper <= was.paper and race.finishers.has(seat) == not now.is_racing()
+    }
+  }
+}
