@@ -3,21 +3,21 @@ import ./flow { Dam }
 import ./gutter { Gutter }
 import ./street { Lane, Spot, Street }
 
-pub const new_paper = 8
+pub const new_paper = 6
 pub type Paper = Int where 0 <= it <= new_paper
 
 // Weaker paper sails slower, and holds back less.
 pub table Condition | top_speed: Size | capacity: Size {
-  crisp             | 5               | 66
-  damp              | 4               | 54
+  crisp             | 5               | 84
+  damp              | 4               | 60
   soggy             | 3               | 36
   pulp              | 2               | 0
 }
 
 pub table condition_of(paper: Paper) -> Condition {
-  6..=8 => :crisp
-  3..=5 => :damp
-  1..=2 => :soggy
+  4..=6 => :crisp
+  2..=3 => :damp
+  1     => :soggy
   0     => :pulp
 }
 

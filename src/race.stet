@@ -57,7 +57,10 @@ pub fn Race.is_over(self) -> Bool {
 
 // The boats that are still racing, from farthest downstream, and then from the pavement outward.
 pub fn Race.move_order(self) -> List<Seat> {
-  claim every seat: Seat { result.count_of(seat) == if @boats[seat].is_racing() { 1 } else { 0 } }
+  claim every seat: Seat {
+    result.count_of(seat) == if @boats[seat].is_racing() { 1 } else { 0 }
+  }
+
   claim every later in 0..result.size {
     every earlier in 0..later {
       @boats[result[earlier]].spot.along >= @boats[result[later]].spot.along
@@ -96,7 +99,9 @@ pub fn Race.play(edit self, cards: [Card; seat_count]) -> Round {
   claim result.turns.map(turn => turn.seat) == (old self).move_order()
   claim every turn in result.turns { turn.move.card == cards[turn.seat] }
 
-  claim every seat: Seat { is_fair_progress((old @boats)[seat], @boats[seat], old @gutter) }
+  claim every seat: Seat {
+    is_fair_progress((old @boats)[seat], @boats[seat], old @gutter)
+  }
 
   var turns = List<Turn>()
   order = @move_order()
@@ -116,6 +121,18 @@ pub fn Race.play(edit self, cards: [Card; seat_count]) -> Round {
   waters = @run_water()
   @rounds_played += 1
   Round { turns, waters }
+}
+
+// Returns the race a round from now, and this seat's move, if it plays this card and everyone else
+// goes straight. Nobody knows better than that until the cards are shown.
+pub fn Race.forecast(self, seat: Seat, card: Card) -> (Race, Move) {
+  require not @is_over() and @boats[seat].is_racing()
+
+  var imagined = copy self, cards = [Card.straight; seat_count]
+  cards[seat] = card
+  round = imagined.play(cards)
+  turn = round.turns.first_where(turn => turn.seat == seat) else panic("a racing boat has a turn")
+  (imagined, turn.move)
 }
 
 // Over a whole round, a boat gains no more than its water and a puff allow, and its paper never

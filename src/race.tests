@@ -35,7 +35,7 @@ test "a dam starves the leader, and then carries its boat a long way" {
   expect alongs(race)[..2] == [12, 20]
 
   _ = race.play(all_straight)
-  expect alongs(race)[..2] == [23, 21] and race.boats[0].paper == 6
+  expect alongs(race)[..2] == [24, 21] and race.boats[0].paper == 4
 }
 
 test "boats finish in the order that they move, and the race ends with the third" {

@@ -2,7 +2,7 @@ import ./helpers { at, street_with }
 import ./street { Ground }
 
 const afloat = Boat { spot: Spot { along: 10, lane: 1 } }
-const aground = Boat { ..afloat, paper: 7, footing: :aground }
+const aground = Boat { ..afloat, paper: 5, footing: :aground }
 
 // Every cell is this deep, apart from those that are listed.
 fn water(depth: Size, except: [(Spot, Size)] = []) -> Gutter {
@@ -75,10 +75,10 @@ test "letting go rides the pool over whatever is in the way" {
 
 test "a round aground costs one paper, or two in leaves" {
   leafy = street_with([(at(10, 1), :leaves)])
-  expect sail(afloat, :dam, street_with([]), water(4), []).after.paper == 7
-  expect sail(aground, :dam, leafy, pooled(48), []).after.paper == 5
+  expect sail(afloat, :dam, street_with([]), water(4), []).after.paper == 5
+  expect sail(aground, :dam, leafy, pooled(48), []).after.paper == 3
   expect sail(aground, :puff, leafy, pooled(48), []).after
-    == Boat { spot: at(19, 1), paper: 7, footing: :afloat }
+    == Boat { spot: at(19, 1), paper: 5, footing: :afloat }
 }
 
 test "any card that reaches the line finishes" {
