@@ -1,0 +1,40 @@
+import ./cards
+
+fn season_after(results: List<Placings>) -> Season { Season { seed: 0, results } }
+
+fn play_out(take heat: Heat, slot: cards.Slot) -> Race {
+  while not heat.race.is_over() { _ = heat.play(slot) }
+  heat.race
+}
+
+test "places are worth 6, 4, 2 and 1" {
+  season = season_after([[2, 0, 3, 1], [2, 3, 1, 0]])
+  expect seats.map(seat => season.points(seat)) == [5, 3, 12, 6]
+  expect season.standings() == [2, 3, 0, 1]
+}
+
+test "the latest race settles a tie" {
+  expect season_after([[0, 1, 2, 3], [1, 0, 3, 2]]).standings() == [1, 0, 3, 2]
+  expect season_after([]).standings() == [0, 1, 2, 3]
+}
+
+test "a race can't be recorded with someone missing" {
+  expect Placings.of([0, 1, 1, 3]) is none and Placings.of([0, 1, 2]) is none
+}
+
+test "a season is five different streets, and shares out 13 points on each" {
+  var season = Season.new(3), names = Set<Text>()
+  while not season.is_over() {
+    race = play_out(season.next_heat(), 0)
+    names.add(race.street.name)
+    season.record(race)
+  }
+
+  expect names.size == 5 and seats.sum(seat => season.points(seat)) == 65
+}
+
+test "the next street and hand don't depend on how the last race went" {
+  one = season_after([[0, 1, 2, 3]]).next_heat()
+  other = season_after([[3, 2, 1, 0]]).next_heat()
+  expect one.race.street == other.race.street and one.hand.cards == other.hand.cards
+}
