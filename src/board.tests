@@ -1,0 +1,54 @@
+import ./helpers { at, street_with }
+
+const features = [
+  (Spot { along: 3, lane: 0 }, street.Ground.downspout),
+  (Spot { along: 5, lane: 1 }, street.Ground.leaves),
+  (Spot { along: 6, lane: 3 }, street.Ground.drain),
+]
+
+fn picture(race: Race, scene: Scene, columns: Int, plan: Move? = none) -> List<Text> {
+  var frame = Frame.new((columns, height))
+  draw(edit frame, race.street, scene, plan)
+  frame.text().lines().map(line => copy line.trim_end())
+}
+
+test "the start of a street, with a move marked on it" {
+  race = Race.new(street_with(features))
+  expect picture(race, Scene.of(race), 24, race.forecast(player, :right).1)[1..] == [
+    "▏        ▐▼▌      ▏",
+    "~   ▲    ≈≈≈   ≈≈≈",
+    " 3 ▜Y▛ 3  6  5  6  5  5",
+    "    ▲ ~        ♣♠♣   ~",
+    " 3 ▜M▛ 3› 3›[ ] 2  3  3",
+    "    ▲       ~",
+    " 3 ▜O▛ 3  3  3  4  4  4",
+    "    ▲             ╫╫╫",
+    " 3 ▜P▛ 3  3  3  3  2  2",
+    "         60",
+  ]
+}
+
+test "the window follows the player, and points to the boats that are outside it" {
+  race = Race.new(street_with([]))
+  var scene = Scene.of(race)
+  scene.boats[0].spot = at(30, 0)
+  scene.boats[2].spot = at(60, 2)
+  lines = picture(race, scene, 78)
+  expect lines[3].starts_with(" 3 ".repeat(8) + "▜Y▛")
+  expect lines[4].starts_with("‹M") and lines[6].ends_with("O›")
+  expect lines[0].trim() == "┄M┄┄┄┄┄┄┄┄┄┄┄┄┄┄┄┄┄┄┄┄━━━━━━━━Y━━━━━━━━━━━━━━━━━┄┄┄┄┄┄┄┄┄┄┄┄O┄┄▚"
+}
+
+test "a dam shows its pool" {
+  var race = Race.new(street_with([]))
+  _ = race.play([:dam, :straight, :straight, :straight])
+  lines = picture(race, Scene.of(race), 78)
+  expect lines[2].contains("≈≈≈▌▲") and lines[3].starts_with(" 3  3 39 ▜Y▛")
+}
+
+test "a board of any width can be drawn" (columns: u8, along: Along) {
+  race = Race.new(street_with(features))
+  var scene = Scene.of(race)
+  scene.boats[0].spot = at(max(along, 1), 0)
+  expect picture(race, scene, Int(columns)).size <= height
+}
