@@ -2,13 +2,13 @@
 import random { Rng }
 
 // `turn` is the change of lane, and `boost` is the cells gained beyond what the water gives.
-pub table Card | turn: Int | boost: Size | title: Str {
-  straight     | 0         | 0           | "Straight"
-  left         | -1        | 0           | "Left"
-  right        | 1         | 0           | "Right"
-  puff         | 0         | 1           | "Puff"
-  hop          | 0         | 0           | "Hop"
-  dam          | 0         | 0           | "Dam"
+pub table Card | turn: Int | boost: Size {
+  straight     | 0         | 0
+  left         | -1        | 0
+  right        | 1         | 0
+  puff         | 0         | 1
+  hop          | 0         | 0
+  dam          | 0         | 0
 }
 
 const deck: List<Card> = [

@@ -1,0 +1,43 @@
+import random
+import ./helpers { at, street_with }
+import ./race { Race }
+
+fn lines_of(rows: Int, draw: fn(edit Frame)) -> List<Text> {
+  var frame = Frame.new((80, rows))
+  draw(edit frame)
+  frame.text().lines().map(line => copy line.trim_end())
+}
+
+test "the count of the water shows where it all is" {
+  var race = Race.new(street_with([(at(10, 3), :drain)]))
+  _ = race.play([:straight; 4])
+  expect lines_of(1, (edit frame) => draw_water_count(edit frame, race.gutter))
+    == [" Water: 912 ran in = 714 in the gutter + 66 drained + 132 out the end"]
+}
+
+test "every card is shown at once, and each outcome only when its boat has moved" {
+  var race = Race.new(street_with([]))
+  turns = race.play([:dam, :puff, :left, :hop]).turns
+  expect lines_of(4, (edit frame) => draw_boats(edit frame, Scene.of(race), [1, 0, 3], turns, 2))
+    == [
+      " 1 Mina   ■■■■■■ crisp   reach 2              » Puff       sails 4",
+      " 2 You    ■■■■■· crisp   reach 6, pool 39     ▌ Dam        2, runs aground",
+      " 3 Priya  ■■■■■■ crisp   reach 3              ∩ Hop",
+    ]
+}
+
+test "each card says what it would do, and the selected one has a heavy edge" {
+  var rng = random.new(1)
+  heat = Heat.new(Race.new(street_with([])), edit rng)
+  dam_card = lines_of(hand_height, (edit frame) => draw_hand(edit frame, heat, 3))
+    .map(line => { line.char_list()[60..].map(char => "{char}").join("") })
+
+  expect dam_card == [
+    "┏━ 4 ▌ Dam ━━━━━━━━┓",
+    "┃ build a pool     ┃",
+    "┃ 2, runs aground  ┃",
+    "┃ next reach 6     ┃",
+    "┃ soaks 1 paper    ┃",
+    "┗━━━━━━━━━━━━━━━━━━┛",
+  ]
+}
