@@ -1,6 +1,7 @@
 // The state of the interface, and what the player can do to it. This knows nothing of the terminal.
 import ./cards { Slot, hand_size }
 import ./heat { Heat }
+import ./playback { Playback }
 import ./race { Turn }
 import ./season { Season }
 
@@ -9,6 +10,7 @@ pub type App {
   pub readonly heat: Heat,
   pub readonly selected: Slot = 0,
   pub readonly last_turns: List<Turn> = [],
+  pub readonly playback: Playback? = none,
 }
 
 pub fn App.new(seed: Int) -> App {
@@ -22,6 +24,27 @@ pub fn App.move_selection(edit self, by: Int) { @selected = (@selected + by).flo
 pub fn App.play(edit self, slot: Slot) {
   require not @heat.race.is_over()
 
-  @last_turns = @heat.play(slot).turns
+  before = copy @heat.race
+  round = @heat.play(slot)
+  @last_turns = round.turns
+  @playback = Playback.new(before, round)
   @selected = slot
+}
+
+// Once the player has finished, the others race on with nothing to wait for.
+fn App.is_watching(self) -> Bool { not @heat.awaits_player() and not @heat.race.is_over() }
+
+pub fn App.advance_playback(edit self) {
+  edit playback = @playback else return
+  playback.advance()
+  if not playback.is_done() { return }
+
+  @playback = none
+  if @is_watching() { @play(@selected) }
+}
+
+// Goes straight to the player's next pick, or to the end of the race if they have no more.
+pub fn App.skip_playback(edit self) {
+  while @is_watching() { @play(@selected) }
+  @playback = none
 }

@@ -3,17 +3,15 @@ import extra/term_ui as ui
 import extra/tui { Style }
 import ./app { App }
 import ./board { Scene }
-import ./cards { hand_size }
+import ./cards { Slot, hand_size }
 import ./heat { player }
 import ./panels
+import ./playback
 import ./race { max_rounds, seat_count }
 import ./season { race_count }
 
 const min_columns = 80
 const min_rows = 24
-
-// The pause between rounds once the player has finished.
-const watching_pause = 400ms
 
 // This runs again after every key or timer, so the state changes only inside a handler.
 pub fn show(edit app: App) {
@@ -41,18 +39,23 @@ fn hint(text: Str) { ui.label(text, style: Style { dim: true }, align: :center) 
 
 fn race_screen(edit app: App) {
   draw_race(app)
-  if app.heat.awaits_player() {
+  if app.playback is not none {
+    hint("Enter skip ahead   q quit")
+    if ui.every("playback", playback.beat) { app.advance_playback() }
+
+    // A number only skips, so that a key that's pressed early doesn't play a card unseen.
+    if is_confirmed() or pressed_slot() is not none { app.skip_playback() }
+  } else if app.heat.awaits_player() {
     hint("1-4 play a card   ←→ look at a card   Enter play it   q quit")
     pick_card(edit app)
-  } else if not app.heat.race.is_over() {
-    if ui.every("watching", watching_pause) { app.play(app.selected) }
   }
 }
 
 fn draw_race(app: App) {
   race = app.heat.race
-  scene = Scene.of(race)
-  is_picking = app.heat.awaits_player()
+  (scene, moves_made) = app.playback?.now() else (Scene.of(race), app.last_turns.size)
+  order = if app.playback is some(replay) { copy replay.order } else { race.placings() }
+  is_picking = app.playback is none and app.heat.awaits_player()
   plan = if is_picking { race.forecast(player, app.heat.hand.cards[app.selected]).1 } else { none }
 
   ui.label(heading(app), style: Style { bold: true }, align: :center)
@@ -62,7 +65,7 @@ fn draw_race(app: App) {
   )
   centered(1, (edit frame) => panels.draw_water_count(edit frame, scene.gutter))
   centered(seat_count, (edit frame) => {
-    panels.draw_boats(edit frame, scene, race.placings(), app.last_turns, app.last_turns.size)
+    panels.draw_boats(edit frame, scene, order, app.last_turns, moves_made)
   })
 
   centered(panels.hand_height, (edit frame) => {
@@ -72,7 +75,7 @@ fn draw_race(app: App) {
 
 fn heading(app: App) -> Text {
   race = app.heat.race
-  round = race.rounds_played + if race.is_over() { 0 } else { 1 }
+  round = race.rounds_played + if race.is_over() or app.playback is not none { 0 } else { 1 }
   teatime = if round > max_rounds - 10 { " of {max_rounds}, and then it's teatime" } else { "" }
   "{race.street.name} · race {app.season.results.size + 1} of {race_count} · round {round}{teatime}"
 }
@@ -81,11 +84,17 @@ fn is_confirmed() -> Bool { ui.is_pressed(:enter) or ui.is_pressed(:char(' ')) }
 
 const slot_keys: [Char; hand_size] = ['1', '2', '3', '4']
 
+fn pressed_slot() -> Slot? {
+  for slot, key in slot_keys {
+    if ui.is_pressed(:char(key)) { return slot }
+  }
+
+  none
+}
+
 fn pick_card(edit app: App) {
   if ui.is_pressed(:left) { app.move_selection(-1) }
   if ui.is_pressed(:right) { app.move_selection(1) }
   if is_confirmed() { app.play(app.selected) }
-  for slot, key in slot_keys {
-    if ui.is_pressed(:char(key)) { app.play(slot) }
-  }
+  if pressed_slot() is some(slot) { app.play(slot) }
 }

@@ -19,6 +19,15 @@ fn Player.press(edit self, keys: Str) -> Text {
   @look()
 }
 
+fn Player.wait(edit self, beats: Int) -> Text {
+  for _ in 0..beats {
+    @session.advance(playback.beat)
+    _ = @look()
+  }
+
+  @look()
+}
+
 fn Player.my_last_card(self) -> cards.Card? {
   @app.last_turns.first_where(turn => turn.seat == player)?.move.card
 }
@@ -45,6 +54,20 @@ test "the arrows look at a card without playing it, and Enter or Space plays it"
   expect me.app.heat.race.rounds_played == 0
   _ = me.press(each("\r", " "))
   expect me.my_last_card() == :dam
+}
+
+test "the cards are shown, then the moves, and then it's my turn again" {
+  var me = Player()
+  shown = me.press("4")
+  expect shown.contains("round 1") and shown.contains("▌ Dam") and not shown.contains("aground")
+  expect me.wait(12).contains("2, runs aground")
+  expect me.wait(60).contains("round 2") and me.app.playback is none
+}
+
+test "a key during the playback skips it, and plays nothing" {
+  var me = Player()
+  expect me.press("1" + each("\r", " ", "3")).contains("round 2")
+  expect me.app.heat.race.rounds_played == 1
 }
 
 test "a small window asks to be enlarged, and no card is played unseen" {
