@@ -5,7 +5,10 @@ import ./playback { Playback }
 import ./race { Turn }
 import ./season { Season }
 
+pub type Stage = racing | standings
+
 pub type App {
+  pub readonly stage: Stage = :racing,
   pub readonly season: Season,
   pub readonly heat: Heat,
   pub readonly selected: Slot = 0,
@@ -16,6 +19,20 @@ pub type App {
 pub fn App.new(seed: Int) -> App {
   season = Season.new(seed)
   App { heat: season.next_heat(), season }
+}
+
+// Goes from a race that's over to the standings, and from there to the next race or a new season.
+pub fn App.go_on(edit self) {
+  require @heat.race.is_over()
+
+  match @stage {
+    :racing => {
+      @season.record(@heat.race)
+      @stage = :standings
+    }
+    :standings if @season.is_over() => self = App.new(@season.seed +% 1)
+    :standings => self = App { heat: @season.next_heat(), season: @season }
+  }
 }
 
 // The selection wraps around the ends of the hand.

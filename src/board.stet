@@ -37,7 +37,7 @@ pub table color_of(seat: Seat) -> Color {
 table water_colors(depth: Size) -> (u8, u8) {
   0     => (137, 94)
   1     => (102, 251)
-  2     => (60, 146)
+  2     => (66, 152)
   3     => (24, 74)
   4     => (25, 111)
   5     => (26, 117)
@@ -97,11 +97,11 @@ fn draw_banks(edit frame: Frame, window: Window, street: Street, along: Along) {
   )
 
   if street.ground(Spot { along, lane: 0 }) is :downspout {
-    frame.put(column, pavement_row, "▐▼▌", ink(25, 248))
+    frame.put(column, pavement_row, "▐║▌", ink(25, 248))
   }
 
   if street.ground(Spot { along, lane: lane_count - 1 }) is :downspout {
-    frame.put(column, road_row, "▐▲▌", ink(117, 237))
+    frame.put(column, road_row, "▐║▌", ink(117, 237))
   }
 }
 

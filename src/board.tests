@@ -15,7 +15,7 @@ fn picture(race: Race, scene: Scene, columns: Int, plan: Move? = none) -> List<T
 test "the start of a street, with a move marked on it" {
   race = Race.new(street_with(features))
   expect picture(race, Scene.of(race), 24, race.forecast(player, :right).1)[1..] == [
-    "▏        ▐▼▌      ▏",
+    "▏        ▐║▌      ▏",
     "~   ▲    ≈≈≈   ≈≈≈",
     " 3 ▜Y▛ 3  6  5  6  5  5",
     "    ▲ ~        ♣♠♣   ~",

@@ -23,6 +23,8 @@ pub fn describe(move: Move) -> Text {
     :surged => "surges {cells}!"
     :becalmed => "has no water"
     :ran_dry => "{cells}, runs dry"
+    :bumped if cells == 0 => "stuck at a boat"
+    :dammed if cells == 0 => "runs aground"
     :bumped => "{cells}, hits a boat"
     :hit_drain => "{cells}, into a drain"
     :hit_leaves => "{cells}, dams leaves"
@@ -79,6 +81,12 @@ table purpose(card: Card) -> Str {
 
 const card_width = 20
 pub const hand_height = 6
+
+// This takes the place of the hand once the player's race is run.
+pub fn draw_banner(edit frame: Frame, text: Str) {
+  style = Style { color: :numbered(16), background: color_of(player), bold: true }
+  frame.put((frame.columns - text.char_count()) / 2 - 2, 2, "  {text}  ", style)
+}
 
 // Each card says what it would do if everyone else went straight.
 pub fn draw_hand(edit frame: Frame, heat: Heat, selected: Slot) {

@@ -7,8 +7,9 @@ import ./cards { Slot, hand_size }
 import ./heat { player }
 import ./panels
 import ./playback
-import ./race { max_rounds, seat_count }
+import ./race { Race, max_rounds, seat_count }
 import ./season { race_count }
+import ./standings { ordinal }
 
 const min_columns = 80
 const min_rows = 24
@@ -19,7 +20,10 @@ pub fn show(edit app: App) {
     if columns < min_columns or rows < min_rows {
       ui.text("Please make this window at least {min_columns} by {min_rows}, or press q to quit.")
     } else {
-      ui.column(height: :fill, padding: (0, (rows - min_rows) / 2), () => race_screen(edit app))
+      ui.column(height: :fill, padding: (0, (rows - min_rows) / 2), () => match app.stage {
+        :racing => race_screen(edit app)
+        :standings => standings_screen(edit app)
+      })
     }
   })
 
@@ -48,7 +52,25 @@ fn race_screen(edit app: App) {
   } else if app.heat.awaits_player() {
     hint("1-4 play a card   ←→ look at a card   Enter play it   q quit")
     pick_card(edit app)
+  } else {
+    hint("Enter see the standings   q quit")
+    if is_confirmed() { app.go_on() }
   }
+}
+
+fn standings_screen(edit app: App) {
+  centered(standings.height, (edit frame) => {
+    standings.draw(edit frame, app.season, app.heat.race.street.name)
+  })
+
+  hint(
+    if app.season.is_over() {
+      "Enter a new season   q quit"
+    } else {
+      "Enter the next race   q quit"
+    }
+  )
+  if is_confirmed() { app.go_on() }
 }
 
 fn draw_race(app: App) {
@@ -69,8 +91,23 @@ fn draw_race(app: App) {
   })
 
   centered(panels.hand_height, (edit frame) => {
-    if is_picking { panels.draw_hand(edit frame, app.heat, app.selected) }
+    if is_picking {
+      panels.draw_hand(edit frame, app.heat, app.selected)
+    } else if not scene.boats[player].is_racing() or (race.is_over() and app.playback is none) {
+      panels.draw_banner(edit frame, result_of(race))
+    }
   })
+}
+
+fn result_of(race: Race) -> Text {
+  place = ordinal(race.placings().find(player) else panic("everyone has a place"))
+  if not race.boats[player].is_racing() {
+    "You cross the line {place}!"
+  } else if race.rounds_played == max_rounds {
+    "Teatime! Your boat lies {place}."
+  } else {
+    "The others are home, and you come {place}."
+  }
 }
 
 fn heading(app: App) -> Text {

@@ -1,4 +1,6 @@
 // A Session runs the view with no terminal.
+import random
+import ./rivals
 
 const left = "\x1b[D"
 const right = "\x1b[C"
@@ -68,6 +70,54 @@ test "a key during the playback skips it, and plays nothing" {
   var me = Player()
   expect me.press("1" + each("\r", " ", "3")).contains("round 2")
   expect me.app.heat.race.rounds_played == 1
+}
+
+// Plays the first card in every round, without waiting for the playback.
+fn Player.finish_race(edit self) -> Text {
+  while @app.heat.awaits_player() { _ = @press("1\r") }
+  @look()
+}
+
+test "five races make a season, and then a new one begins" {
+  var me = Player()
+  for number in 1..=5 {
+    expect me.look().contains("race {number} of 5 · round 1")
+    expect me.finish_race().contains("see the standings")
+
+    placings = me.app.heat.race.placings()
+    place = placings.find(player) else panic("I have no place")
+    table_shown = me.press("\r")
+    expect me.app.season.results.size == number and me.app.season.results.last() == placings
+    expect table_shown.contains("You came {ordinal(place)} on {me.app.heat.race.street.name}")
+    expect table_shown.contains("★") == (number == 5)
+    _ = me.press("\r")
+  }
+
+  expect me.look().contains("race 1 of 5") and me.app.season.seed == 2
+}
+
+// Plays the card that Otto would.
+fn Player.play_well(edit self) {
+  var rng = random.new(0)
+  slot = rivals.Rival.otto.choose(@app.heat.race, player, @app.heat.hand.cards, edit rng)
+  @app.skip_playback()
+  _ = @press("{slot + 1}")
+}
+
+test "once I'm over the line, the others race on by themselves, to the same end if I skip it" {
+  for seed in 0..10 {
+    var me = Player { ..Player(), app: App.new(seed) }
+    while me.app.heat.awaits_player() { me.play_well() }
+    if me.app.heat.race.is_over() { continue }
+
+    var impatient = Player { ..Player(), app: me.app }
+    while me.app.playback is not none { _ = me.wait(1) }
+    expect me.app.heat.race.is_over() and me.look().contains("You cross the line")
+    expect impatient.press("\r") == me.look()
+    return
+  }
+
+  panic("I never finished ahead of two others")
 }
 
 test "a small window asks to be enlarged, and no card is played unseen" {
