@@ -14,11 +14,18 @@ pub type App {
   pub readonly selected: Slot = 0,
   pub readonly last_turns: List<Turn> = [],
   pub readonly playback: Playback? = none,
+  pub shows_rules: Bool = false,
+  pub is_confirming_quit: Bool = false,
 }
 
 pub fn App.new(seed: Int) -> App {
   season = Season.new(seed)
   App { heat: season.next_heat(), season }
+}
+
+// Whether quitting would throw away a season that's under way.
+pub fn App.has_progress(self) -> Bool {
+  @heat.race.rounds_played + @season.results.size > 0 and not @season.is_over()
 }
 
 // Goes from a race that's over to the standings, and from there to the next race or a new season.

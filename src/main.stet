@@ -40,6 +40,7 @@ fn run_on_screen(edit app: App) -> ui.Ending {
 fn main() -> u8 {
   options = cli.read<Options>("paper-boats") catch e { return cli.report(e) }
   var app = App.new(options.seed else Random.below(fresh_seeds))
+  app.shows_rules = true
   ending = run_on_screen(edit app) catch e {
     return io.report(1, "paper-boats: can't use the terminal: {e}")
   }

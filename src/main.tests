@@ -13,10 +13,10 @@ with Env = FakeEnv { vars: Map(), arguments: ["--seed", "1"] },
 test "q quits, and the terminal is put back" {
   // If the q were lost, the program would rightly keep running.
   run_as_written()
-  Stdin.after(1s, "4")
-  Stdin.after(5s, "q")
+  Stdin.after(1s, "\r4")
+  Stdin.after(5s, "qy")
   expect main() == 0 and Terminal.mode is :normal
-  expect Stdout.out.contains("aground")
+  expect Stdout.out.contains("runs aground")
 }
 
 test "Ctrl-C isn't a success" {

@@ -8,6 +8,7 @@ import ./heat { player }
 import ./panels
 import ./playback
 import ./race { Race, max_rounds, seat_count }
+import ./rules
 import ./season { race_count }
 import ./standings { ordinal }
 
@@ -20,14 +21,43 @@ pub fn show(edit app: App) {
     if columns < min_columns or rows < min_rows {
       ui.text("Please make this window at least {min_columns} by {min_rows}, or press q to quit.")
     } else {
-      ui.column(height: :fill, padding: (0, (rows - min_rows) / 2), () => match app.stage {
-        :racing => race_screen(edit app)
-        :standings => standings_screen(edit app)
-      })
+      ui.column(height: :fill, padding: (0, (rows - min_rows) / 2), () => current_screen(edit app))
     }
   })
 
-  if ui.is_pressed(:char('q')) { ui.quit() }
+  if ui.is_pressed(:char('q')) {
+    if app.has_progress() { app.is_confirming_quit = true } else { ui.quit() }
+  }
+
+  if app.is_confirming_quit { quit_dialog(edit app) }
+}
+
+fn current_screen(edit app: App) {
+  if app.shows_rules { return rules_screen(edit app) }
+
+  match app.stage {
+    :racing => race_screen(edit app)
+    :standings => standings_screen(edit app)
+  }
+
+  if ui.is_pressed(:char('?')) { app.shows_rules = true }
+}
+
+fn rules_screen(edit app: App) {
+  centered(rules.height, (edit frame) => rules.draw(edit frame))
+  hint("Enter play   q quit")
+  if is_confirmed() or ui.is_pressed(:escape) or ui.is_pressed(:char('?')) {
+    app.shows_rules = false
+  }
+}
+
+fn quit_dialog(edit app: App) {
+  ui.dialog("quit", "Go indoors?", () => {
+    ui.text("This season won't be saved.")
+    hint("y quit   n keep racing")
+    if ui.is_pressed(:char('y')) { ui.quit() }
+    if ui.is_pressed(:char('n')) or ui.is_pressed(:escape) { app.is_confirming_quit = false }
+  })
 }
 
 // Draws on 80 columns in the middle of the screen.
@@ -44,16 +74,16 @@ fn hint(text: Str) { ui.label(text, style: Style { dim: true }, align: :center) 
 fn race_screen(edit app: App) {
   draw_race(app)
   if app.playback is not none {
-    hint("Enter skip ahead   q quit")
+    hint("Enter skip ahead   ? rules   q quit")
     if ui.every("playback", playback.beat) { app.advance_playback() }
 
     // A number only skips, so that a key that's pressed early doesn't play a card unseen.
     if is_confirmed() or pressed_slot() is not none { app.skip_playback() }
   } else if app.heat.awaits_player() {
-    hint("1-4 play a card   ←→ look at a card   Enter play it   q quit")
+    hint("1-4 play a card   ←→ look at a card   Enter play it   ? rules   q quit")
     pick_card(edit app)
   } else {
-    hint("Enter see the standings   q quit")
+    hint("Enter see the standings   ? rules   q quit")
     if is_confirmed() { app.go_on() }
   }
 }
@@ -65,9 +95,9 @@ fn standings_screen(edit app: App) {
 
   hint(
     if app.season.is_over() {
-      "Enter a new season   q quit"
+      "Enter a new season   ? rules   q quit"
     } else {
-      "Enter the next race   q quit"
+      "Enter the next race   ? rules   q quit"
     }
   )
   if is_confirmed() { app.go_on() }

@@ -120,6 +120,35 @@ test "once I'm over the line, the others race on by themselves, to the same end 
   panic("I never finished ahead of two others")
 }
 
+test "? shows the rules, which fit the screen and take no cards" {
+  var me = Player()
+  page = me.press("?1")
+  expect page.contains("crisp 5/14, damp 4/10, soggy 3/6, pulp 2/0")
+  expect page.contains("The places score 6, 4, 2, 1.") and page.contains("Enter play")
+  expect me.press(each("\r", "?", "\x1b")).contains("round 1") and me.app.playback is none
+}
+
+test "q asks before it throws a season away" {
+  var me = Player()
+  expect me.press("1\rq1").contains("won't be saved") and not me.session.has_quit()
+  expect not me.press(each("n", "\x1b")).contains("won't be saved")
+  expect me.app.heat.race.rounds_played == 1
+  _ = me.press("qy")
+  expect me.session.has_quit()
+}
+
+test "no keys break the game, and the water always adds up" (seed: Int, choices: List<u8>) {
+  var me = Player { ..Player(), app: App.new(seed) }
+  for choice in choices {
+    _ = me.look()
+    events = me.session.active_events()
+    me.session.send_event(events[choice % events.size])
+    _ = me.wait(1)
+    gutter = me.app.heat.race.gutter
+    expect gutter.total() + gutter.drained + gutter.left_the_end == gutter.arrived
+  }
+}
+
 test "a small window asks to be enlarged, and no card is played unseen" {
   var me = Player(each((79, 24), (80, 23)))
   expect me.press("1").contains("at least 80 by 24") and me.app.heat.race.rounds_played == 0
