@@ -33,6 +33,14 @@ pub table color_of(seat: Seat) -> Color {
   3 => :numbered(209)
 }
 
+// For text on the terminal's own background, which may be light or dark.
+pub table text_color_of(seat: Seat) -> Color {
+  0 => :yellow
+  1 => :magenta
+  2 => :green
+  3 => :red
+}
+
 // The color of the water, and of the number that's written on it.
 table water_colors(depth: Size) -> (u8, u8) {
   0     => (137, 94)

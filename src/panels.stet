@@ -1,6 +1,6 @@
 // Draws what goes below the gutter: the count of the water, a line for each boat, and the hand.
 import extra/tui { Frame, Style }
-import ./board { Scene, color_of }
+import ./board { Scene, color_of, text_color_of }
 import ./boat { Boat, new_paper }
 import ./cards { Card, Slot }
 import ./gutter { Gutter }
@@ -49,13 +49,13 @@ pub fn draw_boats(edit frame: Frame, scene: Scene, order: [Seat], turns: [Turn],
     boat = scene.boats[seat]
     paper = "■".repeat(boat.paper) + "·".repeat(new_paper - boat.paper)
     frame.put(1, row, "{row + 1}", dim)
-    frame.put(3, row, name_of(seat), Style { color: color_of(seat), bold: true })
+    frame.put(3, row, name_of(seat), Style { color: text_color_of(seat), bold: true })
     frame.put(10, row, "{paper} {boat.condition().name}", Style {})
     frame.put(25, row, water_note(boat, scene.gutter), Style { bold: seat == player })
 
     if turns.find_where(turn => turn.seat == seat) is some(position) {
       move = turns[position].move
-      frame.put(46, row, face(move.card), Style { color: color_of(seat) })
+      frame.put(46, row, face(move.card), Style { color: text_color_of(seat) })
       if position < moves_made { frame.put(59, row, describe(move), Style {}) }
     }
   }
@@ -98,14 +98,14 @@ pub fn draw_hand(edit frame: Frame, heat: Heat, selected: Slot) {
       (copy purpose(card), dim),
       (describe(move), Style { bold: true }),
       (outlook, Style {}),
-      (if soak > 0 { "soaks {soak} paper" } else { "" }, Style { color: :numbered(214) }),
+      (if soak > 0 { "soaks {soak} paper" } else { "" }, Style { color: :red }),
     ]
     draw_card(edit frame, slot * card_width, "{slot + 1} {face(card)}", lines, slot == selected)
   }
 }
 
 fn draw_card(edit frame: Frame, left: Int, title: Str, lines: [(Text, Style)], is_selected: Bool) {
-  edge = if is_selected { Style { color: color_of(player), bold: true } } else { dim }
+  edge = if is_selected { Style { color: text_color_of(player), bold: true } } else { dim }
   (top, side, bottom) = if is_selected {
     ("┏━━━━━━━━━━━━━━━━━━┓", "┃", "┗━━━━━━━━━━━━━━━━━━┛")
   } else {

@@ -11,7 +11,7 @@ import ./street { finish }
 // `spite` is the worth of holding another boat back by a cell, and `whim` is the most that a hunch
 // can add to a card.
 pub table Rival | title: Str | thrift: Int | spite: Int | whim: Size | habit: Str {
-  mina          | "Mina"     | 400         | 10         | 120        | "loves a big surge"
+  mina          | "Mina"     | 400         | 10         | 120        | "spends paper freely"
   otto          | "Otto"     | 600         | 0          | 80         | "hates wet paper"
   priya         | "Priya"    | 520         | 30         | 100        | "loves to starve a leader"
 }

@@ -1,6 +1,6 @@
 // Draws the page of rules, which is also the title screen.
 import extra/tui { Frame, Style }
-import ./board { color_of }
+import ./board { text_color_of }
 import ./boat { Condition, units_per_cell }
 import ./flow
 import ./heat { player }
@@ -59,12 +59,12 @@ fn sections() -> List<(Text, Text)> {
 }
 
 pub fn draw(edit frame: Frame) {
-  accent = Style { color: color_of(player), bold: true }
+  accent = Style { color: text_color_of(player), bold: true }
   for row, line in title.lines() { frame.put(0, row + 1, line, accent) }
 
   var row = 4
   for (heading, text) in sections() {
-    frame.put(1, row, heading, Style { color: :numbered(117), bold: true })
+    frame.put(1, row, heading, Style { color: :cyan, bold: true })
     for line in text.lines() {
       frame.put(11, row, line, Style {})
       row += 1

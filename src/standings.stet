@@ -1,6 +1,6 @@
 // Draws the season's table, between races and at the end.
 import extra/tui { Frame, Style }
-import ./board { color_of }
+import ./board { text_color_of }
 import ./heat { name_of, player, rival_in }
 import ./race { Seat }
 import ./season { Season, place_of, points_for_place, race_count }
@@ -32,7 +32,7 @@ pub fn draw(edit frame: Frame, season: Season, street_name: Str) {
   points = points_for_place[place].with_noun("point", "points")
   put_centered(edit frame, 1, "You came {ordinal(place)} on {street_name}, for {points}.", bold)
   put_centered(edit frame, 3, summary(season), Style {
-    color: color_of(season.standings()[0]),
+    color: text_color_of(season.standings()[0]),
     bold: true,
   })
 
@@ -48,7 +48,7 @@ pub fn draw(edit frame: Frame, season: Season, street_name: Str) {
 
 fn draw_row(edit frame: Frame, season: Season, seat: Seat, rank: Int) {
   row = table_row + 2 * rank
-  own = Style { color: color_of(seat), bold: true }
+  own = Style { color: text_color_of(seat), bold: true }
   frame.put(5, row, "{rank + 1}", dim)
   frame.put(7, row, name_of(seat), own)
   if rival_in(seat) is some(rival) { frame.put(7, row + 1, rival.habit, dim) }
