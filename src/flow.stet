@@ -70,15 +70,21 @@ fn level_out(edit gutter: Gutter, dams: [Dam], along: Along) {
   }
 }
 
+// Leaves and downspouts never fill a cell with more than it can pass on. If they did, a puddle
+// would grow there for ever.
+fn room_in(gutter: Gutter, spot: Spot) -> Size { max(max_flow - gutter.depth(spot), 0) }
+
 fn meet_ground(edit gutter: Gutter, street: Street, dams: [Dam], spot: Spot) {
   depth = gutter.depth(spot)
   match street.ground(spot) {
     :bare => {}
     :leaves if is_pool(dams, spot) => {}
-    :leaves => for side in spot.neighbors() { gutter.shift(spot, side, depth / 3) }
+    :leaves => for side in spot.neighbors() {
+      gutter.shift(spot, side, min(depth / 3, room_in(gutter, side)))
+    }
     // A drain takes half at most, so that it never leaves a boat on dry ground for good.
     :drain => gutter.send_down_drain(spot, min(depth / 2, drain_gulp))
-    :downspout => gutter.pour(spot, downspout_gush)
+    :downspout => gutter.pour(spot, min(downspout_gush, room_in(gutter, spot)))
   }
 }
 

@@ -1,5 +1,5 @@
 import ./helpers { at, generated_street, street_with }
-import ./street { Kind }
+import ./street { Ground, Kind }
 
 fn depths_at(gutter: Gutter, along: Along) -> List<Int> {
   List.filled_by(lane_count, lane => Int(gutter.depth(at(along, lane))))
@@ -45,7 +45,30 @@ test "after a storm no cell is dry, and the depths are steady" (seed: Int, kind:
 test "water arrives only as runoff or from a downspout" (seed: Int, kind: Kind) {
   street = generated_street(seed, kind)
   downspouts = street.cells.count(ground => ground is :downspout)
-  expect after_storm(street).arrived == 64 * (4 * kind.runoff + 3 * downspouts)
+  gutter = after_storm(street)
+  at_full_gush = 64 * (4 * kind.runoff + 3 * downspouts)
+  expect 64 * 4 * kind.runoff <= gutter.arrived <= at_full_gush
+  if deepest(gutter) < 9 { expect gutter.arrived == at_full_gush }
+}
+
+fn deepest(gutter: Gutter) -> Int {
+  var most = 0
+  for along in 0..length {
+    for depth in depths_at(gutter, along) { most = max(most, depth) }
+  }
+
+  most
+}
+
+test "no puddle grows, however many downspouts and leaves feed one lane" {
+  features = List.filled_by(20, n => if n % 4 == 3 {
+    (at(10 + n, 1), Ground.leaves)
+  } else {
+    (at(10 + n, 0), Ground.downspout)
+  })
+
+  street = each(street_with(features), generated_street(4, :steep))
+  expect deepest(after_damming(street, [], 100)) <= 9
 }
 
 fn after_damming(street: Street, dams: [Dam], ticks: Int) -> Gutter {
@@ -91,4 +114,29 @@ test "a dam leaves the water upstream of its pool alone" (seed: Int, kind: Kind,
   dammed = after_damming(street, [Dam { pool, capacity: 40, has_leaves: true }], 6)
   free = after_storm(street)
   for along in 0..pool.along { expect depths_at(dammed, along) == depths_at(free, along) }
+}
+
+// This includes what has already left the end.
+fn water_below(gutter: Gutter, pool: Spot) -> Int {
+  var total: Int = gutter.left_the_end
+  for along in pool.along + 1..length { total += depths_at(gutter, along).sum() }
+  total
+}
+
+test "wherever a dam is, it gains a pool and leaves less water below it" (
+  seed: Int,
+  kind: Kind,
+  pool: Spot,
+  has_leaves: Bool,
+) {
+  street = generated_street(seed, kind)
+  dammed = after_damming(street, [Dam { pool, capacity: 84, has_leaves }], ticks_per_round)
+  free = after_damming(street, [], ticks_per_round)
+  expect dammed.depth(pool) > free.depth(pool)
+  expect water_below(dammed, pool) < water_below(free, pool)
+}
+
+test "no dam loses water down a drain that isn't there" (pool: Spot, has_leaves: Bool) {
+  dam = Dam { pool, capacity: 36, has_leaves }
+  expect after_damming(street_with([]), [dam], 2 * ticks_per_round).drained == 0
 }

@@ -19,6 +19,11 @@ test "q quits, and the terminal is put back" {
   expect Stdout.out.contains("runs aground")
 }
 
+test "a seed that isn't a number is refused" {
+  Env.arguments = ["--seed", "boat"]
+  expect main() == 2 and Stdout.out.is_empty()
+}
+
 test "Ctrl-C isn't a success" {
   run_as_written()
   Stdin.after(1s, "\x03")

@@ -65,6 +65,10 @@ test "whatever is played, the water adds up and boats keep to it" (
     round = race.play(cards)
     expect round.waters.last() == race.gutter
 
+    downspouts = race.street.cells.count(ground => ground is :downspout)
+    beyond_runoff = race.gutter.arrived - before.gutter.arrived - 12 * 4 * kind.runoff
+    expect 0 <= beyond_runoff <= 12 * 3 * downspouts
+
     var counted = 0
     for along in 0..64 {
       for lane in 0..4 { counted += race.gutter.depth(at(along, lane)) }

@@ -56,8 +56,9 @@ const last_feature = finish - 3
 const stretch = 2
 
 // Only this many drains come before a downspout makes up for them, so that the bottom of a street
-// isn't a crawl.
+// isn't a crawl. A downspout waits for its drains, so that it isn't a flood either.
 const max_unfed_drains = 3
+const drains_per_downspout = 2
 
 pub fn generate(edit rng: Rng, kind: Kind) -> Street {
   var street = Street {
@@ -74,10 +75,11 @@ pub fn generate(edit rng: Rng, kind: Kind) -> Street {
     } else if roll < kind.leaves + kind.drain and unfed_drains < max_unfed_drains {
       ground = :drain
       unfed_drains += 1
-    } else if roll < kind.leaves + kind.drain + kind.downspout and unfed_drains > 0 {
+    } else if roll < kind.leaves + kind.drain + kind.downspout
+        and unfed_drains >= drains_per_downspout {
       ground = :downspout
       lane = if lane < lane_count / 2 { 0 } else { lane_count - 1 }
-      unfed_drains = max(unfed_drains - 2, 0)
+      unfed_drains -= drains_per_downspout
     }
 
     street.cells[Spot { along, lane }.index()] = ground

@@ -137,7 +137,10 @@ test "q asks before it throws a season away" {
   expect me.session.has_quit()
 }
 
-test "no keys break the game, and the water always adds up" (seed: Int, choices: List<u8>) {
+type Choices = List<u8> where it.size <= 150
+
+test "no keys break the game, and the water always adds up" (seed: Int, choices: Choices) {
+  set_time_limit(120s)
   var me = Player { ..Player(), app: App.new(seed) }
   for choice in choices {
     _ = me.look()

@@ -1,6 +1,4 @@
-// Types into the built program, PROGRAM, on a terminal of its own, and checks what it draws.
-//
-// Keep this to starting, a key or two and quitting. Test whole screens with a ui.Session.
+// Plays a whole season in the built program, PROGRAM, on a terminal of its own.
 import exec
 import net
 import settings
@@ -33,7 +31,18 @@ fn main() {
   wait_for(terminal, edit screen, "round 1")
   terminal.add("4".bytes)
   wait_for(terminal, edit screen, "round 2")
-  terminal.add("qy".bytes)
+
+  // A number plays a card or skips a playback, and does nothing once the race is over. So this many
+  // will finish any race.
+  whole_race = "1".repeat(2 * 40)
+  for number in 1..=5 {
+    wait_for(terminal, edit screen, "race {number} of 5")
+    terminal.add(whole_race.bytes)
+    wait_for(terminal, edit screen, "see the standings")
+    terminal.add("\r".bytes)
+    wait_for(terminal, edit screen, if number < 5 { "the next race" } else { "a new season" })
+    terminal.add(if number < 5 { "\r".bytes } else { "q".bytes })
+  }
 
   // Read to the end, since it can't end while the terminal's buffer is full.
   while tasks.limit_waits(10s, () => terminal.next()) is not none {}
