@@ -1,6 +1,5 @@
 // A race together with its secrets: everyone's hand, and the cards that the rivals have put face
 // down. They put those down as each round opens, before the player is asked for anything.
-import arrays
 import random { Rng }
 import ./cards { Card, Hand, Slot }
 import ./race { Race, Round, Seat }
@@ -19,6 +18,10 @@ pub fn name_of(seat: Seat) -> Str { rival_in(seat)?.title else "You" }
 
 type Opponent { seat: Seat, hand: Hand, hunches: Rng, face_down: Card = :straight }
 
+fn Opponent.new(seat: Seat, edit rng: Rng) -> Opponent {
+  Opponent { seat, hand: Hand.deal(random.new(rng.next())), hunches: random.new(rng.next()) }
+}
+
 // This is given the race and the opponent's own hand. The player's hand is out of its reach.
 fn Opponent.commit(edit self, race: Race) {
   if race.is_over() or not race.boats[@seat].is_racing() { return }
@@ -31,12 +34,7 @@ pub type Heat { pub readonly race: Race, pub readonly hand: Hand, opponents: [Op
 
 pub fn Heat.new(take race: Race, edit rng: Rng) -> Heat {
   hand = Hand.deal(random.new(rng.next()))
-  var opponents = arrays.map([1, 2, 3], seat => Opponent {
-    seat,
-    hand: Hand.deal(random.new(rng.next())),
-    hunches: random.new(rng.next()),
-  })
-
+  var opponents = [Opponent(1, edit rng), Opponent(2, edit rng), Opponent(3, edit rng)]
   for edit opponent in opponents { opponent.commit(race) }
   Heat { race, hand, opponents }
 }
@@ -58,8 +56,9 @@ pub fn Heat.play(edit self, slot: Slot) -> Round {
       }
   }
 
-  [first, second, third] = arrays.map(@opponents, opponent => opponent.face_down)
-  round = @race.play([@hand.play(slot), first, second, third])
+  mine = @hand.play(slot)
+  round =
+    @race.play([mine, @opponents[0].face_down, @opponents[1].face_down, @opponents[2].face_down])
   for edit opponent in @opponents { opponent.commit(@race) }
   round
 }

@@ -1,5 +1,4 @@
 // One race, as everyone on the pavement sees it. It holds nobody's cards.
-import arrays
 import ./boat { Boat }
 import ./cards { Card }
 import ./flow
@@ -46,7 +45,11 @@ spec fn are_apart(boats: [Boat; seat_count]) -> Bool {
 // Seat 0 starts in `first_lane`, and the others in the lanes that follow it.
 pub fn Race.new(take street: Street, first_lane: Lane = 0) -> Race {
   gutter = flow.after_storm(street)
-  boats = arrays.map([0, 1, 2, 3], seat => Boat.at_start((first_lane + seat) % seat_count))
+  var boats = [Boat.at_start(first_lane); seat_count]
+  for seat in 1..seat_count {
+    boats[seat] = Boat.at_start((first_lane + seat) % seat_count)
+  }
+
   Race { street, gutter, boats }
 }
 

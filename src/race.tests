@@ -1,11 +1,12 @@
-import arrays
 import ./helpers { at, generated_street, street_with }
 import ./street { Kind }
 
 const all_straight: [Card; 4] = [:straight; 4]
 
 fn race_from(spots: [Spot; 4]) -> Race {
-  Race { ..Race.new(street_with([])), boats: arrays.map(spots, spot => Boat { spot }) }
+  [a, b, c, d] = spots
+  boats = [Boat { spot: a }, Boat { spot: b }, Boat { spot: c }, Boat { spot: d }]
+  Race { ..Race.new(street_with([])), boats }
 }
 
 fn alongs(race: Race) -> List<Int> { race.boats.map(boat => Int(boat.spot.along)) }
