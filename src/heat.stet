@@ -46,6 +46,8 @@ pub fn Heat.awaits_player(self) -> Bool { not @race.is_over() and @race.boats[pl
 pub fn Heat.play(edit self, slot: Slot) -> Round {
   require not @race.is_over()
 
+  claim result.turns.map(turn => turn.seat) == (old @race).move_order()
+
   // The player gets the card that they picked, and each rival plays the one that was already down.
   claim every turn in result.turns {
     turn.move.card

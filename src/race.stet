@@ -79,6 +79,15 @@ pub fn Race.move_order(self) -> List<Seat> {
 pub fn Race.placings(self) -> List<Seat> {
   claim is_permutation(result, seats)
 
+  // Nobody is placed above a boat that crossed the line before them.
+  claim every lower in 0..result.size {
+    every higher in 0..lower {
+      if @finishers.find(result[lower]) is some(later) and later < seat_count {
+        @finishers.find(result[higher]) is some(sooner) and sooner <= later
+      }
+    }
+  }
+
   seats.sorted_by(seat => {
     spot = @boats[seat].spot
     (@finishers.find(seat) else seat_count, -spot.along, spot.lane)
@@ -103,7 +112,7 @@ pub fn Race.play(edit self, cards: [Card; seat_count]) -> Round {
   claim every turn in result.turns { turn.move.card == cards[turn.seat] }
 
   claim every seat: Seat {
-    is_fair_progress((old @boats)[seat], @boats[seat], old @gutter)
+    is_fair_progress((old @boats)[seat], @boats[seat], cards[seat], old @gutter)
   }
 
   var turns = List<Turn>()
@@ -112,7 +121,7 @@ pub fn Race.play(edit self, cards: [Card; seat_count]) -> Round {
     invariant turns.map(turn => turn.seat) == order[..done]
     invariant every other: Seat {
       if order[..done].has(other) {
-        is_fair_progress((old @boats)[other], @boats[other], @gutter)
+        is_fair_progress((old @boats)[other], @boats[other], cards[other], @gutter)
       } else {
         @boats[other] == (old @boats)[other]
       }
@@ -138,15 +147,17 @@ pub fn Race.forecast(self, seat: Seat, card: Card) -> (Race, Move) {
   (imagined, turn.move)
 }
 
-// Over a whole round, a boat gains no more than its water and a puff allow, and its paper never
+// Over a whole round, a boat gains no more than its water and its card allow, and its paper never
 // gets stronger.
-spec fn is_fair_progress(before: Boat, after: Boat, gutter: Gutter) -> Bool {
-  0 <= after.spot.along - before.spot.along <= before.reach(gutter) + 1
+spec fn is_fair_progress(before: Boat, after: Boat, card: Card, gutter: Gutter) -> Bool {
+  0
+      <= after.spot.along - before.spot.along
+      <= before.reach(gutter) + (if card is :puff { 1 } else { 0 })
     and after.paper <= before.paper
 }
 
 fn Race.move_boat(edit self, seat: Seat, card: Card) -> Move {
-  claim result.card == card and is_fair_progress((old @boats)[seat], @boats[seat], @gutter)
+  claim result.card == card and is_fair_progress((old @boats)[seat], @boats[seat], card, @gutter)
   claim every other: Seat { other == seat or @boats[other] == (old @boats)[other] }
 
   move = sailing.sail(@boats[seat], card, @street, @gutter, @others(seat))
