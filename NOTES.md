@@ -18,3 +18,33 @@
 5. **A dam is a real bargain.** It takes water from the boats ahead and gives me a surge, and it
    always costs paper, which never comes back in that race.
 6. **Every race ends, and the standings are fair.** Each child gets one place, and its points.
+
+## Other rules
+The game's page of rules (src/rules.stet) has the main numbers. These are the rest.
+
+**Cards**
+- Each child has their own deck of 12: two Straights, three Lefts, three Rights, two Puffs and two
+  Hops. They hold three of those and the Dam, and the discards are shuffled when the deck runs out.
+- Left and Right change lane at the first cell. They go straight if the edge or a boat is there.
+- The Dam takes a floating boat half of its reach, rounded up, and then strands it.
+- A Hop or a surge passes over anything, but lands short of a boat, and is stranded if it lands in
+  leaves.
+- With no water, only a Puff moves a boat.
+
+**Water**
+- A cell passes on at most 9 units in a tick, and spills one into a lane that's 3 shallower.
+- A drain takes half of what's over it, and 2 at most. A downspout adds 3, and leaves turn a third
+  of their water to each side, but neither fills a cell past 9.
+- A pool is the cell behind a stranded boat. It holds 84, 60 or 36 units for crisp, damp or soggy
+  paper, and the rest spills past. A boat that sits in someone's pool sails on its depth.
+- A boat stranded in leaves also takes half of the water beside its pool.
+- A new boat has 6 paper. It's crisp down to 4, damp down to 2, soggy at 1 and pulp at 0.
+
+**Races and seasons**
+- Boats finish in the order that they move. A race ends after the round in which the third finishes,
+  or after 40 rounds, and the boats that are left rank as they lie.
+- Everyone starts one lane farther over in each race.
+- The latest race settles a tie on points.
+- A new season after the last race uses the next seed.
+- A number that's pressed during the animation skips it, and plays no card.
+- Quitting in the middle of a season asks first. Ctrl-C doesn't, and exits with 130.
