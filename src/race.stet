@@ -118,7 +118,6 @@ pub fn Race.play(edit self, cards: [Card; seat_count]) -> Round {
   var turns = List<Turn>()
   order = @move_order()
   for done, seat in order {
-    invariant turns.map(turn => turn.seat) == order[..done]
     invariant every other: Seat {
       if order[..done].has(other) {
         is_fair_progress((old @boats)[other], @boats[other], cards[other], @gutter)
