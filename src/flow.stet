@@ -18,7 +18,12 @@ const spill_drop = 3
 // the lanes beside it.
 pub data Dam { pool: Spot, capacity: Size, has_leaves: Bool = false }
 
-fn dam_at(dams: [Dam], spot: Spot) -> Dam? { dams.first_where(dam => dam.pool == spot) }
+fn dam_at(dams: [Dam], spot: Spot) -> Dam? {
+  claim (result is not none) == dams.any(dam => dam.pool == spot)
+  claim if result is some(dam) { dam.pool == spot and dams.has(dam) }
+
+  dams.first_where(dam => dam.pool == spot)
+}
 
 fn is_pool(dams: [Dam], spot: Spot) -> Bool { dam_at(dams, spot) is not none }
 
@@ -29,8 +34,35 @@ pub fn after_storm(street: Street) -> Gutter {
   gutter
 }
 
+// Whether `to` is just downstream of `from`, or just beside it.
+spec fn is_next_to(from: Spot, to: Spot) -> Bool {
+  (to.along == from.along + 1 and to.lane == from.lane)
+    or (to.along == from.along and (to.lane - from.lane).abs() == 1)
+}
+
 // Moves the water one cell downstream.
 pub fn tick(edit gutter: Gutter, street: Street, dams: [Dam] = []) {
+  // Water comes in only as runoff at the top, or from a downspout.
+  claim before Gutter.pour(_, spot, units) {
+    (spot.along == 0 and units == street.runoff[spot.lane])
+      or (street.ground(spot) is :downspout and units <= 3)
+  }
+
+  // It goes out only down a drain, or from the last cell of a lane.
+  claim before Gutter.send_down_drain(_, spot, units) {
+    street.ground(spot) is :drain and units <= 2
+  }
+
+  claim before Gutter.send_off_end(_, spot, units) { spot.along == length - 1 and units <= 9 }
+
+  // In between, it never jumps a cell or runs uphill.
+  claim before Gutter.shift(_, from, to, _) { is_next_to(from, to) }
+
+  // No water gets past a dam, or out of its pool sideways, until the pool is full.
+  claim before Gutter.shift(water, from, _, units) {
+    if dam_at(dams, from) is some(dam) and units > 0 { water.depth(from) - units >= dam.capacity }
+  }
+
   // Going upstream means that no unit moves twice.
   for along in reverse 0..length {
     for lane in 0..lane_count { run_on(edit gutter, dams, Spot { along, lane }) }
@@ -89,6 +121,9 @@ fn meet_ground(edit gutter: Gutter, street: Street, dams: [Dam], spot: Spot) {
 }
 
 fn draw_from_sides(edit gutter: Gutter, dams: [Dam], dam: Dam) {
+  // It never draws more than its paper has room for.
+  claim gutter.depth(dam.pool) <= max((old gutter).depth(dam.pool), dam.capacity)
+
   for side in dam.pool.neighbors() {
     if is_pool(dams, side) { continue }
 

@@ -17,6 +17,15 @@ test "on a bare street, what runs in leaves the end" {
   expect gutter.total() == 64 * 12 and gutter.left_the_end == 12 and gutter.drained == 0
 }
 
+test "a flood leaves the end nine units at a time, and none of it counts as drained" {
+  var gutter = Gutter.dry()
+  for lane in 0..4 { gutter.pour(at(63, lane), 20) }
+  for from_each_lane in [9, 18, 20] {
+    tick(edit gutter, street_with([]))
+    expect gutter.left_the_end == 4 * from_each_lane and gutter.drained == 0
+  }
+}
+
 test "a drain thins its lane, and a downspout fills the lanes below it" {
   gutter = after_storm(street_with([(at(10, 3), :drain), (at(20, 0), :downspout)]))
   expect depths_at(gutter, 9) == [3, 3, 3, 3]
@@ -94,6 +103,11 @@ test "a leaf dam also draws on the lanes beside it" {
   dam = Dam { pool: at(10, 1), capacity: 40, has_leaves: true }
   gutter = after_damming(street_with([]), [dam], 6)
   expect depths_at(gutter, 10) == [2, 33, 2, 3] and depths_at(gutter, 15) == [2, 0, 2, 3]
+}
+
+test "a leaf dam stops drawing on the lanes beside it once it's full" {
+  dam = Dam { pool: at(10, 1), capacity: 12, has_leaves: true }
+  expect depths_at(after_damming(street_with([]), [dam], 20), 10) == [3, 15, 3, 3]
 }
 
 test "a leaf dam doesn't rob the pool beside it" {

@@ -11,7 +11,11 @@ pub type Gutter {
   // No water appears or vanishes.
   claim @arrived == @depths.sum() + @drained + @left_the_end
 
-pub fn Gutter.dry() -> Gutter { Gutter { depths: List.filled(cell_count, Size(0)) } }
+pub fn Gutter.dry() -> Gutter {
+  claim result.arrived == 0
+
+  Gutter { depths: List.filled(cell_count, Size(0)) }
+}
 
 pub fn Gutter.depth(self, spot: Spot) -> Size { @depths[spot.index()] }
 
@@ -22,9 +26,19 @@ pub fn Gutter.total(self) -> Int {
   @depths.sum()
 }
 
+// The share of these units that falls to `cell`, which is all of them at `spot` and none elsewhere.
+spec fn only_at(spot: Spot, units: Int, cell: Spot) -> Int {
+  if cell == spot { units } else { 0 }
+}
+
 // Adds water from outside the gutter.
 pub fn Gutter.pour(edit self, spot: Spot, units: Size) {
+  claim every cell: Spot {
+    @depth(cell) == (old self).depth(cell) + only_at(spot, units, cell)
+  }
+
   claim @arrived == old @arrived + units
+  claim @drained == old @drained and @left_the_end == old @left_the_end
 
   @depths[spot.index()] += units
   @arrived += units
@@ -32,6 +46,10 @@ pub fn Gutter.pour(edit self, spot: Spot, units: Size) {
 
 pub fn Gutter.shift(edit self, from: Spot, to: Spot, units: Size) {
   require units <= @depth(from)
+
+  claim every cell: Spot {
+    @depth(cell) == (old self).depth(cell) - only_at(from, units, cell) + only_at(to, units, cell)
+  }
 
   claim @arrived == old @arrived and @drained == old @drained
   claim @left_the_end == old @left_the_end
@@ -43,12 +61,26 @@ pub fn Gutter.shift(edit self, from: Spot, to: Spot, units: Size) {
 pub fn Gutter.send_down_drain(edit self, spot: Spot, units: Size) {
   require units <= @depth(spot)
 
+  claim every cell: Spot {
+    @depth(cell) == (old self).depth(cell) - only_at(spot, units, cell)
+  }
+
+  claim @drained == old @drained + units
+  claim @arrived == old @arrived and @left_the_end == old @left_the_end
+
   @depths[spot.index()] -= units
   @drained += units
 }
 
 pub fn Gutter.send_off_end(edit self, spot: Spot, units: Size) {
   require units <= @depth(spot)
+
+  claim every cell: Spot {
+    @depth(cell) == (old self).depth(cell) - only_at(spot, units, cell)
+  }
+
+  claim @left_the_end == old @left_the_end + units
+  claim @arrived == old @arrived and @drained == old @drained
 
   @depths[spot.index()] -= units
   @left_the_end += units

@@ -7,7 +7,15 @@ import screen_io { ScreenIo }
 import terminal
 import extra/term_ui as ui
 import ./app { App }
+import ./flow
+import ./gutter { Gutter }
 import ./view
+
+// Nothing but a tick moves any water, so its claims cover the whole game.
+claim never uses Gutter.pour except [flow.tick]
+claim never uses Gutter.shift except [flow.tick]
+claim never uses Gutter.send_down_drain except [flow.tick]
+claim never uses Gutter.send_off_end except [flow.tick]
 
 // Race paper boats down a gutter against three rivals.
 data Options {
