@@ -34,12 +34,6 @@ pub fn after_storm(street: Street) -> Gutter {
   gutter
 }
 
-// Whether `to` is just downstream of `from`, or just beside it.
-spec fn is_next_to(from: Spot, to: Spot) -> Bool {
-  (to.along == from.along + 1 and to.lane == from.lane)
-    or (to.along == from.along and (to.lane - from.lane).abs() == 1)
-}
-
 // Moves the water one cell downstream.
 pub fn tick(edit gutter: Gutter, street: Street, dams: [Dam] = []) {
   // Water comes in only as runoff at the top, or from a downspout.
@@ -63,20 +57,57 @@ pub fn tick(edit gutter: Gutter, street: Street, dams: [Dam] = []) {
     if dam_at(dams, from) is some(dam) and units > 0 { water.depth(from) - units >= dam.capacity }
   }
 
-  // Going upstream means that no unit moves twice.
-  for along in reverse 0..length {
-    for lane in 0..lane_count { run_on(edit gutter, dams, Spot { along, lane }) }
+  // A pool keeps what it has room for, and gains all that runs into it, unless it's over a drain.
+  claim every pool: Spot {
+    if is_pool(dams, pool) and street.ground(pool) is not :drain {
+      gutter.depth(pool) >= depth_after_running(old gutter, dams, pool)
+    }
   }
 
-  for lane in 0..lane_count { gutter.pour(Spot { along: 0, lane }, street.runoff[lane]) }
+  run_downstream(edit gutter, dams)
+  spec after_running = gutter
+  for lane in 0..lane_count {
+    invariant pools_lose_nothing(after_running, gutter, street, dams)
+
+    gutter.pour(Spot { along: 0, lane }, street.runoff[lane])
+  }
 
   for along in 0..length {
+    invariant pools_lose_nothing(after_running, gutter, street, dams)
+
     level_out(edit gutter, dams, along)
-    for lane in 0..lane_count { meet_ground(edit gutter, street, dams, Spot { along, lane }) }
+    for lane in 0..lane_count {
+      invariant pools_lose_nothing(after_running, gutter, street, dams)
+
+      meet_ground(edit gutter, street, dams, Spot { along, lane })
+    }
   }
 
   for dam in dams {
+    invariant pools_lose_nothing(after_running, gutter, street, dams)
+
     if dam.has_leaves { draw_from_sides(edit gutter, dams, dam) }
+  }
+}
+
+fn run_downstream(edit gutter: Gutter, dams: [Dam]) {
+  // Every cell passes its water on at once, so no unit moves twice.
+  claim every spot: Spot {
+    gutter.depth(spot) == depth_after_running(old gutter, dams, spot)
+  }
+
+  for along in reverse 0..length {
+    invariant every spot: Spot {
+      gutter.depth(spot) == depth_partway(old gutter, dams, spot, along, 0)
+    }
+
+    for lane in 0..lane_count {
+      invariant every spot: Spot {
+        gutter.depth(spot) == depth_partway(old gutter, dams, spot, along + 1, lane)
+      }
+
+      run_on(edit gutter, dams, Spot { along, lane })
+    }
   }
 }
 
@@ -91,6 +122,10 @@ fn run_on(edit gutter: Gutter, dams: [Dam], spot: Spot) {
 }
 
 fn level_out(edit gutter: Gutter, dams: [Dam], along: Along) {
+  claim every pool: Spot {
+    if is_pool(dams, pool) { gutter.depth(pool) == (old gutter).depth(pool) }
+  }
+
   for lane in 1..lane_count {
     near = Spot { along, lane: lane - 1 }
     far = Spot { along, lane }
@@ -107,6 +142,8 @@ fn level_out(edit gutter: Gutter, dams: [Dam], along: Along) {
 fn room_in(gutter: Gutter, spot: Spot) -> Size { max(max_flow - gutter.depth(spot), 0) }
 
 fn meet_ground(edit gutter: Gutter, street: Street, dams: [Dam], spot: Spot) {
+  claim pools_lose_nothing(old gutter, gutter, street, dams)
+
   depth = gutter.depth(spot)
   match street.ground(spot) {
     :bare => {}
@@ -123,11 +160,60 @@ fn meet_ground(edit gutter: Gutter, street: Street, dams: [Dam], spot: Spot) {
 fn draw_from_sides(edit gutter: Gutter, dams: [Dam], dam: Dam) {
   // It never draws more than its paper has room for.
   claim gutter.depth(dam.pool) <= max((old gutter).depth(dam.pool), dam.capacity)
+  claim every pool: Spot {
+    if is_pool(dams, pool) { gutter.depth(pool) >= (old gutter).depth(pool) }
+  }
 
   for side in dam.pool.neighbors() {
     if is_pool(dams, side) { continue }
 
     room = max(dam.capacity - gutter.depth(dam.pool), 0)
     gutter.shift(side, dam.pool, min(gutter.depth(side) / 2, room))
+  }
+}
+
+// The rest of this file defines the terms that the claims use.
+
+// Whether `to` is just downstream of `from`, or just beside it.
+spec fn is_next_to(from: Spot, to: Spot) -> Bool {
+  (to.along == from.along + 1 and to.lane == from.lane)
+    or (to.along == from.along and (to.lane - from.lane).abs() == 1)
+}
+
+// What a cell passes downstream in a tick: all that no dam holds there, up to nine units.
+spec fn outflow(gutter: Gutter, dams: [Dam], spot: Spot) -> Int {
+  (gutter.depth(spot) - (dam_at(dams, spot)?.capacity else 0)).clamp(0, 9)
+}
+
+spec fn inflow(gutter: Gutter, dams: [Dam], spot: Spot) -> Int {
+  if spot.along == 0 {
+    0
+  } else {
+    outflow(gutter, dams, Spot { ..spot, along: spot.along - 1 })
+  }
+}
+
+spec fn depth_after_running(gutter: Gutter, dams: [Dam], spot: Spot) -> Int {
+  gutter.depth(spot) - outflow(gutter, dams, spot) + inflow(gutter, dams, spot)
+}
+
+spec fn pools_lose_nothing(before: Gutter, after: Gutter, street: Street, dams: [Dam]) -> Bool {
+  every pool: Spot {
+    if is_pool(dams, pool) and street.ground(pool) is not :drain {
+      after.depth(pool) >= before.depth(pool)
+    }
+  }
+}
+
+// The depth partway through `run_downstream`, when the cells from `row` down have had their turn,
+// as have the first `lanes` of the row above.
+spec fn depth_partway(gutter: Gutter, dams: [Dam], spot: Spot, row: Int, lanes: Int) -> Int {
+  first_done = if spot.lane < lanes { row - 1 } else { row }
+  if spot.along > first_done {
+    depth_after_running(gutter, dams, spot)
+  } else if spot.along == first_done {
+    gutter.depth(spot) - outflow(gutter, dams, spot)
+  } else {
+    gutter.depth(spot)
   }
 }
