@@ -1,3 +1,4 @@
+import random
 import ./helpers { at, generated_street, street_with }
 import ./street { Ground, Kind }
 
@@ -153,4 +154,101 @@ test "wherever a dam is, it gains a pool and leaves less water below it" (
 test "no dam loses water down a drain that isn't there" (pool: Spot, has_leaves: Bool) {
   dam = Dam { pool, capacity: 36, has_leaves }
   expect after_damming(street_with([]), [dam], 2 * ticks_per_round).drained == 0
+}
+
+// A plain model of a tick, from the rules in NOTES.md. It shares no code or constants with `tick`.
+data PlainWater { rows: List<List<Int>>, arrived: Int, drained: Int, left_the_end: Int }
+
+fn PlainWater.of(gutter: Gutter) -> PlainWater {
+  PlainWater {
+    rows: List.filled_by(64, along => depths_at(gutter, along)),
+    arrived: gutter.arrived,
+    drained: gutter.drained,
+    left_the_end: gutter.left_the_end,
+  }
+}
+
+fn PlainWater.tick(edit self, street: Street, dams: [Dam]) {
+  var coming = street.runoff.map(units => Int(units))
+  @arrived += coming.sum()
+  for along, edit row in @rows {
+    var held: List<Int?> = [none, none, none, none]
+    for dam in reverse dams {
+      if dam.pool.along == along { held[dam.pool.lane] = dam.capacity }
+    }
+
+    going = List.filled_by(4, lane => (row[lane] - (held[lane] else 0)).clamp(0, 9))
+    for lane in 0..4 { row[lane] += coming[lane] - going[lane] }
+    coming = going
+
+    for lane in 0..3 {
+      drop = row[lane] - row[lane + 1]
+      if held[lane] is none and held[lane + 1] is none and drop.abs() >= 3 {
+        row[lane] -= drop.sign()
+        row[lane + 1] += drop.sign()
+      }
+    }
+
+    for lane in 0..4 {
+      ground = street.cells[4 * along + lane]
+      if ground is :drain {
+        gulp = min(row[lane] / 2, 2)
+        row[lane] -= gulp
+        @drained += gulp
+      } else if ground is :downspout {
+        gush = (9 - row[lane]).clamp(0, 3)
+        row[lane] += gush
+        @arrived += gush
+      } else if ground is :leaves and held[lane] is none {
+        third = row[lane] / 3
+        for side in lanes_beside(lane) {
+          turned = (9 - row[side]).clamp(0, third)
+          row[lane] -= turned
+          row[side] += turned
+        }
+      }
+    }
+
+    for dam in dams.filter(dam => dam.has_leaves and dam.pool.along == along) {
+      for side in lanes_beside(dam.pool.lane).filter(side => held[side] is none) {
+        drawn = (dam.capacity - row[dam.pool.lane]).clamp(0, row[side] / 2)
+        row[side] -= drawn
+        row[dam.pool.lane] += drawn
+      }
+    }
+  }
+
+  @left_the_end += coming.sum()
+}
+
+fn lanes_beside(lane: Int) -> List<Int> { [lane - 1, lane + 1].filter(side => 0 <= side < 4) }
+
+// Floods, dams and features are crowded into the rows at each end, so that they often meet.
+fn crowded_spot(edit rng: random.Rng) -> Spot {
+  at([0, 1, 2, 3, 61, 62, 63][rng.below(7)], rng.below(4))
+}
+
+test "a tick agrees with a plain model, in a crowd of floods, dams and features" (seed: Int) {
+  var rng = random.new(seed), street = generated_street(seed, Kind.all[rng.below(5)])
+  for edit units in street.runoff { units = rng.below(7) }
+  for _ in 0..10 {
+    street.cells[crowded_spot(edit rng).index()] = Ground.all[rng.below(4)]
+  }
+
+  var gutter = after_storm(street), dams = List<Dam>()
+  for _ in 0..6 { gutter.pour(crowded_spot(edit rng), rng.below(100)) }
+  for _ in 0..rng.below(5) {
+    dams.push(Dam {
+      pool: crowded_spot(edit rng),
+      capacity: [36, 60, 84][rng.below(3)],
+      has_leaves: rng.chance(0.5),
+    })
+  }
+
+  var model = PlainWater.of(gutter)
+  for _ in 0..30 {
+    tick(edit gutter, street, dams)
+    model.tick(street, dams)
+    expect PlainWater.of(gutter) == model
+  }
 }
