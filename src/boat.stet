@@ -60,6 +60,14 @@ pub fn Boat.has_surge(self, gutter: Gutter) -> Bool {
 
 // Pulp holds nothing back.
 pub fn Boat.dam(self, street: Street) -> Dam? {
+  claim (result is not none) == (@footing is :aground and @paper > 0)
+  claim if result is some(dam) {
+    dam.pool.along == @spot.along - 1
+      and dam.pool.lane == @spot.lane
+      and dam.capacity == (if @paper >= 4 { 84 } else if @paper >= 2 { 60 } else { 36 })
+      and dam.has_leaves == (street.ground(@spot) is :leaves)
+  }
+
   if @footing is not :aground or @condition() is :pulp { return none }
   Dam {
     pool: @behind(),

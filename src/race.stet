@@ -1,7 +1,7 @@
 // One race, as everyone on the pavement sees it. It holds nobody's cards.
 import ./boat { Boat }
 import ./cards { Card }
-import ./flow
+import ./flow { Dam }
 import ./gutter { Gutter }
 import ./sailing { Move }
 import ./street { Lane, Spot, Street }
@@ -165,7 +165,23 @@ fn Race.move_boat(edit self, seat: Seat, card: Card) -> Move {
   move
 }
 
+spec fn are_dams_of(boats: [Boat; seat_count], street: Street, dams: [Dam]) -> Bool {
+  (every boat in boats {
+    if boat.dam(street) is some(dam) { dams.has(dam) }
+  })
+    and every dam in dams {
+      any boat in boats { boat.dam(street) == dam }
+    }
+}
+
 fn Race.run_water(edit self) -> List<Gutter> {
+  claim flow.tick.calls.size == 12 and result.size == 12 and result[11] == @gutter
+
+  // Every stranded boat dams the water in every tick, and nothing else does.
+  claim before flow.tick(_, layout, dams) {
+    layout == old @street and are_dams_of(old @boats, layout, dams)
+  }
+
   dams = @boats.filter_map(boat => boat.dam(@street))
   var waters = List<Gutter>()
   for _ in 0..flow.ticks_per_round {

@@ -39,6 +39,12 @@ test "a dam starves the leader, and then carries its boat a long way" {
   expect alongs(race)[..2] == [24, 21] and race.boats[0].paper == 4
 }
 
+test "every stranded boat gets its pool, however many there are" {
+  var race = race_from([at(10, 0), at(10, 1), at(10, 2), at(10, 3)])
+  _ = race.play([:dam; 4])
+  expect race.boats.map(boat => Int(boat.pool(race.gutter))) == [39, 39, 39, 39]
+}
+
 test "boats finish in the order that they move, and the race ends with the third" {
   var race = race_from([at(61, 0), at(62, 1), at(58, 2), at(30, 3)])
   _ = race.play(all_straight)
