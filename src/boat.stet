@@ -35,7 +35,11 @@ pub fn Boat.is_racing(self) -> Bool { @footing is not :finished }
 
 pub fn Boat.condition(self) -> Condition { condition_of(@paper) }
 
-pub fn Boat.behind(self) -> Spot { Spot { along: @spot.along - 1, lane: @spot.lane } }
+pub fn Boat.behind(self) -> Spot {
+  claim result.along == @spot.along - 1 and result.lane == @spot.lane
+
+  Spot { along: @spot.along - 1, lane: @spot.lane }
+}
 
 // The water that this boat is holding back.
 pub fn Boat.pool(self, gutter: Gutter) -> Size {
@@ -50,11 +54,19 @@ pub fn Boat.reach(self, gutter: Gutter) -> Size {
   claim if @footing is :afloat { result <= gutter.depth(@spot) }
   claim if gutter.depth(@spot) > 0 { result > 0 }
 
+  // It gets all that the water under it is worth, and all that its pool is.
+  claim result >= min(gutter.depth(@spot), @condition().top_speed)
+  claim if @footing is :aground {
+    result >= min(gutter.depth(@behind()), @condition().capacity) / 6
+  }
+
   max(min(gutter.depth(@spot), @condition().top_speed), @pool(gutter) / units_per_cell)
 }
 
 // Whether letting go now would give more than sailing does.
 pub fn Boat.has_surge(self, gutter: Gutter) -> Bool {
+  claim result == (@reach(gutter) > Boat { ..self, footing: :afloat }.reach(gutter))
+
   @pool(gutter) / units_per_cell > min(gutter.depth(@spot), @condition().top_speed)
 }
 
@@ -62,8 +74,7 @@ pub fn Boat.has_surge(self, gutter: Gutter) -> Bool {
 pub fn Boat.dam(self, street: Street) -> Dam? {
   claim (result is not none) == (@footing is :aground and @paper > 0)
   claim if result is some(dam) {
-    dam.pool.along == @spot.along - 1
-      and dam.pool.lane == @spot.lane
+    dam.pool == @behind()
       and dam.capacity == (if @paper >= 4 { 84 } else if @paper >= 2 { 60 } else { 36 })
       and dam.has_leaves == (street.ground(@spot) is :leaves)
   }

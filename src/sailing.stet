@@ -2,7 +2,7 @@
 import ./boat { Boat, soaked }
 import ./cards { Card }
 import ./gutter { Gutter }
-import ./street { Lane, Spot, Street, finish }
+import ./street { Lane, Spot, Street, finish, lane_count }
 
 // How a move turned out.
 pub type Outcome =
@@ -59,12 +59,23 @@ fn travel(
   claim boat.spot.along <= result.0.along <= boat.spot.along + distance_for(boat, card, gutter)
   claim result.0 == boat.spot or not others.has(result.0)
   claim result.0.lane == boat.spot.lane or result.0.lane == boat.spot.lane + card.turn
+  claim is_where_it_stops(result.0, boat, card, street, gutter, others)
 
   lane = lane_for(boat, card, others)
   last = min(boat.spot.along + distance_for(boat, card, gutter), finish)
   clears_everything = card is :hop or boat.has_surge(gutter)
   var end = boat.spot
   for along in boat.spot.along + 1..=last {
+    invariant boat.spot.along <= end.along < along
+      and end.lane == if end.along == boat.spot.along { boat.spot.lane } else { lane }
+    invariant if clears_everything {
+      every cell in end.along + 1..along { has_boat(others, cell, lane) }
+    } else {
+      end.along == along - 1 and every cell in boat.spot.along + 1..min(along, last) {
+        is_open(street, gutter, others, cell, lane)
+      }
+    }
+
     spot = Spot { along, lane }
     is_flying = clears_everything and along < last
     if others.has(spot) {
@@ -93,8 +104,19 @@ pub fn sail(boat: Boat, card: Card, street: Street, gutter: Gutter, others: [Spo
   claim -1 <= result.after.spot.lane - boat.spot.lane <= 1
   claim result.after.is_racing() == (result.after.spot.along < finish)
 
-  // The Dam strands a boat, and being stranded is what costs paper, for as long as there's any.
+  // It goes all that way, unless the rules say that something stops it.
+  claim is_where_it_stops(result.after.spot, boat, card, street, gutter, others)
+
+  // A surge is never wasted. Only a boat where it would land can take anything off it.
+  spec landing = min(boat.spot.along + boat.reach(gutter), finish)
+  claim if boat.has_surge(gutter) and card is not :dam {
+    result.after.spot.along >= landing or any other in others { other.along == landing }
+  }
+
+  // The Dam or leaves strand a boat, and that's what costs paper, for as long as there's any.
   claim if card is :dam { result.after.footing is not :afloat }
+  claim (result.after.footing is :aground)
+    == (result.after.is_racing() and (card is :dam or street.ground(result.after.spot) is :leaves))
   claim if result.after.footing is :aground {
     result.after.paper < boat.paper or result.after.paper == boat.paper == 0
   } else {
@@ -130,4 +152,71 @@ pub fn sail(boat: Boat, card: Card, street: Street, gutter: Gutter, others: [Spo
   }
 
   Move { card, before: boat, after, outcome }
+}
+
+// The rest of this file defines the terms that the claims use. They work each rule out afresh, so
+// that a slip in the code above isn't shared.
+
+// Only one cell fits this.
+spec fn is_where_it_stops(
+  end: Spot,
+  boat: Boat,
+  card: Card,
+  street: Street,
+  gutter: Gutter,
+  others: [Spot],
+) -> Bool {
+  start = boat.spot.along
+  goal = min(start + cells_earned(boat, card, gutter), finish)
+  lane = lane_steered(boat.spot, card, others)
+  if end.along < start or end.along > goal { return false }
+  if end.along == start and end != boat.spot { return false }
+  if end.along > start and (end.lane != lane or others.has(end)) { return false }
+
+  // A Hop or a surge lands on the farthest cell that has no boat.
+  if card is :hop or boat.has_surge(gutter) {
+    return every along in end.along + 1..goal + 1 { has_boat(others, along, lane) }
+  }
+
+  // Anything else sails through open water, until it's behind a boat or has met a snag.
+  (every along in start + 1..end.along { is_open(street, gutter, others, along, lane) })
+    and (end.along == goal
+      or has_boat(others, end.along + 1, lane)
+      or (end.along > start and not is_open(street, gutter, others, end.along, lane)))
+}
+
+spec fn cells_earned(boat: Boat, card: Card, gutter: Gutter) -> Int {
+  reach = boat.reach(gutter)
+  match card {
+    :straight | :left | :right | :hop => reach
+    :puff => reach + 1
+    :dam => if boat.footing is :aground { 0 } else { (reach + 1) / 2 }
+  }
+}
+
+spec fn lane_steered(from: Spot, card: Card, others: [Spot]) -> Int {
+  wanted = if card is :left {
+    from.lane - 1
+  } else if card is :right {
+    from.lane + 1
+  } else {
+    from.lane
+  }
+
+  if 0 <= wanted < lane_count and not has_boat(others, from.along + 1, wanted) {
+    wanted
+  } else {
+    from.lane
+  }
+}
+
+spec fn has_boat(others: [Spot], along: Int, lane: Int) -> Bool {
+  any other in others { other.along == along and other.lane == lane }
+}
+
+spec fn is_open(street: Street, gutter: Gutter, others: [Spot], along: Int, lane: Int) -> Bool {
+  if not (0 <= along <= finish and 0 <= lane < lane_count) { return false }
+
+  spot = Spot { along, lane }
+  not others.has(spot) and street.ground(spot) is :bare | :downspout and gutter.depth(spot) > 0
 }

@@ -73,6 +73,17 @@ test "letting go rides the pool over whatever is in the way" {
   expect end_of(:dam, aground, pooled(48)) == (at(10, 1), :held)
 }
 
+test "a surge lands short of a boat, is stranded if it lands in leaves, and takes a puff" {
+  expect end_of(:straight, aground, pooled(48), others: [at(18, 1)]) == (at(17, 1), :surged)
+  expect end_of(:straight, aground, pooled(48), [(at(18, 1), :leaves)]) == (at(18, 1), :hit_leaves)
+  expect end_of(:puff, aground, pooled(48)) == (at(19, 1), :surged)
+}
+
+test "the Dam goes half of its reach, rounded up" {
+  alongs = List.filled_by(6, depth => Int(end_of(:dam, gutter: water(depth)).0.along))
+  expect alongs == [10, 11, 11, 12, 12, 13]
+}
+
 test "a round aground costs one paper, or two in leaves" {
   leafy = street_with([(at(10, 1), :leaves)])
   expect sail(afloat, :dam, street_with([]), water(4), []).after.paper == 5
