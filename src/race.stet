@@ -30,18 +30,6 @@ pub type Race {
   claim are_apart(@boats)
   claim @rounds_played <= max_rounds
 
-// No two boats that are still racing share a cell.
-spec fn are_apart(boats: [Boat; seat_count]) -> Bool {
-  every a in 0..seat_count {
-    every b in 0..seat_count {
-      a == b
-        or not boats[a].is_racing()
-        or not boats[b].is_racing()
-        or boats[a].spot != boats[b].spot
-    }
-  }
-}
-
 // Seat 0 starts in `first_lane`, and the others in the lanes that follow it.
 pub fn Race.new(take street: Street, first_lane: Lane = 0) -> Race {
   gutter = flow.after_storm(street)
@@ -65,9 +53,7 @@ pub fn Race.move_order(self) -> List<Seat> {
   }
 
   claim every later in 0..result.size {
-    every earlier in 0..later {
-      @boats[result[earlier]].spot.along >= @boats[result[later]].spot.along
-    }
+    every earlier in 0..later { is_ahead(@boats[result[earlier]], @boats[result[later]]) }
   }
 
   seats
@@ -95,10 +81,14 @@ pub fn Race.placings(self) -> List<Seat> {
 }
 
 // Where the boats are that could get in this one's way.
-pub fn Race.others(self, seat: Seat) -> List<Spot> {
-  seats
-    .filter(other => other != seat and @boats[other].is_racing())
-    .map(other => @boats[other].spot)
+fn others_of(boats: [Boat; seat_count], seat: Seat) -> List<Spot> {
+  claim every spot: Spot {
+    result.has(spot) == any other: Seat {
+      other != seat and boats[other].is_racing() and boats[other].spot == spot
+    }
+  }
+
+  seats.filter(other => other != seat and boats[other].is_racing()).map(other => boats[other].spot)
 }
 
 // Plays a round with everyone's card. A card is ignored if its boat has finished.
@@ -110,6 +100,25 @@ pub fn Race.play(edit self, cards: [Card; seat_count]) -> Round {
   // The boats move in `move_order`, each by its own card.
   claim result.turns.map(turn => turn.seat) == (old self).move_order()
   claim every turn in result.turns { turn.move.card == cards[turn.seat] }
+
+  // Each move is made from where the earlier ones left the boats, on the water as the round began.
+  claim every at, turn in result.turns {
+    is_move_from(after_turns(old @boats, result.turns[..at]), turn, @street, old @gutter)
+  }
+
+  // The moves are what happened to the boats, and nothing else did.
+  claim @boats == after_turns(old @boats, result.turns)
+  claim every turn in result.turns {
+    turn.move.before == (old @boats)[turn.seat] and turn.move.after == @boats[turn.seat]
+  }
+
+  // Then the water runs, once, against the boats as they now lie.
+  claim Race.run_water.calls.size == 1
+  claim every Race.run_water(race) returned waters {
+    race.boats == @boats and race.gutter == @gutter and waters == result.waters
+  }
+
+  claim @street == old @street
 
   claim every seat: Seat {
     is_fair_progress((old @boats)[seat], @boats[seat], cards[seat], old @gutter)
@@ -124,6 +133,17 @@ pub fn Race.play(edit self, cards: [Card; seat_count]) -> Round {
       } else {
         @boats[other] == (old @boats)[other]
       }
+    }
+
+    invariant turns.size == done and @boats == after_turns(old @boats, turns)
+    invariant every at, turn in turns {
+      turn.seat == order[at]
+        and turn.move.before == (old @boats)[turn.seat]
+        and turn.move.after == @boats[turn.seat]
+    }
+
+    invariant every at, turn in turns {
+      is_move_from(after_turns(old @boats, turns[..at]), turn, @street, @gutter)
     }
 
     turns.push(Turn { seat, move: @move_boat(seat, cards[seat]) })
@@ -146,32 +166,16 @@ pub fn Race.forecast(self, seat: Seat, card: Card) -> (Race, Move) {
   (imagined, turn.move)
 }
 
-// Over a whole round, a boat gains no more than its water and its card allow, and its paper never
-// gets stronger.
-spec fn is_fair_progress(before: Boat, after: Boat, card: Card, gutter: Gutter) -> Bool {
-  0
-      <= after.spot.along - before.spot.along
-      <= before.reach(gutter) + (if card is :puff { 1 } else { 0 })
-    and after.paper <= before.paper
-}
-
 fn Race.move_boat(edit self, seat: Seat, card: Card) -> Move {
   claim result.card == card and is_fair_progress((old @boats)[seat], @boats[seat], card, @gutter)
+  claim is_move_from(old @boats, Turn { seat, move: result }, @street, @gutter)
+  claim result.before == (old @boats)[seat] and result.after == @boats[seat]
   claim every other: Seat { other == seat or @boats[other] == (old @boats)[other] }
 
-  move = sailing.sail(@boats[seat], card, @street, @gutter, @others(seat))
+  move = sailing.sail(@boats[seat], card, @street, @gutter, others_of(@boats, seat))
   @boats[seat] = move.after
   if move.after.footing is :finished { @finishers.push(seat) }
   move
-}
-
-spec fn are_dams_of(boats: [Boat; seat_count], street: Street, dams: [Dam]) -> Bool {
-  (every boat in boats {
-    if boat.dam(street) is some(dam) { dams.has(dam) }
-  })
-    and every dam in dams {
-      any boat in boats { boat.dam(street) == dam }
-    }
 }
 
 fn Race.run_water(edit self) -> List<Gutter> {
@@ -190,4 +194,61 @@ fn Race.run_water(edit self) -> List<Gutter> {
   }
 
   waters
+}
+
+// The rest of this file defines the terms that the claims use.
+
+// No two boats that are still racing share a cell.
+spec fn are_apart(boats: [Boat; seat_count]) -> Bool {
+  every a in 0..seat_count {
+    every b in 0..seat_count {
+      a == b
+        or not boats[a].is_racing()
+        or not boats[b].is_racing()
+        or boats[a].spot != boats[b].spot
+    }
+  }
+}
+
+// Over a whole round, a boat gains no more than its water and its card allow, and its paper never
+// gets stronger.
+spec fn is_fair_progress(before: Boat, after: Boat, card: Card, gutter: Gutter) -> Bool {
+  0
+      <= after.spot.along - before.spot.along
+      <= before.reach(gutter) + (if card is :puff { 1 } else { 0 })
+    and after.paper <= before.paper
+}
+
+spec fn are_dams_of(boats: [Boat; seat_count], street: Street, dams: [Dam]) -> Bool {
+  (every boat in boats {
+    if boat.dam(street) is some(dam) { dams.has(dam) }
+  })
+    and every dam in dams {
+      any boat in boats { boat.dam(street) == dam }
+    }
+}
+
+// Farther downstream, or level and nearer the pavement.
+spec fn is_ahead(boat: Boat, other: Boat) -> Bool {
+  boat.spot.along > other.spot.along
+    or (boat.spot.along == other.spot.along and boat.spot.lane < other.spot.lane)
+}
+
+spec fn after_turns(boats: [Boat; seat_count], turns: [Turn]) -> [Boat; seat_count] {
+  last = turns.last() else return boats
+  var moved = after_turns(boats, turns[..turns.size - 1])
+  moved[last.seat] = last.move.after
+  moved
+}
+
+// Whether this turn's move is the one that its card makes, when the boats lie like this.
+spec fn is_move_from(
+  boats: [Boat; seat_count],
+  turn: Turn,
+  street: Street,
+  gutter: Gutter,
+) -> Bool {
+  boats[turn.seat].is_racing()
+    and turn.move
+      == sailing.sail(boats[turn.seat], turn.move.card, street, gutter, others_of(boats, turn.seat))
 }

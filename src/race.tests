@@ -26,6 +26,12 @@ test "a boat that has moved on makes room, and one that has dammed is in the way
   expect alongs(race) == [8, 9, 7, 8]
 }
 
+test "of two boats that steer for one lane, the first to move gets the better of it" {
+  var race = race_from([at(5, 2), at(5, 0), at(20, 3), at(30, 3)])
+  _ = race.play([:left, :right, :straight, :straight])
+  expect race.boats[1].spot == at(8, 1) and race.boats[0].spot == at(7, 1)
+}
+
 test "a dam starves the leader, and then carries its boat a long way" {
   var race = race_from([at(10, 1), at(16, 1), at(5, 3), at(2, 3)])
   _ = race.play([:dam, :straight, :straight, :straight])
