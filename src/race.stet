@@ -4,7 +4,7 @@ import ./cards { Card }
 import ./flow { Dam }
 import ./gutter { Gutter }
 import ./sailing { Move }
-import ./street { Lane, Spot, Street }
+import ./street { Lane, Spot, Street, finish }
 
 pub const seat_count = 4
 
@@ -30,8 +30,25 @@ pub type Race {
   claim are_apart(@boats)
   claim @rounds_played <= max_rounds
 
+  // The finishers are the boats that have reached the line, once each.
+  claim every seat: Seat {
+    @boats[seat].is_racing() == (@boats[seat].spot.along < finish)
+  }
+  claim every seat: Seat {
+    @finishers.count_of(seat) == if @boats[seat].is_racing() { 0 } else { 1 }
+  }
+  claim @finishers.size == seat_count - racing_count(@boats)
+
 // Seat 0 starts in `first_lane`, and the others in the lanes that follow it.
 pub fn Race.new(take street: Street, first_lane: Lane = 0) -> Race {
+  // Everyone starts level, in a new boat.
+  claim every seat: Seat {
+    result.boats[seat]
+      == Boat { spot: Spot { along: 1, lane: (first_lane + seat) % 4 }, paper: 6, footing: :afloat }
+  }
+
+  claim result.rounds_played == 0
+
   gutter = flow.after_storm(street)
   var boats = [Boat.at_start(first_lane); seat_count]
   for seat in 1..seat_count {
@@ -43,6 +60,8 @@ pub fn Race.new(take street: Street, first_lane: Lane = 0) -> Race {
 
 // There's no need to wait for the last boat, whose place is settled.
 pub fn Race.is_over(self) -> Bool {
+  claim result == (racing_count(@boats) <= 1 or @rounds_played >= 40)
+
   @finishers.size >= seat_count - 1 or @rounds_played == max_rounds
 }
 
@@ -65,11 +84,13 @@ pub fn Race.move_order(self) -> List<Seat> {
 pub fn Race.placings(self) -> List<Seat> {
   claim is_permutation(result, seats)
 
-  // Nobody is placed above a boat that crossed the line before them.
   claim every lower in 0..result.size {
     every higher in 0..lower {
-      if @finishers.find(result[lower]) is some(later) and later < seat_count {
-        @finishers.find(result[higher]) is some(sooner) and sooner <= later
+      // Nobody is placed above a boat that crossed the line before them.
+      if @finishers.find(result[lower]) is some(later) {
+        @finishers.find(result[higher]) is some(sooner) and sooner < later
+      } else {
+        is_ahead(@boats[result[higher]], @boats[result[lower]])
       }
     }
   }
@@ -112,6 +133,9 @@ pub fn Race.play(edit self, cards: [Card; seat_count]) -> Round {
     turn.move.before == (old @boats)[turn.seat] and turn.move.after == @boats[turn.seat]
   }
 
+  // Boats finish in the order that they move, behind those that already have.
+  claim @finishers == old @finishers + finishers_in(result.turns)
+
   // Then the water runs, once, against the boats as they now lie.
   claim Race.run_water.calls.size == 1
   claim every Race.run_water(race) returned waters {
@@ -135,6 +159,7 @@ pub fn Race.play(edit self, cards: [Card; seat_count]) -> Round {
       }
     }
 
+    invariant @finishers == old @finishers + finishers_in(turns)
     invariant turns.size == done and @boats == after_turns(old @boats, turns)
     invariant every at, turn in turns {
       turn.seat == order[at]
@@ -170,6 +195,7 @@ fn Race.move_boat(edit self, seat: Seat, card: Card) -> Move {
   claim result.card == card and is_fair_progress((old @boats)[seat], @boats[seat], card, @gutter)
   claim is_move_from(old @boats, Turn { seat, move: result }, @street, @gutter)
   claim result.before == (old @boats)[seat] and result.after == @boats[seat]
+  claim @finishers == old @finishers + finishers_in([Turn { seat, move: result }])
   claim every other: Seat { other == seat or @boats[other] == (old @boats)[other] }
 
   move = sailing.sail(@boats[seat], card, @street, @gutter, others_of(@boats, seat))
@@ -251,4 +277,10 @@ spec fn is_move_from(
   boats[turn.seat].is_racing()
     and turn.move
       == sailing.sail(boats[turn.seat], turn.move.card, street, gutter, others_of(boats, turn.seat))
+}
+
+spec fn racing_count(boats: [Boat; seat_count]) -> Int { boats.count(boat => boat.is_racing()) }
+
+spec fn finishers_in(turns: [Turn]) -> [Seat] {
+  turns.filter(turn => not turn.move.after.is_racing()).map(turn => turn.seat)
 }

@@ -59,6 +59,12 @@ test "boats finish in the order that they move, and the race ends with the third
   expect race.is_over() and race.placings() == [1, 0, 2, 3]
 }
 
+test "all four can finish in one round, and rank as they moved and not by their lanes" {
+  var race = race_from([at(60, 0), at(62, 3), at(61, 1), at(62, 2)])
+  _ = race.play(all_straight)
+  expect race.is_over() and race.finishers == [3, 1, 2, 0] and race.placings() == [3, 1, 2, 0]
+}
+
 test "if nobody will let go, the race ends at teatime with the boats as they lie" {
   var race = race_from([at(5, 0), at(20, 2), at(20, 1), at(9, 3)])
   while not race.is_over() { _ = race.play([:dam; 4]) }
