@@ -1,4 +1,5 @@
 import ./helpers { generated_street }
+import ./street { Kind }
 
 fn heat_for(seed: Int) -> Heat {
   var rng = random.new(seed)
@@ -18,6 +19,20 @@ test "the rivals play the same cards whatever I hold and whichever I pick" {
   }
 
   expect rounds > 5
+}
+
+test "on any street, a race goes the same way whatever else is in my hand" (seed: Int, kind: Kind) {
+  var rng = random.new(seed)
+  var heat = Heat.new(Race.new(generated_street(seed, kind)), edit rng)
+  while not heat.race.is_over() {
+    slot = rng.below(4)
+    var hand = Hand.deal(random.new(rng.next()))
+    while not hand.cards.has(heat.hand.cards[slot]) { _ = hand.play(0) }
+
+    other_slot = hand.cards.find(heat.hand.cards[slot]) else panic("the card has been drawn")
+    var other = Heat { ..heat, hand }
+    expect heat.play(slot) == other.play(other_slot)
+  }
 }
 
 test "the rivals choose afresh in each round" {
