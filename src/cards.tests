@@ -27,3 +27,16 @@ test "playing a card leaves the others where they were" (seed: Int) {
 test "hands are shuffled" {
   expect Hand.deal(random.new(1)).pile != Hand.deal(random.new(2)).pile
 }
+
+test "a deck is two Straights, three Lefts, three Rights, two Puffs and two Hops" {
+  expect Card.all.map(card => deck.count(each => each == card)) == [2, 3, 3, 2, 2, 0]
+}
+
+test "the discards are shuffled when the deck runs out" {
+  var hand = Hand.deal(random.new(1))
+  while not hand.pile.is_empty() { _ = hand.play(0) }
+  discarded = copy hand.discards
+  _ = hand.play(0)
+  refilled = hand.pile + [hand.cards[0]]
+  expect refilled != discarded and refilled != discarded.reversed()
+}

@@ -35,6 +35,35 @@ test "on any street, a race goes the same way whatever else is in my hand" (seed
   }
 }
 
+// The order that a hand's cards come in, twice through its deck.
+fn draws_of(take hand: Hand) -> List<Card> { List.filled_by(24, _ => hand.play(0)) }
+
+test "every seed gives each child a shuffle of their own, and each rival their own hunches" {
+  // Nobody puts a card down once a race is over, so these hands are just as they were dealt.
+  var race = Race.new(generated_street(0, :mixed))
+  while not race.is_over() { _ = race.play([:puff; 4]) }
+
+  var shuffles = Set<List<Card>>(), hunches = Set<u64>()
+  for seed in 0..10 {
+    var rng = random.new(seed)
+    var heat = Heat.new(race, edit rng)
+    shuffles.add(draws_of(heat.hand))
+    for edit opponent in heat.opponents {
+      shuffles.add(draws_of(opponent.hand))
+      hunches.add(opponent.hunches.next())
+    }
+  }
+
+  expect shuffles.size == 40 and hunches.size == 30
+}
+
+test "the card that I play is replaced" {
+  var heat = heat_for(1)
+  for card in draws_of(heat.hand)[..6] {
+    expect heat.play(0).turns.any(turn => turn.seat == player and turn.move.card == card)
+  }
+}
+
 test "the rivals choose afresh in each round" {
   var heat = heat_for(1), seen = Set<Card>()
   while not heat.race.is_over() {

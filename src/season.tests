@@ -38,3 +38,23 @@ test "the next street and hand don't depend on how the last race went" {
   other = season_after([[3, 2, 1, 0]]).next_heat()
   expect one.race.street == other.race.street and one.hand.cards == other.hand.cards
 }
+
+fn heats_of(seed: Int) -> List<Heat> {
+  List.filled_by(
+    5,
+    races_run => Season { seed, results: List.filled(races_run, Placings(seats)) }.next_heat(),
+  )
+}
+
+test "each race of each seed has its own layout, and its own shuffle of my deck" {
+  var layouts = Set<List<street.Ground>>(), shuffles = Set<List<cards.Card>>()
+  for seed in 0..4 {
+    for heat in heats_of(seed) {
+      var hand = copy heat.hand
+      layouts.add(copy heat.race.street.cells[..])
+      shuffles.add(List.filled_by(24, _ => hand.play(0)))
+    }
+  }
+
+  expect layouts.size == 20 and shuffles.size == 20
+}
