@@ -23,6 +23,13 @@ pub fn Season.is_over(self) -> Bool { @results.size == race_count }
 pub fn Season.next_heat(self) -> Heat {
   require not @is_over()
 
+  // Everyone starts one lane farther over in each race.
+  claim every seat: Seat {
+    result.race.boats[seat].spot.lane == (seat + @results.size) % 4
+  }
+
+  claim result.race.rounds_played == 0 and not result.race.is_over()
+
   number = @results.size
   var rng = random.stream(@seed, number)
   layout = street.generate(edit rng, Kind.all[number])
@@ -46,7 +53,17 @@ pub fn place_of(seat: Seat, placings: Placings) -> Seat {
 }
 
 pub fn Season.points(self, seat: Seat) -> Int {
+  claim result
+    == 6 * times_placed(@results, seat, 0)
+      + 4 * times_placed(@results, seat, 1)
+      + 2 * times_placed(@results, seat, 2)
+      + times_placed(@results, seat, 3)
+
   @results.sum(placings => points_for_place[place_of(seat, placings)])
+}
+
+spec fn times_placed(results: [Placings], seat: Seat, place: Seat) -> Int {
+  results.count(placings => placings[place] == seat)
 }
 
 // Everyone from the most points to the fewest. The latest race settles a tie.
@@ -54,6 +71,15 @@ pub fn Season.standings(self) -> List<Seat> {
   claim is_permutation(result, seats)
   claim every lower in 0..result.size {
     every higher in 0..lower { @points(result[higher]) >= @points(result[lower]) }
+  }
+
+  claim if @results.last() is some(latest) {
+    every lower in 0..result.size {
+      every higher in 0..lower {
+        @points(result[higher]) > @points(result[lower])
+          or place_of(result[higher], latest) < place_of(result[lower], latest)
+      }
+    }
   }
 
   latest = @results.last() else seats

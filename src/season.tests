@@ -58,3 +58,11 @@ test "each race of each seed has its own layout, and its own shuffle of my deck"
 
   expect layouts.size == 20 and shuffles.size == 20
 }
+
+test "I start one lane farther over in each race, and each is on its own kind of street" {
+  heats = heats_of(1)
+  expect heats.map(heat => Int(heat.race.boats[0].spot.lane)) == [0, 1, 2, 3, 0]
+  for number, suffix in ["Close", "Grove", "Market", "Hill", "Parade"] {
+    expect heats[number].race.street.name.ends_with(suffix)
+  }
+}
