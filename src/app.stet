@@ -17,6 +17,11 @@ pub type App {
   pub shows_rules: Bool = false,
   pub is_confirming_quit: Bool = false,
 }
+  // The standings include the race that has just been run, and a full season has no more races.
+  claim match @stage {
+    :racing => not @season.is_over()
+    :standings => @heat.race.is_over() and @season.results.last() == @heat.race.placings()
+  }
 
 pub fn App.new(seed: Int) -> App {
   season = Season.new(seed)
@@ -31,6 +36,16 @@ pub fn App.has_progress(self) -> Bool {
 // Goes from a race that's over to the standings, and from there to the next race or a new season.
 pub fn App.go_on(edit self) {
   require @heat.race.is_over()
+
+  // Each race is recorded once, and the results are kept until the season is over.
+  claim @stage != old @stage
+  claim match old @stage {
+    :racing => @season.results == old @season.results + [(old @heat.race).placings()]
+    :standings if (old @season).is_over() => @season.results.is_empty()
+    :standings => @season == old @season
+  }
+
+  claim if @stage is :racing { @heat.race.rounds_played == 0 }
 
   match @stage {
     :racing => {

@@ -63,6 +63,14 @@ pub fn Heat.play(edit self, slot: Slot) -> Round {
 
   claim result.turns.map(turn => turn.seat) == (old @race).move_order()
 
+  // It plays one round of the race, and changes the race in no other way.
+  claim (@race, result) == (old @race).after([
+    (old @hand.cards)[slot],
+    (old @opponents)[0].face_down,
+    (old @opponents)[1].face_down,
+    (old @opponents)[2].face_down,
+  ])
+
   // The player gets the card that they picked, and each rival plays the one that was already down.
   claim every turn in result.turns {
     turn.move.card

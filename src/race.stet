@@ -179,14 +179,23 @@ pub fn Race.play(edit self, cards: [Card; seat_count]) -> Round {
   Round { turns, waters }
 }
 
+// Returns the race as it would be after these cards, and the round that they'd make.
+pub fn Race.after(self, cards: [Card; seat_count]) -> (Race, Round) {
+  require not @is_over()
+
+  var imagined = copy self
+  round = imagined.play(cards)
+  (imagined, round)
+}
+
 // Returns the race a round from now, and this seat's move, if it plays this card and everyone else
 // goes straight. Nobody knows better than that until the cards are shown.
 pub fn Race.forecast(self, seat: Seat, card: Card) -> (Race, Move) {
   require not @is_over() and @boats[seat].is_racing()
 
-  var imagined = copy self, cards = [Card.straight; seat_count]
+  var cards = [Card.straight; seat_count]
   cards[seat] = card
-  round = imagined.play(cards)
+  (imagined, round) = @after(cards)
   turn = round.turns.first_where(turn => turn.seat == seat) else panic("a racing boat has a turn")
   (imagined, turn.move)
 }
