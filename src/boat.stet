@@ -43,6 +43,8 @@ pub fn Boat.behind(self) -> Spot {
 
 // The water that this boat is holding back.
 pub fn Boat.pool(self, gutter: Gutter) -> Size {
+  claim result <= @condition().capacity
+
   if @footing is :aground { min(gutter.depth(@behind()), @condition().capacity) } else { 0 }
 }
 
@@ -53,6 +55,10 @@ pub fn Boat.reach(self, gutter: Gutter) -> Size {
   claim result <= gutter.depth(@spot) or result * 6 <= gutter.depth(@behind())
   claim if @footing is :afloat { result <= gutter.depth(@spot) }
   claim if gutter.depth(@spot) > 0 { result > 0 }
+
+  // It gets no more than its paper can stand.
+  claim result <= @condition().top_speed
+    or (@footing is :aground and result * 6 <= @condition().capacity)
 
   // It gets all that the water under it is worth, and all that its pool is.
   claim result >= min(gutter.depth(@spot), @condition().top_speed)

@@ -123,6 +123,19 @@ pub fn sail(boat: Boat, card: Card, street: Street, gutter: Gutter, others: [Spo
     result.after.paper == boat.paper
   }
 
+  // It costs one unit, or two in leaves, and never more.
+  claim if result.after.footing is :aground {
+    boat.paper - result.after.paper
+      == min(boat.paper, if street.ground(result.after.spot) is :leaves { 2 } else { 1 })
+  }
+
+  // The outcome that's shown is true to the move.
+  claim (result.outcome is :finished) == not result.after.is_racing()
+  claim (result.outcome is :held)
+    == (boat.footing is :aground and result.after.footing is :aground and result.distance() == 0)
+  claim (result.outcome is :surged)
+    == (boat.has_surge(gutter) and result.after.footing is :afloat and result.distance() > 0)
+
   (spot, snag) = travel(boat, card, street, gutter, others)
   if spot.along == finish {
     after = Boat { spot, paper: boat.paper, footing: :finished }
