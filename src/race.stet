@@ -48,6 +48,7 @@ pub fn Race.new(take street: Street, first_lane: Lane = 0) -> Race {
   }
 
   claim result.rounds_played == 0
+  claim result.street == old street and result.gutter == flow.after_storm(old street)
 
   gutter = flow.after_storm(street)
   var boats = [Boat.at_start(first_lane); seat_count]
@@ -138,6 +139,7 @@ pub fn Race.play(edit self, cards: [Card; seat_count]) -> Round {
 
   // Then the water runs, once, against the boats as they now lie.
   claim Race.run_water.calls.size == 1
+  claim before Race.run_water(race) { race.gutter == old @gutter }
   claim every Race.run_water(race) returned waters {
     race.boats == @boats and race.gutter == @gutter and waters == result.waters
   }
@@ -193,6 +195,10 @@ pub fn Race.after(self, cards: [Card; seat_count]) -> (Race, Round) {
 pub fn Race.forecast(self, seat: Seat, card: Card) -> (Race, Move) {
   require not @is_over() and @boats[seat].is_racing()
 
+  claim result.1.card == card
+    and result.1.before == @boats[seat]
+    and result.1.after == result.0.boats[seat]
+
   var cards = [Card.straight; seat_count]
   cards[seat] = card
   (imagined, round) = @after(cards)
@@ -215,6 +221,17 @@ fn Race.move_boat(edit self, seat: Seat, card: Card) -> Move {
 
 fn Race.run_water(edit self) -> List<Gutter> {
   claim flow.tick.calls.size == 12 and result.size == 12 and result[11] == @gutter
+
+  // Each tick takes up the water where the last one left it, so none is swapped in or out unseen.
+  claim before flow.tick(water, _, _) {
+    if flow.tick called {
+      last flow.tick(left, _, _) returned _ and water == left
+    } else {
+      water == old @gutter
+    }
+  }
+
+  claim last flow.tick(left, _, _) returned _ and left == @gutter
 
   // Every stranded boat dams the water in every tick, and nothing else does.
   claim before flow.tick(_, layout, dams) {

@@ -101,3 +101,23 @@ test "whatever is played, the water adds up and boats keep to it" (
     }
   }
 }
+
+test "a round shows the water after each of its twelve ticks" {
+  var race = Race.new(street_with([]))
+  waters = race.play([:dam, :straight, :straight, :straight]).waters
+  expect waters.map(water => Int(water.depth(at(2, 0)))) == List.filled_by(12, tick => 6 + 3 * tick)
+}
+
+test "a forecast is what happens if everyone else goes straight" (
+  seed: Int,
+  kind: Kind,
+  seat: Seat,
+  card: Card,
+) {
+  var race = Race.new(generated_street(seed, kind)), cards = all_straight
+  cards[seat] = card
+  while not race.is_over() and race.boats[seat].is_racing() {
+    (expected, move) = race.forecast(seat, card)
+    expect race.play(cards).turns.has(Turn { seat, move }) and race == expected
+  }
+}
