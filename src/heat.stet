@@ -36,6 +36,8 @@ fn Opponent.commit(edit self, race: Race) {
 }
 
 fn commit_all(edit opponents: [Opponent; 3], race: Race) {
+  claim Opponent.commit.calls.size == 3
+
   for edit opponent in opponents { opponent.commit(race) }
 }
 
@@ -44,6 +46,9 @@ pub type Heat { pub readonly race: Race, pub readonly hand: Hand, opponents: [Op
   claim every at, opponent in @opponents { opponent.seat == at + 1 }
 
 pub fn Heat.new(take race: Race, edit rng: Rng) -> Heat {
+  // The player's hand takes one number from the generator, and has no other effect on it.
+  claim identical(result, dealt(old race, old rng))
+
   hand = Hand.deal(random.new(rng.next()))
   Heat.with_hand(race, hand, edit rng)
 }
@@ -71,6 +76,9 @@ pub fn Heat.play(edit self, slot: Slot) -> Round {
     (old @opponents)[2].face_down,
   ])
 
+  // Then the rivals put their next cards down, knowing only their own hands and the race.
+  claim identical(@opponents, committed(old @opponents, @race))
+
   // The player gets the card that they picked, and each rival plays the one that was already down.
   claim every turn in result.turns {
     turn.move.card
@@ -86,6 +94,18 @@ pub fn Heat.play(edit self, slot: Slot) -> Round {
     @race.play([mine, @opponents[0].face_down, @opponents[1].face_down, @opponents[2].face_down])
   commit_all(edit @opponents, @race)
   round
+}
+
+// The next two functions are for the claims, which can't make calls that edit their arguments.
+fn dealt(race: Race, rng: Rng) -> Heat {
+  var rest = copy rng
+  hand = Hand.deal(random.new(rest.next()))
+  Heat.with_hand(race, hand, edit rest)
+}
+
+fn committed(take opponents: [Opponent; 3], race: Race) -> [Opponent; 3] {
+  commit_all(edit opponents, race)
+  opponents
 }
 
 // Nothing calls the next two functions. Each runs the game twice, with two different hands for the

@@ -64,6 +64,22 @@ test "the card that I play is replaced" {
   }
 }
 
+test "in every round, each rival plays its own choice from its own hand" (seed: Int) {
+  var heat = heat_for(seed), rng = random.new(seed)
+  _ = rng.next()  // This one shuffles the player's deck.
+  var secrets = List.filled_by(3, _ => (Hand.deal(random.new(rng.next())), random.new(rng.next())))
+  while not heat.race.is_over() {
+    var expected = List<(Seat, Card)>()
+    for seat in heat.race.move_order().filter(seat => seat != player) {
+      edit own = secrets[seat - 1]
+      slot = [Rival.mina, :otto, :priya][seat - 1].choose(heat.race, seat, own.0.cards, edit own.1)
+      expected.push((seat, own.0.play(slot)))
+    }
+
+    expect rivals_cards(heat.play(0)) == expected
+  }
+}
+
 test "the rivals choose afresh in each round" {
   var heat = heat_for(1), seen = Set<Card>()
   while not heat.race.is_over() {
