@@ -57,3 +57,25 @@ test "a rival steers round a drain" {
   rival = each(Rival.all)
   expect rival.choose(race, 1, [:straight, :straight, :right, :straight], edit rng) == 2
 }
+
+test "only a hunch settles a choice between equal cards" {
+  race = Race.new(street_with([]))
+  var rng = random.new(1)
+  rival = each(Rival.all)
+  expect Set.of(List.filled_by(40, _ => rival.choose(race, 1, [:straight; 4], edit rng))).size == 4
+}
+
+test "a spiteful rival is worse off when another boat gains, and Otto doesn't mind" {
+  start = Race.new(street_with([]))
+  (level, _) = start.after([:straight; 4])
+  (behind, _) = start.after([:puff, :straight, :straight, :straight])
+  expect Rival.priya.score(behind, 2) < Rival.priya.score(level, 2)
+  expect Rival.otto.score(behind, 2) == Rival.otto.score(level, 2)
+}
+
+test "a rival would rather finish sooner" {
+  var race = Race.new(street_with([]))
+  while not race.is_over() { _ = race.play([:straight; 4]) }
+  scores = race.placings().map(seat => Rival.mina.score(race, seat))
+  expect scores[0] > scores[1] > scores[2] > scores[3]
+}

@@ -47,3 +47,26 @@ test "a lane at the edge has one neighbor" {
   expect Spot { along: 5, lane: 0 }.neighbors() == [Spot { along: 5, lane: 1 }]
   expect Spot { along: 5, lane: 2 }.neighbors().map(spot => spot.lane) == [1, 3]
 }
+
+test "at most three drains wait for a downspout, and each downspout waits for two" (
+  seed: Int,
+  kind: Kind,
+) {
+  var unfed = 0
+  for ground in street_for(seed, kind).cells {
+    if ground is :drain { unfed += 1 }
+    if ground is :downspout { unfed -= 2 }
+    expect 0 <= unfed <= 3
+  }
+}
+
+test "no lane is spared leaves or drains, and both edges get downspouts" {
+  var seen = Set<(Int, Ground)>()
+  for seed in 0..20 {
+    for index, ground in street_for(seed, :mixed).cells { seen.add((index % 4, ground)) }
+  }
+
+  lane = each(0..4)
+  expect seen.has((lane, :leaves)) and seen.has((lane, :drain))
+  expect seen.has((lane, :downspout)) == (lane == 0 or lane == 3)
+}
