@@ -1,6 +1,6 @@
 // The state of the interface, and what the player can do to it. This knows nothing of the terminal.
 import ./cards { Slot, hand_size }
-import ./heat { Heat }
+import ./heat { Heat, player }
 import ./playback { Playback }
 import ./race { Turn }
 import ./season { Season }
@@ -62,6 +62,12 @@ pub fn App.move_selection(edit self, by: Int) { @selected = (@selected + by).flo
 
 pub fn App.play(edit self, slot: Slot) {
   require not @heat.race.is_over()
+
+  // The player's boat is steered by the card that they picked.
+  claim @last_turns.map(turn => turn.seat) == (old @heat.race).move_order()
+  claim every turn in @last_turns {
+    if turn.seat == player { turn.move.card == (old @heat.hand.cards)[slot] }
+  }
 
   before = copy @heat.race
   round = @heat.play(slot)

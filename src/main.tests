@@ -19,6 +19,15 @@ test "q quits, and the terminal is put back" {
   expect Stdout.out.contains("runs aground")
 }
 
+test "the seed chooses the street" {
+  run_as_written()
+  seed = each(1, 2, 3)
+  Env.arguments = ["--seed", "{seed}"]
+  Stdin.after(1s, "\r")
+  Stdin.after(2s, "q")
+  expect main() == 0 and Stdout.out.contains(App.new(seed).heat.race.street.name)
+}
+
 test "a seed that isn't a number is refused" {
   Env.arguments = ["--seed", "boat"]
   expect main() == 2 and Stdout.out.is_empty()

@@ -37,3 +37,10 @@ test "a playback runs from the race as it was to the race as it is" (
     expect beats[0].0 == Scene.of(before) and beats.last()?.0 == Scene.of(race)
   }
 }
+
+test "the water is shown a tick at a time" {
+  before = Race.new(street_with([]))
+  (_, round) = before.after([:dam; 4])
+  beats = all_beats(Playback.new(before, round))
+  expect beats.last_items(12).map(((scene, _)) => scene.gutter) == round.waters
+}

@@ -1,4 +1,6 @@
 import ./cards
+import ./helpers { street_with }
+import ./race { Race }
 
 // A season in which the player dams for ever, and so comes last.
 fn lost_season(races: Int) -> Season {
@@ -37,4 +39,21 @@ test "after one race, its winner leads by two" {
 
 test "after the last race, the season has a winner" {
   expect summary(lost_season(5)).contains("wins the season")
+}
+
+// A race on a bare street, in which this child puffs ahead and the rest finish from the pavement
+// out.
+fn race_won_by(winner: Seat) -> Race {
+  var race = Race.new(street_with([])), played = [cards.Card.straight; 4]
+  played[winner] = :puff
+  while not race.is_over() { _ = race.play(played) }
+  race
+}
+
+test "each race has its own column, and a tie is said to rest on the last race" {
+  var season = Season.new(7)
+  for winner in [1, 0] { season.record(race_won_by(winner)) }
+  lines = words_shown(season)
+  expect lines[3] == "You lead the season on this last race."
+  expect lines[6] == "1 You 2nd 1st 10 █████" and lines[8] == "2 Mina 1st 2nd 10 █████"
 }

@@ -1,5 +1,6 @@
 // A Session runs the view with no terminal.
 import random
+import ./helpers
 import ./rivals
 
 const left = "\x1b[D"
@@ -48,6 +49,7 @@ test "a number plays that card" {
   card = me.app.heat.hand.cards[slot]
   _ = me.press("{slot + 1}")
   expect me.my_last_card() == card and me.app.heat.race.rounds_played == 1
+  expect me.press("\r").contains("┏━ {slot + 1} ")
 }
 
 test "the arrows look at a card without playing it, and Enter or Space plays it" {
@@ -56,6 +58,13 @@ test "the arrows look at a card without playing it, and Enter or Space plays it"
   expect me.app.heat.race.rounds_played == 0
   _ = me.press(each("\r", " "))
   expect me.my_last_card() == :dam
+}
+
+test "the course on the water is the marked card's" {
+  var me = Player()
+  landing = me.look().lines().first_where(line => line.contains("[ ]"))
+  dam_landing = me.press(left).lines().first_where(line => line.contains("[ ]"))
+  expect landing is not none and dam_landing is not none and dam_landing != landing
 }
 
 test "the cards are shown, then the moves, and then it's my turn again" {
@@ -82,10 +91,19 @@ test "five races make a season, and then a new one begins" {
   var me = Player()
   for number in 1..=5 {
     expect me.look().contains("race {number} of 5 · round 1")
-    expect me.finish_race().contains("see the standings")
+    banner = me.finish_race()
+    expect banner.contains("see the standings")
 
     placings = me.app.heat.race.placings()
     place = placings.find(player) else panic("I have no place")
+    expect banner.contains(
+      if me.app.heat.race.finishers.has(player) {
+        "You cross the line {ordinal(place)}!"
+      } else {
+        "The others are home, and you come 4th."
+      }
+    )
+
     table_shown = me.press("\r")
     expect me.app.season.results.size == number and me.app.season.results.last() == placings
     expect table_shown.contains("You came {ordinal(place)} on {me.app.heat.race.street.name}")
@@ -135,6 +153,27 @@ test "q asks before it throws a season away" {
   expect me.app.heat.race.rounds_played == 1
   _ = me.press("qy")
   expect me.session.has_quit()
+}
+
+test "q asks at the start of a later race, and not once the season is over" {
+  var me = Player()
+  for number in 1..=5 {
+    if number > 1 { expect me.press("\rq").contains("won't be saved") }
+    _ = me.press("n")
+    _ = me.finish_race()
+    _ = me.press("\r")
+  }
+
+  expect not me.session.has_quit()
+  _ = me.press("q")
+  expect me.session.has_quit()
+}
+
+test "at teatime, the banner says where my boat lies" {
+  var race = Race.new(helpers.street_with([]))
+  _ = race.play([:dam, :puff, :dam, :dam])
+  while not race.is_over() { _ = race.play([:dam; 4]) }
+  expect result_of(race) == "Teatime! Your boat lies 2nd."
 }
 
 type Choices = List<u8> where it.size <= 150
