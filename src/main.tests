@@ -28,6 +28,15 @@ test "the seed chooses the street" {
   expect main() == 0 and Stdout.out.contains(App.new(seed).heat.race.street.name)
 }
 
+test "without a seed, it draws a fresh one" {
+  run_as_written()
+  Env.arguments = []
+  Random.below.answer_next(2)
+  Stdin.after(1s, "\r")
+  Stdin.after(2s, "q")
+  expect main() == 0 and Stdout.out.contains(App.new(2).heat.race.street.name)
+}
+
 test "a seed that isn't a number is refused" {
   Env.arguments = ["--seed", "boat"]
   expect main() == 2 and Stdout.out.is_empty()
