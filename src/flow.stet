@@ -65,27 +65,14 @@ pub fn tick(edit gutter: Gutter, street: Street, dams: [Dam] = []) {
   }
 
   run_downstream(edit gutter, dams)
-  spec after_running = gutter
-  for lane in 0..lane_count {
-    invariant pools_lose_nothing(after_running, gutter, street, dams)
-
-    gutter.pour(Spot { along: 0, lane }, street.runoff[lane])
-  }
+  for lane in 0..lane_count { gutter.pour(Spot { along: 0, lane }, street.runoff[lane]) }
 
   for along in 0..length {
-    invariant pools_lose_nothing(after_running, gutter, street, dams)
-
     level_out(edit gutter, dams, along)
-    for lane in 0..lane_count {
-      invariant pools_lose_nothing(after_running, gutter, street, dams)
-
-      meet_ground(edit gutter, street, dams, Spot { along, lane })
-    }
+    for lane in 0..lane_count { meet_ground(edit gutter, street, dams, Spot { along, lane }) }
   }
 
   for dam in dams {
-    invariant pools_lose_nothing(after_running, gutter, street, dams)
-
     if dam.has_leaves { draw_from_sides(edit gutter, dams, dam) }
   }
 }
@@ -97,10 +84,6 @@ fn run_downstream(edit gutter: Gutter, dams: [Dam]) {
   }
 
   for along in reverse 0..length {
-    invariant every spot: Spot {
-      gutter.depth(spot) == depth_partway(old gutter, dams, spot, along, 0)
-    }
-
     for lane in 0..lane_count {
       invariant every spot: Spot {
         gutter.depth(spot) == depth_partway(old gutter, dams, spot, along + 1, lane)

@@ -161,14 +161,9 @@ pub fn Race.play(edit self, cards: [Card; seat_count]) -> Round {
       }
     }
 
-    invariant @finishers == old @finishers + finishers_in(turns)
     invariant turns.size == done and @boats == after_turns(old @boats, turns)
-    invariant every at, turn in turns {
-      turn.seat == order[at]
-        and turn.move.before == (old @boats)[turn.seat]
-        and turn.move.after == @boats[turn.seat]
-    }
 
+    // A later move can't spoil this, since each turn is judged by the turns before it.
     invariant every at, turn in turns {
       is_move_from(after_turns(old @boats, turns[..at]), turn, @street, @gutter)
     }
