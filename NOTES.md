@@ -6,6 +6,9 @@
 - **Who moves first when boats are level?** Here it's the one nearest the pavement.
 - **What happens when the paper gives out?** Here the boat stays in the race, slow and holding no
   water, so that nobody has to sit and watch.
+- **Should a dam that can't pay still cost paper?** Rule 5 has exceptions. A dam that soaks a boat's
+  last paper holds nothing, and one whose pool is over a drain may never build a surge. Here both
+  still cost paper, and the card's forecast shows the reach that it would leave.
 - **Should a season outlast the program?** The spec doesn't mention saving, so nothing is saved.
 
 ## Rules that must always hold
@@ -41,6 +44,8 @@ The game's page of rules (src/rules.stet) has the main numbers. These are the re
 - A new boat has 6 paper. It's crisp down to 4, damp down to 2, soggy at 1 and pulp at 0.
 
 **Races and seasons**
+- At most three drains come before a downspout makes up for them, and a downspout makes up for two.
+  Downspouts are only in the edge lanes.
 - Boats finish in the order that they move. A race ends after the round in which the third finishes,
   or after 40 rounds, and the boats that are left rank as they lie.
 - Everyone starts one lane farther over in each race.

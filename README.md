@@ -21,24 +21,56 @@ on a page of rules.
 | q | Quits |
 
 ## What's proved
+**Water**
 - The water that has run in always equals what's in the gutter, plus what has drained, plus what has
-  left the end. That it runs in and drains only at the right places is only tested.
-- In each round, every rival plays the card that it had already put down, whichever card you pick.
-- Every boat that's still racing gets one turn in a round, in order from farthest downstream.
-- In a round, a boat never goes backward, and gains no more than its reach, plus one cell for a Puff.
-  Its reach is never more than the depth under it, or, if it's aground, a cell for each six units
-  behind it. No two racing boats end a move in the same cell.
-- A move that leaves a boat aground costs paper, if it has any, and no other move does. Paper never
-  gets stronger in a race, and weaker paper never has a higher top speed or holds more.
-- No race lasts more than 40 rounds. Its placings list each child once, a better place is worth more
-  points, and the standings run from the most points to the fewest.
+  left the end.
+- It comes in only at the top or from a downspout, and goes out only down a drain or from the last
+  cell of a lane. In between, it moves only to the next cell downstream or sideways.
+- After the boats have moved in a round, the water runs for 12 ticks, and nothing else changes it.
+
+**Dams**
+- In each of those ticks, every stranded boat with paper left is a dam, and nothing else is.
+- No water gets past a dam until its pool is full. Up to then, the pool keeps all that runs down
+  into it, unless it's over a drain. A leaf dam draws no more from the sides than it has room for.
+- The Dam or leaves strand a boat that hasn't finished, and nothing else does. A move that leaves a
+  boat aground costs one paper, or two in leaves, while it has any, and no other move costs any.
+- Paper never gets stronger in a race, and weaker paper never has a higher top speed or holds more.
+
+**Rivals**
+- In each round, you play the card that you picked, and every rival plays the one that it had
+  already put down, from its own hand.
+- Their choices don't depend on your hand. Whatever you're dealt, their first cards are the same.
+  And two different hands that play the same card leave the race, and the rivals' next cards, the
+  same. They do see the race, which the cards that you've played have changed.
+
+**Boats**
+- Every boat that's still racing gets one turn in a round, in order from farthest downstream, and
+  from the pavement outward if they're level. Each move is made from where the earlier ones left the
+  boats, and is what happens to that boat.
+- A boat's reach is the depth under it, up to its top speed. If it's aground, it's a cell for each
+  six units in its pool when that's more.
+- A boat goes exactly as far as its reach and its card take it, unless a boat, leaves, a drain, a
+  dry cell or the line stops it. A Hop or a surge lands on the farthest cell in its range that has
+  no boat. No boat goes backward, and no two racing boats end a move in the same cell.
+
+**Races and seasons**
+- A race is over once three boats have finished or 40 rounds have been played, and not before.
+- The finishers are the boats that have reached the line, once each, in the order that they moved.
+  The placings list each child once: the finishers in that order, and then the rest as they lie.
+- Everyone starts level in a new boat, and one lane farther over in each race.
+- Going on from a race records it once. Its places score 6, 4, 2 and 1, and the standings run from
+  the most points to the fewest, with the latest race settling a tie.
+
+The proofs are about calls that return, so they don't rule out a panic. Indexes, arithmetic and
+`require` lines that aren't proved safe are checked at run time. The proofs stop short of the keys
+and the screen.
 
 ## What's only tested
-- That a rival's choice doesn't depend on your hand. The code that chooses is never given it.
-- How the water flows, and so that a dam starves the boats ahead and fills its pool.
-- Exactly how far each card takes a boat, the order at the finish line, ties, and the adding up of
-  points.
-- The streets, the decks, the rivals' skill, and everything on the screen. A script plays a whole
-  season in the built program.
-
-Indexes and arithmetic that aren't proved safe are checked at run time.
+- That all of the runoff arrives, and exactly how much a drain, a downspout, leaves or a spill
+  between lanes moves. A tick is compared with a plain model.
+- That a dam leaves less water in all for the boats ahead, and how big a surge it builds.
+- The top speed for each state of paper.
+- What's in a deck, and that each child gets a shuffle of their own in each race. One seed makes all
+  the shuffles, so it's the random generator that keeps one from giving away another.
+- That each rival chooses in its own way, and how well. The streets, and the cards' forecasts.
+- The keys, and everything on the screen. A script plays a whole season in the built program.
