@@ -38,7 +38,7 @@ on a page of rules.
 
 **Rivals**
 - In each round, you play the card that you picked, and every rival plays the one that it had
-  already put down, from its own hand.
+  already put down.
 - Their choices don't depend on your hand. Whatever you're dealt, their first cards are the same.
   And two different hands that play the same card leave the race, and the rivals' next cards, the
   same. They do see the race, which the cards that you've played have changed.
@@ -72,5 +72,6 @@ and the screen.
 - The top speed for each state of paper.
 - What's in a deck, and that each child gets a shuffle of their own in each race. One seed makes all
   the shuffles, so it's the random generator that keeps one from giving away another.
-- That each rival chooses in its own way, and how well. The streets, and the cards' forecasts.
+- That each rival chooses afresh in each round, from its own hand and in its own way, and how well.
+- The streets, and the cards' forecasts.
 - The keys, and everything on the screen. A script plays a whole season in the built program.

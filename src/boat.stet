@@ -56,9 +56,9 @@ pub fn Boat.reach(self, gutter: Gutter) -> Size {
   claim if @footing is :afloat { result <= gutter.depth(@spot) }
   claim if gutter.depth(@spot) > 0 { result > 0 }
 
-  // It gets no more than its paper can stand.
-  claim result <= @condition().top_speed
-    or (@footing is :aground and result * 6 <= @condition().capacity)
+  // It gets no more than its paper can stand, whether it sails or surges.
+  claim result <= min(gutter.depth(@spot), @condition().top_speed)
+    or (@footing is :aground and result * 6 <= min(gutter.depth(@behind()), @condition().capacity))
 
   // It gets all that the water under it is worth, and all that its pool is.
   claim result >= min(gutter.depth(@spot), @condition().top_speed)

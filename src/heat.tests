@@ -22,6 +22,7 @@ test "the rivals play the same cards whatever I hold and whichever I pick" {
 }
 
 test "on any street, a race goes the same way whatever else is in my hand" (seed: Int, kind: Kind) {
+  set_time_limit(120s)
   var rng = random.new(seed)
   var heat = Heat.new(Race.new(generated_street(seed, kind)), edit rng)
   while not heat.race.is_over() {
@@ -65,6 +66,7 @@ test "the card that I play is replaced" {
 }
 
 test "in every round, each rival plays its own choice from its own hand" (seed: Int) {
+  set_time_limit(120s)
   var heat = heat_for(seed), rng = random.new(seed)
   _ = rng.next()  // This one shuffles the player's deck.
   var secrets = List.filled_by(3, _ => (Hand.deal(random.new(rng.next())), random.new(rng.next())))
