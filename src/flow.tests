@@ -151,6 +151,13 @@ test "wherever a dam is, it gains a pool and leaves less water below it" (
   expect water_below(dammed, pool) < water_below(free, pool)
 }
 
+test "a dam over a drain gains a pool, even where only one unit runs in" {
+  street = generated_street(8972, :mixed)
+  pool = at(34, 1)
+  expect street.ground(pool) is :drain and after_storm(street).depth(pool) == 1
+  expect after_damming(street, [Dam { pool, capacity: 84 }], 12).depth(pool) == 13
+}
+
 test "no dam loses water down a drain that isn't there" (pool: Spot, has_leaves: Bool) {
   dam = Dam { pool, capacity: 36, has_leaves }
   expect after_damming(street_with([]), [dam], 2 * ticks_per_round).drained == 0

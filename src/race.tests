@@ -45,6 +45,15 @@ test "a dam starves the leader, and then carries its boat a long way" {
   expect alongs(race)[..2] == [24, 21] and race.boats[0].paper == 4
 }
 
+test "a boat that dams just past a drain gets a surge for its paper" {
+  var race = Race.new(street_with([(at(6, 3), :drain), (at(10, 3), :drain)]))
+  race.boats[3].spot = at(10, 3)
+  _ = race.play([:straight, :straight, :straight, :dam])
+  boat = race.boats[3]
+  expect boat.spot == at(11, 3) and boat.paper == 5
+  expect boat.reach(race.gutter) == 4 and boat.has_surge(race.gutter)
+}
+
 test "every stranded boat gets its pool, however many there are" {
   var race = race_from([at(10, 0), at(10, 1), at(10, 2), at(10, 3)])
   _ = race.play([:dam; 4])
