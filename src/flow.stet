@@ -57,7 +57,14 @@ pub fn tick(edit gutter: Gutter, street: Street, dams: [Dam] = []) {
     if dam_at(dams, from) is some(dam) and units > 0 { water.depth(from) - units >= dam.capacity }
   }
 
-  // A pool keeps what it has room for, and gains all that runs into it, unless it's over a drain.
+  // Whatever the ground under it, a pool keeps all that runs into it until it's full.
+  claim every pool: Spot {
+    if dam_at(dams, pool) is some(dam) {
+      gutter.depth(pool) >= min(depth_after_running(old gutter, dams, pool), dam.capacity)
+    }
+  }
+
+  // What it has no room for waits there for the next tick, unless a drain takes it.
   claim every pool: Spot {
     if is_pool(dams, pool) and street.ground(pool) is not :drain {
       gutter.depth(pool) >= depth_after_running(old gutter, dams, pool)
@@ -182,8 +189,9 @@ spec fn depth_after_running(gutter: Gutter, dams: [Dam], spot: Spot) -> Int {
 
 spec fn pools_lose_nothing(before: Gutter, after: Gutter, street: Street, dams: [Dam]) -> Bool {
   every pool: Spot {
-    if is_pool(dams, pool) and street.ground(pool) is not :drain {
-      after.depth(pool) >= before.depth(pool)
+    if dam_at(dams, pool) is some(dam) {
+      after.depth(pool) >= min(before.depth(pool), dam.capacity)
+        and (street.ground(pool) is :drain or after.depth(pool) >= before.depth(pool))
     }
   }
 }
