@@ -6,9 +6,11 @@
 - **Who moves first when boats are level?** Here it's the one nearest the pavement.
 - **What happens when the paper gives out?** Here the boat stays in the race, slow and holding no
   water, so that nobody has to sit and watch.
-- **Should a dam that can't pay still cost paper?** Rule 5 has exceptions. A dam that soaks a boat's
-  last paper holds nothing, and one whose pool is over a drain may never build a surge. Here both
-  still cost paper, and the card's forecast shows the reach that it would leave.
+- **Should a pool over a drain leak?** Here it doesn't, since the spec says that running aground
+  builds a pool, and a leak can swallow all of it.
+- **Should a dam that can't pay still cost paper?** Rule 5 has an exception. A dam that soaks a
+  boat's last paper holds nothing. Here it still costs that paper, and the card's forecast shows the
+  reach that it would leave.
 - **Should a season outlast the program?** The spec doesn't mention saving, so nothing is saved.
 
 ## Rules that must always hold
@@ -36,8 +38,9 @@ The game's page of rules (src/rules.stet) has the main numbers. These are the re
 
 **Water**
 - A cell passes on at most 9 units in a tick, and spills one into a lane that's 3 shallower.
-- A drain takes half of what's over it, and 2 at most. A downspout adds 3, and leaves turn a third
-  of their water to each side, but neither fills a cell past 9.
+- A drain takes half of what's over it, and 2 at most, but none of what a dam holds.
+- A downspout adds 3, and leaves turn a third of their water to each side, but neither fills a cell
+  past 9.
 - A pool is the cell behind a stranded boat. It holds 84, 60 or 36 units for crisp, damp or soggy
   paper, and the rest spills past. A boat that sits in someone's pool sails on its depth.
 - A boat stranded in leaves also takes half of the water beside its pool.

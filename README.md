@@ -31,7 +31,7 @@ on a page of rules.
 **Dams**
 - In each of those ticks, every stranded boat with paper left is a dam, and nothing else is.
 - No water gets past a dam until its pool is full. Up to then, the pool keeps all that runs down
-  into it, unless it's over a drain. A leaf dam draws no more from the sides than it has room for.
+  into it, even over a drain. A leaf dam draws no more from the sides than it has room for.
 - The Dam or leaves strand a boat that hasn't finished, and nothing else does. A move that leaves a
   boat aground costs one paper, or two in leaves, while it has any, and no other move costs any.
 - Paper never gets stronger in a race, and weaker paper never has a higher top speed or holds more.

@@ -27,6 +27,11 @@ fn dam_at(dams: [Dam], spot: Spot) -> Dam? {
 
 fn is_pool(dams: [Dam], spot: Spot) -> Bool { dam_at(dams, spot) is not none }
 
+// The water in this cell that no dam is holding.
+fn running_water(gutter: Gutter, dams: [Dam], spot: Spot) -> Size {
+  max(gutter.depth(spot) - (dam_at(dams, spot)?.capacity else 0), 0)
+}
+
 // Returns the gutter as the storm left it, with the water running steadily from end to end.
 pub fn after_storm(street: Street) -> Gutter {
   var gutter = Gutter.dry()
@@ -102,8 +107,7 @@ fn run_downstream(edit gutter: Gutter, dams: [Dam]) {
 }
 
 fn run_on(edit gutter: Gutter, dams: [Dam], spot: Spot) {
-  held = dam_at(dams, spot)?.capacity else 0
-  units = min(max(gutter.depth(spot) - held, 0), max_flow)
+  units = min(running_water(gutter, dams, spot), max_flow)
   if Along.of(spot.along + 1) is some(along) {
     gutter.shift(spot, Spot { along, lane: spot.lane }, units)
   } else {
@@ -141,8 +145,9 @@ fn meet_ground(edit gutter: Gutter, street: Street, dams: [Dam], spot: Spot) {
     :leaves => for side in spot.neighbors() {
       gutter.shift(spot, side, min(depth / 3, room_in(gutter, side)))
     }
-    // A drain takes half at most, so that it never leaves a boat on dry ground for good.
-    :drain => gutter.send_down_drain(spot, min(depth / 2, drain_gulp))
+    // A drain takes half of the running water at most, so that it never leaves a boat on dry ground
+    // for good, or a dam without a pool.
+    :drain => gutter.send_down_drain(spot, min(running_water(gutter, dams, spot) / 2, drain_gulp))
     :downspout => gutter.pour(spot, min(downspout_gush, room_in(gutter, spot)))
   }
 }

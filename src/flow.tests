@@ -119,9 +119,13 @@ test "a leaf dam doesn't rob the pool beside it" {
   expect depths_at(after_damming(street_with([]), dams, 6), 10) == [21, 21, 3, 3]
 }
 
-test "a pool over a drain leaks" {
+test "a drain under a pool takes only from what spills over" {
   street = street_with([(at(10, 1), :drain)])
-  expect after_damming(street, [Dam { pool: at(10, 1), capacity: 40 }], 6).depth(at(10, 1)) == 8
+  dams = [Dam { pool: at(10, 1), capacity: 40 }]
+  expect after_damming(street, dams, 6).depth(at(10, 1)) == 20
+
+  full = after_damming(street, dams, 20)
+  expect full.depth(at(10, 1)) == 42 and full.depth(at(11, 1)) == 2
 }
 
 test "a dam leaves the water upstream of its pool alone" (seed: Int, kind: Kind, pool: Spot) {
@@ -199,7 +203,7 @@ fn PlainWater.tick(edit self, street: Street, dams: [Dam]) {
     for lane in 0..4 {
       ground = street.cells[4 * along + lane]
       if ground is :drain {
-        gulp = min(row[lane] / 2, 2)
+        gulp = ((row[lane] - (held[lane] else 0)) / 2).clamp(0, 2)
         row[lane] -= gulp
         @drained += gulp
       } else if ground is :downspout {
