@@ -8,9 +8,15 @@
   water, so that nobody has to sit and watch.
 - **Should a pool over a drain leak?** Here it doesn't, since the spec says that running aground
   builds a pool, and a leak can swallow all of it.
-- **Should a dam that can't pay still cost paper?** Rule 5 has an exception. A dam that soaks a
-  boat's last paper holds nothing. Here it still costs that paper, and the card's forecast shows the
-  reach that it would leave.
+- **Should a dam that can't pay still cost paper?** There's no surge if it soaks the boat's last
+  paper, or if too little runs into it, as when someone dams the same lane upstream. Here it costs
+  paper anyway. The card's forecast shows the reach that it would leave, but can't foresee a rival's
+  dam.
+- **Must a dam always leave less water ahead?** Drains take less from a thin lane, and downspouts
+  have more room there. For about one dam in 20,000, that makes up for all that it holds. Drains and
+  downspouts that ran at fixed rates would stop that, but could dry a lane or flood it.
+- **Should a pool stop a downspout?** Here one that's under a pool adds nothing once the pool is 9
+  deep, so damming just past it builds no bigger a surge.
 - **Should a season outlast the program?** The spec doesn't mention saving, so nothing is saved.
 
 ## Rules that must always hold
@@ -20,8 +26,8 @@
 3. **Boats move in order from farthest downstream,** each once in a round.
 4. **A boat goes no farther than its water allows.** It never goes backward, or ends up on top of
    another.
-5. **A dam is a real bargain.** It takes water from the boats ahead and gives me a surge, and it
-   always costs paper, which never comes back in that race.
+5. **A dam is a real bargain.** Until it's full, it keeps all of its lane's water from the boats
+   ahead, and saves it for my surge. It always costs paper, which never comes back in that race.
 6. **Every race ends, and the standings are fair.** Each child gets one place, and its points.
 
 ## Other rules

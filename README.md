@@ -68,7 +68,8 @@ and the screen.
 ## What's only tested
 - That all of the runoff arrives, and exactly how much a drain, a downspout, leaves or a spill
   between lanes moves. A tick is compared with a plain model.
-- That a dam leaves less water in all for the boats ahead, and how big a surge it builds.
+- How big a surge a dam builds, and that it leaves less water in all for the boats ahead. Very
+  rarely it doesn't, because the drains and downspouts below make up for it.
 - The top speed for each state of paper.
 - What's in a deck, and that each child gets a shuffle of their own in each race. One seed makes all
   the shuffles, so it's the random generator that keeps one from giving away another.

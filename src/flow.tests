@@ -142,7 +142,7 @@ fn water_below(gutter: Gutter, pool: Spot) -> Int {
   total
 }
 
-test "wherever a dam is, it gains a pool and leaves less water below it" (
+test "wherever a dam is, it gains a pool, and only drains and downspouts make up for it below" (
   seed: Int,
   kind: Kind,
   pool: Spot,
@@ -152,7 +152,39 @@ test "wherever a dam is, it gains a pool and leaves less water below it" (
   dammed = after_damming(street, [Dam { pool, capacity: 84, has_leaves }], ticks_per_round)
   free = after_damming(street, [], ticks_per_round)
   expect dammed.depth(pool) > free.depth(pool)
-  expect water_below(dammed, pool) < water_below(free, pool)
+
+  made_up = (free.drained - dammed.drained) + (dammed.arrived - free.arrived)
+  expect water_below(dammed, pool) - made_up < water_below(free, pool)
+}
+
+test "on a usual street, a dam in any cell leaves less water below it" {
+  set_time_limit(120s)
+  street = generated_street(0, each(Kind.all))
+  has_leaves = each(false, true)
+  free = after_damming(street, [], ticks_per_round)
+  for along in 0..length {
+    for lane in 0..lane_count {
+      pool = at(along, lane)
+      dammed = after_damming(street, [Dam { pool, capacity: 84, has_leaves }], ticks_per_round)
+      expect water_below(dammed, pool) < water_below(free, pool)
+    }
+  }
+}
+
+// What a round's dam changes: the water below it, what has drained, and what has run in.
+fn changes_from_dam(street: Street, pool: Spot) -> (Int, Int, Int) {
+  dammed = after_damming(street, [Dam { pool, capacity: 84 }], ticks_per_round)
+  free = after_damming(street, [], ticks_per_round)
+  (
+    water_below(dammed, pool) - water_below(free, pool),
+    dammed.drained - free.drained,
+    dammed.arrived - free.arrived,
+  )
+}
+
+test "a dam may hold only what a drain would have taken, or what a downspout puts back" {
+  expect changes_from_dam(generated_street(8000, :leafy), at(29, 1)) == (0, -13, 0)
+  expect changes_from_dam(generated_street(1535, :steep), at(59, 0)) == (0, 0, 12)
 }
 
 test "a dam over a drain gains a pool, even where only one unit runs in" {
