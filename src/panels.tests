@@ -41,3 +41,13 @@ test "each card says what it would do, and the selected one has a heavy edge" {
     "┗━━━━━━━━━━━━━━━━━━┛",
   ]
 }
+
+test "the Dam warns me that it will lose the pool, when it would soak my last paper" {
+  var rng = random.new(1), race = Race.new(street_with([]))
+  for _ in 0..5 { _ = race.play([:dam, :straight, :straight, :straight]) }
+  expect race.boats[player].paper == 1 and race.boats[player].pool(race.gutter) == 36
+
+  heat = Heat.new(race, edit rng)
+  hand = lines_of(hand_height, (edit frame) => draw_hand(edit frame, heat, 3))
+  expect hand[1].ends_with("┃ too wet to dam   ┃") and hand[2].ends_with("┃ stays aground    ┃")
+}

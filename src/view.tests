@@ -67,6 +67,14 @@ test "the course on the water is the marked card's" {
   expect landing is not none and dam_landing is not none and dam_landing != landing
 }
 
+test "once my paper has given out, nothing promises me a pool" {
+  var me = Player()
+  screen = me.press("4\r".repeat(6))
+  expect screen.contains("······ pulp") and screen.contains("pool 0")
+  expect not screen.contains("build a pool")
+  expect screen.lines().all(line => not (line.contains("You ") and line.contains("holds the pool")))
+}
+
 test "the cards are shown, then the moves, and then it's my turn again" {
   var me = Player()
   shown = me.press("4")
