@@ -1,5 +1,5 @@
 import random
-import ./helpers { at, street_with }
+import ./helpers { at, generated_street, street_with }
 import ./race { Race }
 
 fn lines_of(rows: Int, draw: fn(edit Frame)) -> List<Text> {
@@ -50,4 +50,32 @@ test "the Dam warns me that it will lose the pool, when it would soak my last pa
   heat = Heat.new(race, edit rng)
   hand = lines_of(hand_height, (edit frame) => draw_hand(edit frame, heat, 3))
   expect hand[1].ends_with("┃ too wet to dam   ┃") and hand[2].ends_with("┃ stays aground    ┃")
+}
+
+fn speaks_of_damming(text: Str) -> Bool { text.contains("pool") or text.contains("dams") }
+
+test "a card speaks of damming just when it would leave my boat holding back water" (seed: Int) {
+  set_time_limit(120s)
+  var rng = random.new(seed)
+  var heat = Heat.new(Race.new(generated_street(seed, :leafy)), edit rng)
+  while heat.awaits_player() {
+    lines = lines_of(hand_height, (edit frame) => draw_hand(edit frame, heat, 0))
+    for slot, card in heat.hand.cards {
+      boat = heat.race.forecast(player, card).1.after
+      words = lines
+        .flat_map(line => copy line.char_list()[20 * slot..][..20])
+        .map(char => "{char}")
+        .join("")
+
+      if boat.is_racing() {
+        expect speaks_of_damming(words) == (boat.dam(heat.race.street) is not none)
+      }
+    }
+
+    for turn in heat.play(rng.below(4)).turns {
+      if speaks_of_damming(describe(turn.move)) {
+        expect turn.move.after.dam(heat.race.street) is not none
+      }
+    }
+  }
 }
