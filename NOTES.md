@@ -10,8 +10,8 @@
   builds a pool, and a leak can swallow all of it.
 - **Should a dam that can't pay still cost paper?** There's no surge if it soaks the boat's last
   paper, or if too little runs into it, as when someone dams the same lane upstream. Here it costs
-  paper anyway. The card's forecast shows the reach that it would leave, but can't foresee a rival's
-  dam.
+  paper anyway. The card warns of the first, and shows the reach that it would leave, but can't
+  foresee a rival's dam.
 - **Must a dam always leave less water ahead?** Drains take less from a thin lane, and downspouts
   have more room there. For about one dam in 20,000, that makes up for all that it holds. Drains and
   downspouts that ran at fixed rates would stop that, but could dry a lane or flood it.

@@ -16,6 +16,9 @@ pub fn draw_water_count(edit frame: Frame, gutter: Gutter) {
   frame.put(1, 0, text, dim)
 }
 
+// Such a boat holds no water back, so nothing should promise it a pool.
+fn ends_as_pulp(move: Move) -> Bool { move.after.condition() is :pulp }
+
 pub fn describe(move: Move) -> Text {
   cells = move.distance()
   match move.outcome {
@@ -27,8 +30,10 @@ pub fn describe(move: Move) -> Text {
     :dammed if cells == 0 => "runs aground"
     :bumped => "{cells}, hits a boat"
     :hit_drain => "{cells}, into a drain"
+    :hit_leaves if ends_as_pulp(move) => "{cells}, into leaves"
     :hit_leaves => "{cells}, dams leaves"
     :dammed => "{cells}, runs aground"
+    :held if ends_as_pulp(move) => "stays aground"
     :held => "holds the pool"
     :finished => "finishes!"
   }
@@ -94,8 +99,9 @@ pub fn draw_hand(edit frame: Frame, heat: Heat, selected: Slot) {
     (next, move) = heat.race.forecast(player, card)
     soak = move.before.paper - move.after.paper
     outlook = if move.after.is_racing() { "next reach {move.after.reach(next.gutter)}" } else { "" }
+    aim = if card is :dam and ends_as_pulp(move) { "too wet to dam" } else { purpose(card) }
     lines = [
-      (copy purpose(card), dim),
+      (copy aim, dim),
       (describe(move), Style { bold: true }),
       (outlook, Style {}),
       (if soak > 0 { "soaks {soak} paper" } else { "" }, Style { color: :red }),
