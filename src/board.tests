@@ -52,3 +52,17 @@ test "a board of any width can be drawn" (columns: u8, along: Along) {
   scene.boats[0].spot = at(max(along, 1), 0)
   expect picture(race, scene, Int(columns)).size <= height
 }
+
+test "my landing is marked where a rival lies now, who will have moved on" {
+  var race = Race.new(street_with([]))
+  for _ in 0..3 { _ = race.play([:straight, :puff, :straight, :straight]) }
+  plan = race.forecast(player, :right).1
+  expect plan.after.spot == race.boats[1].spot
+  expect picture(race, Scene.of(race), 78, plan)[5].contains(" 3› 3›[M] 3 ")
+}
+
+test "the mark leaves the depth where I'd land in sight" {
+  race = Race.new(street_with([]))
+  plan = race.forecast(player, :straight).1
+  expect picture(race, Scene.of(race), 78, plan)[3].contains("▜Y▛ 3› 3›[3] 3 ")
+}
