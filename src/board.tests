@@ -1,4 +1,6 @@
-import ./helpers { at, street_with }
+import random
+import ./cards { Card }
+import ./helpers { at, generated_street, street_with }
 
 const features = [
   (Spot { along: 3, lane: 0 }, street.Ground.downspout),
@@ -65,4 +67,40 @@ test "the mark leaves the depth where I'd land in sight" {
   race = Race.new(street_with([]))
   plan = race.forecast(player, :straight).1
   expect picture(race, Scene.of(race), 78, plan)[3].contains("▜Y▛ 3› 3›[3] 3 ")
+}
+
+// The depths, the initials, and the leaves and drains.
+fn facts_in(lines: [Text]) -> List<List<(Int, Char)>> {
+  lines.map(line => {
+    var facts = List<(Int, Char)>()
+    for column, char in line.char_list() {
+      if char is '0'..='9' | 'A'..='Z' | '♠' | '╫' { facts.push((column, char)) }
+    }
+
+    facts
+  })
+}
+
+test "every course has its end marked, and hides no depth, boat or snag" (
+  seed: Int,
+  kind: street.Kind,
+) {
+  set_time_limit(120s)
+  var rng = random.new(seed), race = Race.new(generated_street(seed, kind))
+  while not race.is_over() and race.boats[player].is_racing() {
+    scene = Scene.of(race)
+    plan = race.forecast(player, Card.all[rng.below(6)]).1
+    marked = picture(race, scene, 80, plan)
+    expect facts_in(marked) == facts_in(picture(race, scene, 80))
+
+    if plan.distance() > 0 {
+      end = plan.after.spot
+      column = Window.new(80, plan.before.spot.along).column(end.along)
+      expect marked[row_of(end) + 1].char_list()[column + 2] == ']'
+    }
+
+    var played = [Card.straight; 4]
+    for edit card in played { card = Card.all[rng.below(6)] }
+    _ = race.play(played)
+  }
 }
