@@ -85,12 +85,13 @@ pub fn draw(edit frame: Frame, street: Street, scene: Scene, plan: Move?) {
     }
   }
 
-  if plan is some(move) { draw_plan(edit frame, window, scene, move) }
-
   draw_overview(edit frame, window, scene)
   for seat, boat in reverse scene.boats {
     if boat.is_racing() { draw_boat(edit frame, window, scene, seat) }
   }
+
+  // This goes on top, since a course may end where a rival lies until its own move.
+  if plan is some(move) { draw_plan(edit frame, window, scene, move) }
 }
 
 fn draw_banks(edit frame: Frame, window: Window, street: Street, along: Along) {
@@ -142,7 +143,7 @@ fn boat_style(seat: Seat, scene: Scene, spot: Spot) -> Style {
   Style { color: color_of(seat), background: :numbered(water), bold: true }
 }
 
-// The marks go beside each depth, so that they hide nothing.
+// The marks go beside each depth, or each boat's initial, so that they hide neither.
 fn draw_plan(edit frame: Frame, window: Window, scene: Scene, move: Move) {
   end = move.after.spot
   for along in move.before.spot.along + 1..=end.along {
@@ -152,7 +153,10 @@ fn draw_plan(edit frame: Frame, window: Window, scene: Scene, move: Move) {
     (column, row) = (window.column(along), row_of(spot) + 1)
     style = boat_style(player, scene, spot)
     if spot == end {
-      frame.put(column, row, "[ ]", Style { ..style, background: :numbered(16) })
+      bracket = Style { ..style, background: :numbered(16) }
+      has_two_digits = scene.gutter.depth(spot) >= 10
+      frame.put(if has_two_digits { column - 1 } else { column }, row, "[", bracket)
+      frame.put(column + 2, row, "]", bracket)
     } else {
       frame.put(column + 2, row, "›", style)
     }

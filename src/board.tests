@@ -21,7 +21,7 @@ test "the start of a street, with a move marked on it" {
     "~   ▲    ≈≈≈   ≈≈≈",
     " 3 ▜Y▛ 3  6  5  6  5  5",
     "    ▲ ~        ♣♠♣   ~",
-    " 3 ▜M▛ 3› 3›[ ] 2  3  3",
+    " 3 ▜M▛ 3› 3›[4] 2  3  3",
     "    ▲       ~",
     " 3 ▜O▛ 3  3  3  4  4  4",
     "    ▲             ╫╫╫",
@@ -67,6 +67,14 @@ test "the mark leaves the depth where I'd land in sight" {
   race = Race.new(street_with([]))
   plan = race.forecast(player, :straight).1
   expect picture(race, Scene.of(race), 78, plan)[3].contains("▜Y▛ 3› 3›[3] 3 ")
+}
+
+test "the mark goes round both digits of a pool" {
+  var race = Race.new(street_with([]))
+  for _ in 0..5 { _ = race.play([:straight, :puff, :straight, :straight]) }
+  _ = race.play([:straight, :dam, :straight, :straight])
+  plan = race.forecast(player, :right).1
+  expect picture(race, Scene.of(race), 78, plan)[5].contains("[39]▜M▛")
 }
 
 // The depths, the initials, and the leaves and drains.

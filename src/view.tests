@@ -62,8 +62,8 @@ test "the arrows look at a card without playing it, and Enter or Space plays it"
 
 test "the course on the water is the marked card's" {
   var me = Player()
-  landing = me.look().lines().first_where(line => line.contains("[ ]"))
-  dam_landing = me.press(left).lines().first_where(line => line.contains("[ ]"))
+  landing = me.look().lines().first_where(line => line.contains("[3]"))
+  dam_landing = me.press(left).lines().first_where(line => line.contains("[3]"))
   expect landing is not none and dam_landing is not none and dam_landing != landing
 }
 
