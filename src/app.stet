@@ -2,7 +2,7 @@
 import ./cards { Slot, hand_size }
 import ./heat { Heat, player }
 import ./playback { Playback }
-import ./race { Turn }
+import ./race { Seat, Turn }
 import ./season { Season }
 
 pub type Stage = racing | standings
@@ -46,6 +46,13 @@ pub fn App.go_on(edit self) {
   }
 
   claim if @stage is :racing { @heat.race.rounds_played == 0 }
+
+  // The race that starts is the season's next, with everyone one lane farther over.
+  claim if @stage is :racing {
+    every seat: Seat {
+      @heat.race.boats[seat].spot.lane == (seat + @season.results.size) % 4
+    }
+  }
 
   match @stage {
     :racing => {

@@ -99,6 +99,7 @@ test "five races make a season, and then a new one begins" {
   var me = Player()
   for number in 1..=5 {
     expect me.look().contains("race {number} of 5 · round 1")
+    expect me.app.heat.race == me.app.season.next_heat().race
     banner = me.finish_race()
     expect banner.contains("see the standings")
 
