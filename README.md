@@ -38,7 +38,8 @@ on a page of rules.
 
 **Rivals**
 - In each round, you play the card that you picked, and every rival plays the one that it had
-  already put down.
+  already put down. A pick plays one round, and while you're still racing, neither watching nor
+  skipping the animation plays another.
 - Their choices don't depend on your hand. Whatever you're dealt, their first cards are the same.
   And two different hands that play the same card leave the race, and the rivals' next cards, the
   same. They do see the race, which the cards that you've played have changed.

@@ -70,7 +70,8 @@ pub fn App.move_selection(edit self, by: Int) { @selected = (@selected + by).flo
 pub fn App.play(edit self, slot: Slot) {
   require not @heat.race.is_over()
 
-  // The player's boat is steered by the card that they picked.
+  // One pick plays one round, and the player's boat is steered by the card that they picked.
+  claim @heat.race.rounds_played == old @heat.race.rounds_played + 1
   claim @last_turns.map(turn => turn.seat) == (old @heat.race).move_order()
   claim every turn in @last_turns {
     if turn.seat == player { turn.move.card == (old @heat.hand.cards)[slot] }
@@ -87,6 +88,9 @@ pub fn App.play(edit self, slot: Slot) {
 fn App.is_watching(self) -> Bool { not @heat.awaits_player() and not @heat.race.is_over() }
 
 pub fn App.advance_playback(edit self) {
+  // No card is played for a player who is still racing.
+  claim if (old @heat.race).boats[player].is_racing() { identical(@heat, old @heat) }
+
   edit playback = @playback else return
   playback.advance()
   if not playback.is_done() { return }
@@ -97,6 +101,9 @@ pub fn App.advance_playback(edit self) {
 
 // Goes straight to the player's next pick, or to the end of the race if they have no more.
 pub fn App.skip_playback(edit self) {
+  // No card is played for a player who is still racing.
+  claim if (old @heat.race).boats[player].is_racing() { identical(@heat, old @heat) }
+
   while @is_watching() { @play(@selected) }
   @playback = none
 }

@@ -67,6 +67,14 @@ test "the course on the water is the marked card's" {
   expect landing is not none and dam_landing is not none and dam_landing != landing
 }
 
+test "I still pick every card once my paper has given out" {
+  var me = Player()
+  _ = me.press("4\r".repeat(6) + "4")
+  screen = if each(true, false) { me.press("\r") } else { me.wait(100) }
+  expect me.app.heat.race.boats[player].paper == 0 and screen.contains("round 8")
+  expect me.app.playback is none
+}
+
 test "once my paper has given out, nothing promises me a pool" {
   var me = Player()
   screen = me.press("4\r".repeat(6))
