@@ -23,7 +23,7 @@ on a page of rules.
 ## What's proved
 **Water**
 - The water that has run in always equals what's in the gutter, plus what has drained, plus what has
-  left the end.
+  left the end. No tick sets those counts back to hide a loss.
 - It comes in only at the top or from a downspout, and goes out only down a drain or from the last
   cell of a lane. In between, it moves only to the next cell downstream or sideways.
 - After the boats have moved in a round, the water runs for 12 ticks, and nothing else changes it.

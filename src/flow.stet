@@ -47,6 +47,10 @@ pub fn tick(edit gutter: Gutter, street: Street, dams: [Dam] = []) {
       or (street.ground(spot) is :downspout and units <= 3)
   }
 
+  // At least the runoff's worth arrives, and the counts never run backward to hide a loss.
+  claim gutter.arrived >= old gutter.arrived + street.runoff.sum()
+  claim gutter.drained >= old gutter.drained and gutter.left_the_end >= old gutter.left_the_end
+
   // It goes out only down a drain, or from the last cell of a lane.
   claim before Gutter.send_down_drain(_, spot, units) {
     street.ground(spot) is :drain and units <= 2
