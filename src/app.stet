@@ -47,7 +47,7 @@ pub fn App.go_on(edit self) {
 
   claim if @stage is :racing { @heat.race.rounds_played == 0 }
 
-  // The race that starts is the season's next, with everyone one lane farther over.
+  // Everyone starts each race one lane farther over.
   claim if @stage is :racing {
     every seat: Seat {
       @heat.race.boats[seat].spot.lane == (seat + @season.results.size) % 4
