@@ -35,6 +35,25 @@ fn Player.my_last_card(self) -> cards.Card? {
   @app.last_turns.first_where(turn => turn.seat == player)?.move.card
 }
 
+// Starts as `--seed` does, on the page of rules.
+fn Player.with_seed(seed: Int) -> Player {
+  var me = Player { ..Player(), app: App.new(seed) }
+  me.app.shows_rules = true
+  me
+}
+
+// Waits for the playback to end by itself.
+fn Player.watch(edit self) -> Text {
+  while @app.playback is not none { _ = @wait(1) }
+  @look()
+}
+
+// This child's line below the gutter.
+fn line_of(name: Str, screen: Str) -> Text {
+  screen.lines().first_where(line => line.words().get(1) == name and line.contains("■"))
+    else panic("{name} has no line")
+}
+
 test "a race opens with the street, the hand and the keys, and none of the rivals' cards" {
   var me = Player()
   screen = me.look()
@@ -97,10 +116,44 @@ test "a key during the playback skips it, and plays nothing" {
   expect me.app.heat.race.rounds_played == 1
 }
 
+test "a skip that comes too late plays no card" {
+  var me = Player.with_seed(12)
+  _ = me.press("\r4")
+  _ = me.watch()
+  late = me.press("   ")
+  expect late.contains("round 2") and me.app.playback is none
+  expect line_of("You", late).contains("■■■■■· crisp   reach 6, pool 39")
+
+  _ = me.press("\r")
+  expect line_of("You", me.watch()).contains("■■■■·· crisp   reach 12, pool 75")
+}
+
+test "Enter and the numbers do nothing during the playback, and aren't kept for later" {
+  var me = Player.with_seed(12), patient = Player.with_seed(12)
+  expect me.press("\r4" + each("\r1", "\r", "1", "2", "3", "4")) == patient.press("\r4")
+  while patient.app.playback is not none { expect me.wait(1) == patient.wait(1) }
+  expect me.wait(100).contains("round 2") and me.app.heat.awaits_player()
+  expect me.app.heat.race.rounds_played == 1
+}
+
 // Plays the first card in every round, without waiting for the playback.
 fn Player.finish_race(edit self) -> Text {
   while @app.heat.awaits_player() { _ = @press("1\r") }
   @look()
+}
+
+test "Space does nothing on the rules, at the end of a race or on the standings, and Enter goes on" {
+  var me = Player.with_seed(12)
+  page = me.look()
+  expect page.contains("P A P E R") and me.press(" ") == page
+  expect me.press("\r").contains("race 1 of 5 · round 1")
+
+  banner = me.finish_race()
+  expect banner.contains("Enter see the standings") and me.press(" ") == banner
+
+  table_shown = me.press("\r")
+  expect table_shown.contains("Enter the next race") and me.press(" ") == table_shown
+  expect me.press("\r").contains("race 2 of 5 · round 1")
 }
 
 test "five races make a season, and then a new one begins" {
