@@ -72,6 +72,15 @@ fn centered(rows: Size, draw: fn(edit tui.Frame)) {
 fn hint(text: Str) { ui.label(text, style: Style { dim: true }, align: :center) }
 
 fn race_screen(edit app: App) {
+  // Only Space skips. A card of mine is played only by Enter or a number, with no playback running.
+  claim before App.skip_playback(_) { ui.is_pressed(:char(' ')) returned true }
+  claim before App.play(state, _) {
+    if state.heat.awaits_player() {
+      (old app).playback is none
+        and any ui.is_pressed(key) returned true { key is :enter | :char('1'..='4') }
+    }
+  }
+
   draw_race(app)
   if app.playback is not none {
     hint("Enter skip ahead   ? rules   q quit")

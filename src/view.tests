@@ -136,6 +136,39 @@ test "Enter and the numbers do nothing during the playback, and aren't kept for 
   expect me.app.heat.race.rounds_played == 1
 }
 
+type Effect = skips | plays_my_card | neither
+
+// Tries the event on a copy of the game.
+fn effect_of(event: tui.Event, app: App) -> Effect {
+  var me = Player { ..Player(), app }
+  _ = me.look()
+  me.session.send_event(event)
+  _ = me.look()
+  if app.heat.awaits_player() and me.app.heat.race != app.heat.race { return :plays_my_card }
+  if app.playback is not none and me.app.playback is none { :skips } else { :neither }
+}
+
+test "no key that skips the playback ever plays a card of mine, however early or late it comes" {
+  set_time_limit(120s)
+  var me = Player.with_seed(1)
+  var skipping = List<tui.Event>(), playing = List<tui.Event>()
+  _ = me.press("\r")
+  while me.app.playback is not none or not me.app.heat.race.is_over() {
+    for event in me.session.active_events() {
+      match effect_of(event, me.app) {
+        :skips => skipping.push_unique(event)
+        :plays_my_card => playing.push_unique(event)
+        :neither => {}
+      }
+    }
+
+    _ = if me.app.playback is none { me.press("1") } else { me.wait(10) }
+  }
+
+  expect not skipping.is_empty() and not playing.is_empty()
+  expect skipping.filter(event => playing.has(event)) == []
+}
+
 // Plays the first card in every round, without waiting for the playback.
 fn Player.finish_race(edit self) -> Text {
   while @app.heat.awaits_player() { _ = @press("1\r") }
