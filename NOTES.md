@@ -29,6 +29,7 @@
 5. **A dam is a real bargain.** Until it's full, it keeps all of its lane's water from the boats
    ahead, and saves it for my surge. It always costs paper, which never comes back in that race.
 6. **Every race ends, and the standings are fair.** Each child gets one place, and its points.
+7. **No key that skips the animation ever plays a card of mine,** however late I press it.
 
 ## Other rules
 The game's page of rules (src/rules.stet) has the main numbers. These are the rest.
@@ -60,5 +61,4 @@ The game's page of rules (src/rules.stet) has the main numbers. These are the re
 - Everyone starts one lane farther over in each race.
 - The latest race settles a tie on points.
 - A new season after the last race uses the next seed.
-- A number that's pressed during the animation skips it, and plays no card.
 - Quitting in the middle of a season asks first. Ctrl-C doesn't, and exits with 130.

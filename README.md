@@ -16,9 +16,12 @@ on a page of rules.
 |-|-|
 | 1 to 4 | Plays that card. The fourth is always the Dam. |
 | ← → | Marks a card's course on the water, without playing it |
-| Enter or Space | Plays the marked card, skips the animation, or goes on |
+| Enter | Plays the marked card, or goes on |
+| Space | Skips the animation, or the rest of a race that you've finished, and does nothing else |
 | ? | Shows the rules |
 | q | Quits |
+
+Enter and 1 to 4 do nothing while an animation runs, and aren't kept for later.
 
 ## What's proved
 **Water**

@@ -46,7 +46,7 @@ fn current_screen(edit app: App) {
 fn rules_screen(edit app: App) {
   centered(rules.height, (edit frame) => rules.draw(edit frame))
   hint("Enter play   q quit")
-  if is_confirmed() or ui.is_pressed(:escape) or ui.is_pressed(:char('?')) {
+  if ui.is_pressed(:enter) or ui.is_pressed(:escape) or ui.is_pressed(:char('?')) {
     app.shows_rules = false
   }
 }
@@ -83,17 +83,17 @@ fn race_screen(edit app: App) {
 
   draw_race(app)
   if app.playback is not none {
-    hint("Enter skip ahead   ? rules   q quit")
+    hint("Space skip ahead   ? rules   q quit")
     if ui.every("playback", playback.beat) { app.advance_playback() }
 
-    // A number only skips, so that a key that's pressed early doesn't play a card unseen.
-    if is_confirmed() or pressed_slot() is not none { app.skip_playback() }
+    // Space has no other job, so it does no harm if it comes just after the playback has ended.
+    if ui.is_pressed(:char(' ')) { app.skip_playback() }
   } else if app.heat.awaits_player() {
     hint("1-4 play a card   ←→ look at a card   Enter play it   ? rules   q quit")
     pick_card(edit app)
   } else {
     hint("Enter see the standings   ? rules   q quit")
-    if is_confirmed() { app.go_on() }
+    if ui.is_pressed(:enter) { app.go_on() }
   }
 }
 
@@ -109,7 +109,7 @@ fn standings_screen(edit app: App) {
       "Enter the next race   ? rules   q quit"
     }
   )
-  if is_confirmed() { app.go_on() }
+  if ui.is_pressed(:enter) { app.go_on() }
 }
 
 fn draw_race(app: App) {
@@ -156,8 +156,6 @@ fn heading(app: App) -> Text {
   "{race.street.name} · race {app.season.results.size + 1} of {race_count} · round {round}{teatime}"
 }
 
-fn is_confirmed() -> Bool { ui.is_pressed(:enter) or ui.is_pressed(:char(' ')) }
-
 const slot_keys: [Char; hand_size] = ['1', '2', '3', '4']
 
 fn pressed_slot() -> Slot? {
@@ -171,6 +169,6 @@ fn pressed_slot() -> Slot? {
 fn pick_card(edit app: App) {
   if ui.is_pressed(:left) { app.move_selection(-1) }
   if ui.is_pressed(:right) { app.move_selection(1) }
-  if is_confirmed() { app.play(app.selected) }
+  if ui.is_pressed(:enter) { app.play(app.selected) }
   if pressed_slot() is some(slot) { app.play(slot) }
 }

@@ -68,14 +68,14 @@ test "a number plays that card" {
   card = me.app.heat.hand.cards[slot]
   _ = me.press("{slot + 1}")
   expect me.my_last_card() == card and me.app.heat.race.rounds_played == 1
-  expect me.press("\r").contains("┏━ {slot + 1} ")
+  expect me.press(" ").contains("┏━ {slot + 1} ")
 }
 
-test "the arrows look at a card without playing it, and Enter or Space plays it" {
+test "the arrows look at a card without playing it, and Enter plays it" {
   var me = Player()
   expect me.press(right + left + left).contains("┏━ 4 ▌ Dam")
   expect me.app.heat.race.rounds_played == 0
-  _ = me.press(each("\r", " "))
+  _ = me.press("\r")
   expect me.my_last_card() == :dam
 }
 
@@ -88,15 +88,15 @@ test "the course on the water is the marked card's" {
 
 test "I still pick every card once my paper has given out" {
   var me = Player()
-  _ = me.press("4\r".repeat(6) + "4")
-  screen = if each(true, false) { me.press("\r") } else { me.wait(100) }
+  _ = me.press("4 ".repeat(6) + "4")
+  screen = if each(true, false) { me.press(" ") } else { me.wait(100) }
   expect me.app.heat.race.boats[player].paper == 0 and screen.contains("round 8")
   expect me.app.playback is none
 }
 
 test "once my paper has given out, nothing promises me a pool" {
   var me = Player()
-  screen = me.press("4\r".repeat(6))
+  screen = me.press("4 ".repeat(6))
   expect screen.contains("······ pulp") and screen.contains("pool 0")
   expect not screen.contains("build a pool")
   expect screen.lines().all(line => not (line.contains("You ") and line.contains("holds the pool")))
@@ -110,9 +110,13 @@ test "the cards are shown, then the moves, and then it's my turn again" {
   expect me.wait(60).contains("round 2") and me.app.playback is none
 }
 
-test "a key during the playback skips it, and plays nothing" {
-  var me = Player()
-  expect me.press("1" + each("\r", " ", "3")).contains("round 2")
+test "Space skips the playback, as its hint says, and plays nothing" {
+  var me = Player.with_seed(12)
+  playing = me.press("\r4")
+  expect playing.contains("Space skip ahead") and not playing.contains("Enter")
+
+  picking = me.press(" ")
+  expect picking.contains("round 2") and picking.contains("Enter play it")
   expect me.app.heat.race.rounds_played == 1
 }
 
@@ -171,7 +175,7 @@ test "no key that skips the playback ever plays a card of mine, however early or
 
 // Plays the first card in every round, without waiting for the playback.
 fn Player.finish_race(edit self) -> Text {
-  while @app.heat.awaits_player() { _ = @press("1\r") }
+  while @app.heat.awaits_player() { _ = @press("1 ") }
   @look()
 }
 
@@ -234,7 +238,8 @@ test "once I'm over the line, the others race on by themselves, to the same end 
     var impatient = Player { ..Player(), app: me.app }
     while me.app.playback is not none { _ = me.wait(1) }
     expect me.app.heat.race.is_over() and me.look().contains("You cross the line")
-    expect impatient.press("\r") == me.look()
+    expect impatient.press("\r1234").contains("Space skip ahead")
+    expect impatient.press(" ") == me.look()
     return
   }
 
@@ -251,7 +256,7 @@ test "? shows the rules, which fit the screen and take no cards" {
 
 test "q asks before it throws a season away" {
   var me = Player()
-  expect me.press("1\rq1").contains("won't be saved") and not me.session.has_quit()
+  expect me.press("1 q1").contains("won't be saved") and not me.session.has_quit()
   expect not me.press(each("n", "\x1b")).contains("won't be saved")
   expect me.app.heat.race.rounds_played == 1
   _ = me.press("qy")

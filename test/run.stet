@@ -32,9 +32,9 @@ fn main() {
   terminal.add("4".bytes)
   wait_for(terminal, edit screen, "round 2")
 
-  // A number plays a card or skips a playback, and does nothing once the race is over. So this many
-  // will finish any race.
-  whole_race = "1".repeat(2 * 40)
+  // A number plays a card and Space skips its playback, and neither does anything once the race is
+  // over. So this many will finish any race.
+  whole_race = "1 ".repeat(40)
   for number in 1..=5 {
     wait_for(terminal, edit screen, "race {number} of 5")
     terminal.add(whole_race.bytes)
