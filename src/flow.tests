@@ -128,6 +128,29 @@ test "a drain under a pool takes only from what spills over" {
   expect full.depth(at(10, 1)) == 42 and full.depth(at(11, 1)) == 2
 }
 
+test "a downspout over a pool adds three a tick, until the pool is full" {
+  street = street_with([(at(20, 0), :downspout)])
+  dams = [Dam { pool: at(20, 0), capacity: 84 }]
+  rounds = [0, 12, 24].map(ticks => after_damming(street, dams, ticks))
+  expect rounds.map(gutter => Int(gutter.depth(at(20, 0)))) == [6, 78, 90]
+
+  runoff = 12 * 4 * 3
+  expect rounds[1].arrived - rounds[0].arrived == runoff + 36
+  expect rounds[2].arrived - rounds[1].arrived == runoff + 36
+}
+
+test "a downspout doesn't deepen a full pool for ever" {
+  street = street_with([(at(20, 0), :downspout)])
+  dams = [Dam { pool: at(20, 0), capacity: 36 }]
+  expect after_damming(street, dams, each(12, 24)).depth(at(20, 0)) == 42
+}
+
+test "a downspout fills the pool just below it, and not the one just above" {
+  street = street_with([(at(20, 0), :downspout)])
+  (pool, depth) = each((at(19, 0), 39), (at(21, 0), 77))
+  expect after_damming(street, [Dam { pool, capacity: 84 }], 12).depth(pool) == depth
+}
+
 test "a dam leaves the water upstream of its pool alone" (seed: Int, kind: Kind, pool: Spot) {
   street = generated_street(seed, kind)
   dammed = after_damming(street, [Dam { pool, capacity: 40, has_leaves: true }], 6)

@@ -54,6 +54,19 @@ test "a boat that dams just past a drain gets a surge for its paper" {
   expect boat.reach(race.gutter) == 4 and boat.has_surge(race.gutter)
 }
 
+test "a downspout fills anyone's pool, in leaves or not, but a boat of pulp has none" {
+  seat = each(0..4)
+  ground = each(street.Ground.bare, :leaves)
+  var race = Race.new(street_with([(at(20, 0), :downspout), (at(21, 0), ground)]))
+  race.boats[seat] = Boat { spot: at(21, 0), footing: :aground }
+  expect race.forecast(seat, :dam).0.boats[seat].spot == at(21, 0)
+  expect race.forecast(seat, :dam).0.gutter.depth(at(20, 0))
+    == if ground is :bare { 78 } else { 90 }
+
+  race.boats[seat].paper = 1
+  expect race.forecast(seat, :dam).0.gutter.depth(at(20, 0)) == 6
+}
+
 test "every stranded boat gets its pool, however many there are" {
   var race = race_from([at(10, 0), at(10, 1), at(10, 2), at(10, 3)])
   _ = race.play([:dam; 4])

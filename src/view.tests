@@ -102,6 +102,16 @@ test "once my paper has given out, nothing promises me a pool" {
   expect screen.lines().all(line => not (line.contains("You ") and line.contains("holds the pool")))
 }
 
+test "a downspout over my pool adds to it, as the Dam's forecast says" {
+  var me = Player.with_seed(19)
+  expect me.press("\r4 2 ").lines()[20].ends_with("│ next reach 11    │")
+
+  screen = me.press("4 ")
+  expect line_of("You", screen).contains("reach 11, pool 69")
+  expect line_of("Mina", screen).contains("Left") and line_of("Otto", screen).contains("Hop")
+  expect line_of("Priya", screen).contains("Left")
+}
+
 test "the cards are shown, then the moves, and then it's my turn again" {
   var me = Player()
   shown = me.press("4")
