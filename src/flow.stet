@@ -41,10 +41,10 @@ pub fn after_storm(street: Street) -> Gutter {
 
 // Moves the water one cell downstream.
 pub fn tick(edit gutter: Gutter, street: Street, dams: [Dam] = []) {
-  // Water comes in only as runoff at the top, or from a downspout.
-  claim before Gutter.pour(_, spot, units) {
+  // Water comes in only as runoff at the top, or from a downspout that has room for it.
+  claim before Gutter.pour(water, spot, units) {
     (spot.along == 0 and units == street.runoff[spot.lane])
-      or (street.ground(spot) is :downspout and units <= 3)
+      or (street.ground(spot) is :downspout and units <= 3 and fits(water, dams, spot, units))
   }
 
   // At least the runoff's worth arrives, and the counts never run backward to hide a loss.
@@ -77,6 +77,13 @@ pub fn tick(edit gutter: Gutter, street: Street, dams: [Dam] = []) {
   claim every pool: Spot {
     if is_pool(dams, pool) and street.ground(pool) is not :drain {
       gutter.depth(pool) >= depth_after_running(old gutter, dams, pool)
+    }
+  }
+
+  // A pool under a downspout gains three more, up to nine past what its dam can hold.
+  claim every pool: Spot {
+    if dam_at(dams, pool) is some(dam) and street.ground(pool) is :downspout {
+      gutter.depth(pool) >= min(depth_after_running(old gutter, dams, pool) + 3, dam.capacity + 9)
     }
   }
 
@@ -141,6 +148,9 @@ fn room_in(gutter: Gutter, spot: Spot) -> Size { max(max_flow - gutter.depth(spo
 
 fn meet_ground(edit gutter: Gutter, street: Street, dams: [Dam], spot: Spot) {
   claim pools_lose_nothing(old gutter, gutter, street, dams)
+  claim if dam_at(dams, spot) is some(dam) and street.ground(spot) is :downspout {
+    gutter.depth(spot) >= min((old gutter).depth(spot) + 3, dam.capacity + 9)
+  }
 
   depth = gutter.depth(spot)
   match street.ground(spot) {
@@ -194,6 +204,11 @@ spec fn inflow(gutter: Gutter, dams: [Dam], spot: Spot) -> Int {
 
 spec fn depth_after_running(gutter: Gutter, dams: [Dam], spot: Spot) -> Int {
   gutter.depth(spot) - outflow(gutter, dams, spot) + inflow(gutter, dams, spot)
+}
+
+// Whether these units leave the cell no more than nine past what a dam there can hold.
+spec fn fits(gutter: Gutter, dams: [Dam], spot: Spot, units: Int) -> Bool {
+  units == 0 or gutter.depth(spot) + units <= (dam_at(dams, spot)?.capacity else 0) + 9
 }
 
 spec fn pools_lose_nothing(before: Gutter, after: Gutter, street: Street, dams: [Dam]) -> Bool {

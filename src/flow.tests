@@ -262,7 +262,7 @@ fn PlainWater.tick(edit self, street: Street, dams: [Dam]) {
         row[lane] -= gulp
         @drained += gulp
       } else if ground is :downspout {
-        gush = (9 - row[lane]).clamp(0, 3)
+        gush = ((held[lane] else 0) + 9 - row[lane]).clamp(0, 3)
         row[lane] += gush
         @arrived += gush
       } else if ground is :leaves and held[lane] is none {
