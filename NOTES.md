@@ -15,13 +15,11 @@
 - **Must a dam always leave less water ahead?** Drains take less from a thin lane, and downspouts
   have more room there. For about one dam in 20,000, that makes up for all that it holds. Drains and
   downspouts that ran at fixed rates would stop that, but could dry a lane or flood it.
-- **Should a pool stop a downspout?** Here one that's under a pool adds nothing once the pool is 9
-  deep, so damming just past it builds no bigger a surge.
 - **Should a season outlast the program?** The spec doesn't mention saving, so nothing is saved.
 
 ## Rules that must always hold
 1. **No water appears or vanishes.** Every whole unit that has run in is in the gutter, has gone
-   down a drain or has left the end.
+   down a drain or has left the end. All that a downspout adds to a pool counts as having run in.
 2. **My rivals don't cheat.** They commit their cards without seeing mine, and play those cards.
 3. **Boats move in order from farthest downstream,** each once in a round.
 4. **A boat goes no farther than its water allows.** It never goes backward, or ends up on top of
@@ -46,8 +44,8 @@ The game's page of rules (src/rules.stet) has the main numbers. These are the re
 **Water**
 - A cell passes on at most 9 units in a tick, and spills one into a lane that's 3 shallower.
 - A drain takes half of what's over it, and 2 at most, but none of what a dam holds.
-- A downspout adds 3, and leaves turn a third of their water to each side, but neither fills a cell
-  past 9.
+- A downspout adds 3, but doesn't fill a cell past 9, or a pool past what its dam can hold plus 9.
+- Leaves turn a third of their water to each side, but don't fill any cell past 9, even a pool.
 - A pool is the cell behind a stranded boat. It holds 84, 60 or 36 units for crisp, damp or soggy
   paper, and the rest spills past. A boat that sits in someone's pool sails on its depth.
 - A boat stranded in leaves also takes half of the water beside its pool.

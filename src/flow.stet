@@ -1,6 +1,6 @@
 // How the water runs down a street, one tick at a time.
 import ./gutter { Gutter }
-import ./street { Along, Spot, Street, lane_count, length }
+import ./street { Along, Spot, Street, cell_count, lane_count, length }
 
 // Water is much quicker than paper, which is how a dam reaches the boats ahead.
 pub const ticks_per_round = 12
@@ -81,18 +81,20 @@ pub fn tick(edit gutter: Gutter, street: Street, dams: [Dam] = []) {
   }
 
   // A pool under a downspout gains three more, up to nine past what its dam can hold.
-  claim every pool: Spot {
-    if dam_at(dams, pool) is some(dam) and street.ground(pool) is :downspout {
-      gutter.depth(pool) >= min(depth_after_running(old gutter, dams, pool) + 3, dam.capacity + 9)
-    }
-  }
+  claim downspouts_have_run(old gutter, gutter, street, dams, cell_count)
 
   run_downstream(edit gutter, dams)
   for lane in 0..lane_count { gutter.pour(Spot { along: 0, lane }, street.runoff[lane]) }
 
   for along in 0..length {
+    invariant downspouts_have_run(old gutter, gutter, street, dams, along * lane_count)
+
     level_out(edit gutter, dams, along)
-    for lane in 0..lane_count { meet_ground(edit gutter, street, dams, Spot { along, lane }) }
+    for lane in 0..lane_count {
+      invariant downspouts_have_run(old gutter, gutter, street, dams, along * lane_count + lane)
+
+      meet_ground(edit gutter, street, dams, Spot { along, lane })
+    }
   }
 
   for dam in dams {
@@ -142,8 +144,8 @@ fn level_out(edit gutter: Gutter, dams: [Dam], along: Along) {
   }
 }
 
-// Leaves and downspouts never fill a cell with more than it can pass on. If they did, a puddle
-// would grow there for ever.
+// Leaves never fill a cell with more than it can pass on. If they did, a puddle would grow there
+// for ever.
 fn room_in(gutter: Gutter, spot: Spot) -> Size { max(max_flow - gutter.depth(spot), 0) }
 
 fn meet_ground(edit gutter: Gutter, street: Street, dams: [Dam], spot: Spot) {
@@ -162,7 +164,11 @@ fn meet_ground(edit gutter: Gutter, street: Street, dams: [Dam], spot: Spot) {
     // A drain takes half of the running water at most, so that it never leaves a boat on dry ground
     // for good, or a dam without a pool.
     :drain => gutter.send_down_drain(spot, min(running_water(gutter, dams, spot) / 2, drain_gulp))
-    :downspout => gutter.pour(spot, min(downspout_gush, room_in(gutter, spot)))
+    // A downspout has the same limit as leaves, but on the running water only, so it fills a pool.
+    :downspout => {
+      room = max(max_flow - running_water(gutter, dams, spot), 0)
+      gutter.pour(spot, min(downspout_gush, room))
+    }
   }
 }
 
@@ -209,6 +215,23 @@ spec fn depth_after_running(gutter: Gutter, dams: [Dam], spot: Spot) -> Int {
 // Whether these units leave the cell no more than nine past what a dam there can hold.
 spec fn fits(gutter: Gutter, dams: [Dam], spot: Spot, units: Int) -> Bool {
   units == 0 or gutter.depth(spot) + units <= (dam_at(dams, spot)?.capacity else 0) + 9
+}
+
+// Whether each downspout in the first `cells` of the street has added its share to a pool under it,
+// in the tick that began with `before`.
+spec fn downspouts_have_run(
+  before: Gutter,
+  after: Gutter,
+  street: Street,
+  dams: [Dam],
+  cells: Int,
+) -> Bool {
+  every pool: Spot {
+    if dam_at(dams, pool) is some(dam) and street.ground(pool) is :downspout {
+      gush = if pool.index() < cells { 3 } else { 0 }
+      after.depth(pool) >= min(depth_after_running(before, dams, pool) + gush, dam.capacity + 9)
+    }
+  }
 }
 
 spec fn pools_lose_nothing(before: Gutter, after: Gutter, street: Street, dams: [Dam]) -> Bool {

@@ -59,9 +59,11 @@ test "a downspout fills anyone's pool, in leaves or not, but a boat of pulp has 
   ground = each(street.Ground.bare, :leaves)
   var race = Race.new(street_with([(at(20, 0), :downspout), (at(21, 0), ground)]))
   race.boats[seat] = Boat { spot: at(21, 0), footing: :aground }
-  expect race.forecast(seat, :dam).0.boats[seat].spot == at(21, 0)
-  expect race.forecast(seat, :dam).0.gutter.depth(at(20, 0))
-    == if ground is :bare { 78 } else { 90 }
+  (next, move) = race.forecast(seat, :dam)
+  expect move.after.spot == at(21, 0)
+
+  // Leaves draw one more from the side in each tick but the last, when the pool is full.
+  expect next.gutter.depth(at(20, 0)) == if ground is :bare { 78 } else { 78 + 11 }
 
   race.boats[seat].paper = 1
   expect race.forecast(seat, :dam).0.gutter.depth(at(20, 0)) == 6
