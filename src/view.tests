@@ -273,6 +273,17 @@ test "q asks before it throws a season away" {
   expect me.session.has_quit()
 }
 
+test "in a window of 30 by 4, I can see how to answer q, and each key does as it says" {
+  var me = Player()
+  _ = me.press("1 ")
+  me.session.resize((30, 4))
+  question = me.press("q")
+  expect question.contains("y quit") and question.contains("n keep racing")
+  expect not me.press("n").contains("Go indoors?") and not me.session.has_quit()
+  _ = me.press("qy")
+  expect me.session.has_quit()
+}
+
 test "q asks at the start of a later race, and not once the season is over" {
   var me = Player()
   for number in 1..=5 {
