@@ -284,6 +284,24 @@ test "in a window of 30 by 4, I can see how to answer q, and each key does as it
   expect me.session.has_quit()
 }
 
+test "every window of at least 30 by 4 shows how to quit, and all of the question that follows" {
+  set_time_limit(120s)
+  var me = Player()
+  _ = me.press("1 ")
+  for columns in 30..=82 {
+    for rows in 4..=26 {
+      me.session.resize((columns, rows))
+      words = me.look().words().list().join(" ")
+      expect words.contains("q to quit") or words.contains("q quit")
+
+      question = me.press("q")
+      expect question.contains("y quit") and question.contains("n keep racing")
+      expect question.contains("Go indoors?") and question.contains("won't be saved")
+      _ = me.press("n")
+    }
+  }
+}
+
 test "q asks at the start of a later race, and not once the season is over" {
   var me = Player()
   for number in 1..=5 {
