@@ -59,4 +59,5 @@ The game's page of rules (src/rules.stet) has the main numbers. These are the re
 - Everyone starts one lane farther over in each race.
 - The latest race settles a tie on points.
 - A new season after the last race uses the next seed.
-- Quitting in the middle of a season asks first. Ctrl-C doesn't, and exits with 130.
+- Quitting in the middle of a season asks first, and shows both of its keys in any window of at
+  least 30 by 4. Ctrl-C doesn't ask, and exits with 130.

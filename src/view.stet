@@ -53,7 +53,8 @@ fn rules_screen(edit app: App) {
 
 fn quit_dialog(edit app: App) {
   ui.dialog("quit", "Go indoors?", () => {
-    ui.text("This season won't be saved.")
+    // A window of 30 by 4 leaves two rows of 26 columns, so this mustn't wrap onto the keys' row.
+    ui.label("This season won't be saved")
     hint("y quit   n keep racing")
     if ui.is_pressed(:char('y')) { ui.quit() }
     if ui.is_pressed(:char('n')) or ui.is_pressed(:escape) { app.is_confirming_quit = false }
