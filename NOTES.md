@@ -1,31 +1,16 @@
 # Notes
 
-## Open questions about the spec
-- **Where does the water come from?** The spec only says where it goes. Here runoff keeps arriving
-  at the top of the street and from downspouts, and every unit that arrives is counted.
-- **Who moves first when boats are level?** Here it's the one nearest the pavement.
-- **What happens when the paper gives out?** Here the boat stays in the race, slow and holding no
-  water, so that nobody has to sit and watch.
-- **Should a pool over a drain leak?** Here it doesn't, since the spec says that running aground
-  builds a pool, and a leak can swallow all of it.
-- **Should a dam that can't pay still cost paper?** There's no surge if it soaks the boat's last
-  paper, or if too little runs into it, as when someone dams the same lane upstream. Here it costs
-  paper anyway. The card warns of the first, and shows the reach that it would leave, but can't
-  foresee a rival's dam.
-- **Must a dam always leave less water ahead?** Drains take less from a thin lane, and downspouts
-  have more room there. For about one dam in 20,000, that makes up for all that it holds. Drains and
-  downspouts that ran at fixed rates would stop that, but could dry a lane or flood it.
-- **Should a season outlast the program?** The spec doesn't mention saving, so nothing is saved.
-
 ## Rules that must always hold
 1. **No water appears or vanishes.** Every whole unit that has run in is in the gutter, has gone
    down a drain or has left the end. All that a downspout adds to a pool counts as having run in.
 2. **My rivals don't cheat.** They commit their cards without seeing mine, and play those cards.
-3. **Boats move in order from farthest downstream,** each once in a round.
+3. **Boats move in order from farthest downstream,** each once in a round. Of boats that are level,
+   the one nearest the pavement moves first.
 4. **A boat goes no farther than its water allows.** It never goes backward, or ends up on top of
    another.
 5. **A dam is a real bargain.** Until it's full, it keeps all of its lane's water from the boats
-   ahead, and saves it for my surge. It always costs paper, which never comes back in that race.
+   ahead, and saves it for my surge, though a boat that's left as pulp holds no water. It always
+   costs paper, even when it gets no surge, and that never comes back in that race.
 6. **Every race ends, and the standings are fair.** Each child gets one place, and its points.
 7. **No key that skips the animation ever plays a card of mine,** however late I press it.
 
@@ -42,14 +27,18 @@ The game's page of rules (src/rules.stet) has the main numbers. These are the re
 - With no water, only a Puff moves a boat.
 
 **Water**
+- Runoff keeps arriving, at the top of the street and from downspouts, and all of it is counted.
 - A cell passes on at most 9 units in a tick, and spills one into a lane that's 3 shallower.
-- A drain takes half of what's over it, and 2 at most, but none of what a dam holds.
+- A drain takes half of what's over it, and 2 at most, but none of what a dam holds. So a pool
+  over a drain doesn't leak.
 - A downspout adds 3, but doesn't fill a cell past 9, or a pool past what its dam can hold plus 9.
 - Leaves turn a third of their water to each side, but don't fill any cell past 9, even a pool.
 - A pool is the cell behind a stranded boat. It holds 84, 60 or 36 units for crisp, damp or soggy
   paper, and the rest spills past. A boat that sits in someone's pool sails on its depth.
 - A boat stranded in leaves also takes half of the water beside its pool.
+- Drains and downspouts may make up for a dam, so it needn't always leave less water ahead.
 - A new boat has 6 paper. It's crisp down to 4, damp down to 2, soggy at 1 and pulp at 0.
+- A boat of pulp races on, slowly.
 
 **Races and seasons**
 - At most three drains come before a downspout makes up for them, and a downspout makes up for two.
@@ -59,5 +48,6 @@ The game's page of rules (src/rules.stet) has the main numbers. These are the re
 - Everyone starts one lane farther over in each race.
 - The latest race settles a tie on points.
 - A new season after the last race uses the next seed.
+- Nothing is saved, so a season ends with the program.
 - Quitting in the middle of a season asks first, and shows both of its keys in any window of at
   least 30 by 4. Ctrl-C doesn't ask, and exits with 130.
