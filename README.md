@@ -67,9 +67,13 @@ Enter and 1 to 4 do nothing while an animation runs, and aren't kept for later.
 - Going on from a race records it once. Its places score 6, 4, 2 and 1, and the standings run from
   the most points to the fewest, with the latest race settling a tie.
 
+**Keys**
+- The race's screen skips ahead only when Space is pressed. It plays a card of yours only when Enter
+  or 1 to 4 is pressed, and no animation is running.
+
 The proofs are about calls that return, so they don't rule out a panic. Indexes, arithmetic and
-`require` lines that aren't proved safe are checked at run time. The proofs stop short of the keys
-and the screen.
+`require` lines that aren't proved safe are checked at run time. The proofs stop short of the
+screen, and of all else that the keys do.
 
 ## What's only tested
 - That all of the runoff arrives, and exactly how much is moved by a drain, leaves, a spill between
@@ -81,4 +85,5 @@ and the screen.
   the shuffles, so it's the random generator that keeps one from giving away another.
 - That each rival chooses afresh in each round, from its own hand and in its own way, and how well.
 - The streets, and the cards' forecasts.
-- The keys, and everything on the screen. A script plays a whole season in the built program.
+- The rest of what the keys do, including that one pressed during an animation isn't kept for later.
+- Everything on the screen. A script plays a whole season in the built program.
