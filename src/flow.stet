@@ -87,10 +87,12 @@ pub fn tick(edit gutter: Gutter, street: Street, dams: [Dam] = []) {
   for lane in 0..lane_count { gutter.pour(Spot { along: 0, lane }, street.runoff[lane]) }
 
   for along in 0..length {
+    // The downspouts in the rows above have run, and no pool under one has lost what it gained.
     invariant downspouts_have_run(old gutter, gutter, street, dams, along * lane_count)
 
     level_out(edit gutter, dams, along)
     for lane in 0..lane_count {
+      // So have those in this row, as far as this lane.
       invariant downspouts_have_run(old gutter, gutter, street, dams, along * lane_count + lane)
 
       meet_ground(edit gutter, street, dams, Spot { along, lane })
