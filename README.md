@@ -35,8 +35,8 @@ Enter and 1 to 4 do nothing while an animation runs, and aren't kept for later.
 - In each of those ticks, every stranded boat with paper left is a dam, and nothing else is.
 - No water gets past a dam until its pool is full. Up to then, the pool keeps all that runs down
   into it, even over a drain. A leaf dam draws no more from the sides than it has room for.
-- A downspout over a pool adds 3 to it in each tick, or less where that would take the cell past
-  what the dam can hold plus 9.
+- In each tick, a pool under a downspout gains at least 3 more than the running water would leave
+  it, up to what the dam can hold plus 9. The downspout never fills it past that.
 - The Dam or leaves strand a boat that hasn't finished, and nothing else does. A move that leaves a
   boat aground costs one paper, or two in leaves, while it has any, and no other move costs any.
 - Paper never gets stronger in a race, and weaker paper never has a higher top speed or holds more.
@@ -76,8 +76,8 @@ The proofs are about calls that return, so they don't rule out a panic. Indexes,
 screen, and of all else that the keys do.
 
 ## What's only tested
-- That all of the runoff arrives, and exactly how much is moved by a drain, leaves, a spill between
-  lanes, or a downspout that isn't over a pool. A tick is compared with a plain model.
+- That all of the runoff arrives, and exactly how much a drain, a downspout, leaves or a spill
+  between lanes moves. A tick is compared with a plain model.
 - How big a surge a dam builds, and that it leaves less water in all for the boats ahead. Very
   rarely it doesn't, because the drains and downspouts below make up for it.
 - The top speed for each state of paper.
