@@ -1,5 +1,9 @@
 # Notes
 
+## Open questions
+- Should a folder that can be read but not written, as on a full disk, count as one that can't be
+  used? For now it does: the game tries a save as it starts, and plays practice if that fails.
+
 ## Rules that must always hold
 1. **No water appears or vanishes.** Every whole unit that has run in is in the gutter, has gone
    down a drain or has left the end. All that a downspout adds to a pool counts as having run in.
@@ -13,6 +17,11 @@
    costs paper, even when it gets no surge, and that never comes back in that race.
 6. **Every race ends, and the standings are fair.** Each child gets one place, and its points.
 7. **No key that skips the animation ever plays a card of mine,** however late I press it.
+8. **Stopping never changes a saved season.** Whether I quit, press Ctrl-C or have the game killed
+   at any moment, it goes on exactly as if I hadn't stopped. Unless the screen said "not saved", I
+   can never pick again in a round whose cards I've seen.
+9. **Each saved season that I finish or give up is in the record exactly once,** and practice never
+   changes what's saved.
 
 ## Other rules
 The game's page of rules (src/rules.stet) has the main numbers. These are the rest.
@@ -47,7 +56,26 @@ The game's page of rules (src/rules.stet) has the main numbers. These are the re
   or after 40 rounds, and the boats that are left rank as they lie.
 - Everyone starts one lane farther over in each race.
 - The latest race settles a tie on points.
-- A new season after the last race uses the next seed.
-- Nothing is saved, so a season ends with the program.
-- Quitting in the middle of a season asks first, and shows both of its keys in any window of at
-  least 30 by 4. Ctrl-C doesn't ask, and exits with 130.
+- A new season after the last race, or after I give up, uses the next seed.
+- A season is under way from my first pick until its final standings appear. If none is under way
+  when the game starts, it draws a fresh seed.
+- Quitting asks first in the middle of a practice season, or while the screen says "not saved". It
+  shows both of its keys in any window of at least 30 by 4. Ctrl-C doesn't ask, and exits with 130.
+
+**Saving**
+- Each pick is saved before any rival's card in that round is shown. So is going on, and giving up.
+- Carrying on brings back the screen that I left, with the first card marked. An animation that was
+  cut off counts as skipped.
+- The hint for carrying on names the round of my next pick. If I have no more picks in that race, it
+  says "the finish" or "the standings".
+- A save that fails is tried again at the next round, or when I go on or give up.
+- A game waits half a second for another to let go of the folder, in case that one is just ending.
+- If the folder is removed or replaced while a game runs, that game says "not saved", and doesn't
+  write to the new one.
+
+**The record**
+- It has how many seasons I've played and won, my most points in a finished one, my current and
+  longest runs of wins, and my latest ten seasons, newest first.
+- A season's place and winner are those of its final standings, so a tie that I lose isn't a win.
+- A season that I gave up counts as played, ends a run of wins, and never counts toward my most
+  points. Esc keeps the season, as n does.
