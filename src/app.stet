@@ -7,10 +7,20 @@ import ./season { Season }
 
 pub type Stage = racing | standings
 
+// All that it takes to carry on with a season. The streets, the shuffles and the rivals' choices
+// follow from the seed, so a race is brought back by playing its picks again.
+pub data Progress {
+  season: Season,  // as it stood before this race
+  picks: List<Slot>,
+  stage: Stage,
+}
+
 pub type App {
   pub readonly stage: Stage = :racing,
   pub readonly season: Season,
   pub readonly heat: Heat,
+  // The slot that was played in each round of this race.
+  picks: List<Slot> = [],
   pub readonly selected: Slot = 0,
   pub readonly last_turns: List<Turn> = [],
   pub readonly playback: Playback? = none,
@@ -28,9 +38,38 @@ pub fn App.new(seed: Int) -> App {
   App { heat: season.next_heat(), season }
 }
 
-// Whether quitting would throw away a season that's under way.
-pub fn App.has_progress(self) -> Bool {
+// A season is under way from the player's first pick until its final standings appear.
+pub fn App.is_under_way(self) -> Bool {
   @heat.race.rounds_played + @season.results.size > 0 and not @season.is_over()
+}
+
+// This is none unless a season is under way.
+pub fn App.progress(self) -> Progress? {
+  if not @is_under_way() { return none }
+
+  season = if @stage is :standings { @season.before_latest_race() } else { copy @season }
+  Progress { season, picks: @picks, stage: @stage }
+}
+
+// Brings back a season with its playback skipped, and the first card marked. This is none if no
+// season under way could have made that progress.
+pub fn App.resume(progress: Progress) -> App? {
+  if progress.season.is_over() { return none }
+
+  var app = App { heat: progress.season.next_heat(), season: progress.season }
+  for slot in progress.picks {
+    if app.heat.race.is_over() { return none }
+    app.play(slot)
+  }
+
+  app.skip_playback()
+  app.selected = 0
+  if progress.stage is :standings {
+    if not app.heat.race.is_over() { return none }
+    app.go_on()
+  }
+
+  if app.is_under_way() { app } else { none }
 }
 
 // Goes from a race that's over to the standings, and from there to the next race or a new season.
@@ -79,6 +118,7 @@ pub fn App.play(edit self, slot: Slot) {
 
   before = copy @heat.race
   round = @heat.play(slot)
+  @picks.push(slot)
   @last_turns = round.turns
   @playback = Playback.new(before, round)
   @selected = slot

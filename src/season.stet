@@ -45,6 +45,12 @@ pub fn Season.record(edit self, race: Race) {
   @results.push(race.placings())
 }
 
+pub fn Season.before_latest_race(self) -> Season {
+  require not @results.is_empty()
+
+  Season { seed: @seed, results: copy @results[..@results.size - 1] }
+}
+
 // This counts from 0 for the winner.
 pub fn place_of(seat: Seat, placings: Placings) -> Seat {
   claim placings[result] == seat

@@ -26,7 +26,7 @@ pub fn show(edit app: App) {
   })
 
   if ui.is_pressed(:char('q')) {
-    if app.has_progress() { app.is_confirming_quit = true } else { ui.quit() }
+    if app.is_under_way() { app.is_confirming_quit = true } else { ui.quit() }
   }
 
   if app.is_confirming_quit { quit_dialog(edit app) }
