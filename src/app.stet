@@ -1,4 +1,5 @@
 // The state of the interface, and what the player can do to it. This knows nothing of the terminal.
+import bytes { Bytes }
 import ./cards { Slot, hand_size }
 import ./heat { Heat, player }
 import ./playback { Playback }
@@ -15,7 +16,22 @@ pub data Progress {
   stage: Stage,
 }
 
+// All that's kept from one run of the game to the next.
+pub data Saved { progress: Progress? = none }
+
+pub Saved is Bytes { is_saved = true }
+
+// What can keep the game from saving when it starts.
+pub type Trouble = unusable_folder | damaged | in_use
+
+pub type Saving =
+  | practice(Trouble?)  // There's no trouble if the player asked for practice.
+  | saved
+  | due
+  | failed
+
 pub type App {
+  pub readonly saving: Saving = :practice(none),
   pub readonly stage: Stage = :racing,
   pub readonly season: Season,
   pub readonly heat: Heat,
@@ -33,9 +49,37 @@ pub type App {
     :standings => @heat.race.is_over() and @season.results.last() == @heat.race.placings()
   }
 
-pub fn App.new(seed: Int) -> App {
+// Starts a practice season.
+pub fn App.new(seed: Int, trouble: Trouble? = none) -> App {
   season = Season.new(seed)
-  App { heat: season.next_heat(), season }
+  App { saving: :practice(trouble), heat: season.next_heat(), season }
+}
+
+// Carries on with the season under way, or else starts one with the fresh seed. This is none if the
+// game can't have saved that.
+pub fn App.from_saved(saved: Saved, fresh_seed: Int) -> App? {
+  var app = if saved.progress is some(progress) {
+    try App.resume(progress)
+  } else {
+    App.new(fresh_seed)
+  }
+
+  app.saving = :saved
+  app
+}
+
+pub fn App.to_saved(self) -> Saved { Saved { progress: @progress() } }
+
+pub fn App.is_practice(self) -> Bool { @saving is :practice(_) }
+
+fn App.ask_for_save(edit self) {
+  if not @is_practice() { @saving = :due }
+}
+
+pub fn App.note_save(edit self, has_succeeded: Bool) {
+  require @saving is :due
+
+  @saving = if has_succeeded { :saved } else { :failed }
 }
 
 // A season is under way from the player's first pick until its final standings appear.
@@ -44,7 +88,7 @@ pub fn App.is_under_way(self) -> Bool {
 }
 
 // This is none unless a season is under way.
-pub fn App.progress(self) -> Progress? {
+fn App.progress(self) -> Progress? {
   if not @is_under_way() { return none }
 
   season = if @stage is :standings { @season.before_latest_race() } else { copy @season }
@@ -53,7 +97,7 @@ pub fn App.progress(self) -> Progress? {
 
 // Brings back a season with its playback skipped, and the first card marked. This is none if no
 // season under way could have made that progress.
-pub fn App.resume(progress: Progress) -> App? {
+fn App.resume(progress: Progress) -> App? {
   if progress.season.is_over() { return none }
 
   var app = App { heat: progress.season.next_heat(), season: progress.season }
@@ -98,9 +142,17 @@ pub fn App.go_on(edit self) {
       @season.record(@heat.race)
       @stage = :standings
     }
-    :standings if @season.is_over() => self = App.new(@season.seed +% 1)
-    :standings => self = App { heat: @season.next_heat(), season: @season }
+    :standings if @season.is_over() => @start_race(Season.new(@season.seed +% 1))
+    :standings => @start_race(@season)
   }
+
+  @ask_for_save()
+}
+
+fn App.start_race(edit self, take season: Season) {
+  require not season.is_over()
+
+  self = App { saving: @saving, heat: season.next_heat(), season }
 }
 
 // The selection wraps around the ends of the hand.
@@ -122,6 +174,7 @@ pub fn App.play(edit self, slot: Slot) {
   @last_turns = round.turns
   @playback = Playback.new(before, round)
   @selected = slot
+  @ask_for_save()
 }
 
 // Once the player has finished, the others race on with nothing to wait for.

@@ -1,4 +1,5 @@
 // A season: one race on each kind of street, and the points that they add up to.
+import bytes { Bytes }
 import random
 import ./heat { Heat }
 import ./race { Race, Seat, seat_count, seats }
@@ -14,6 +15,8 @@ pub type Placings = List<Seat> where it.size == seat_count and seats.all(seat =>
 
 pub type Season { pub readonly seed: Int, pub readonly results: List<Placings> = [] }
   where results.size <= race_count
+
+pub Season is Bytes
 
 pub fn Season.new(seed: Int) -> Season { Season { seed } }
 

@@ -1,0 +1,77 @@
+// Keeps what's saved in one file, which each save replaces whole. So however the game is stopped,
+// the file has the last save or the one before it.
+import bytes
+import crc
+import io
+import settings
+import ./app { App, Saved, Trouble }
+
+// A game that has just been stopped may take a moment to let go of the folder.
+const time_to_let_go = 500ms
+
+// The lock is on the folder, and ends with the process, so a kill leaves nothing to clear up.
+pub type Store { folder: Path, lock: io.Lock, locked_folder: io.Stat }
+
+fn find_folder() -> Path {
+  settings.path("XDG_STATE_HOME/paper-boats")
+    else settings.path("HOME/.local/state/paper-boats")
+    else fail Trouble.unusable_folder
+}
+
+fn file_in(folder: Path) -> Path { "{folder}/seasons" }
+
+const checksum_size = 4
+
+// A checksum comes first, since a damaged seed or pick would still read as some other season.
+fn encode(saved: Saved) -> List<u8> {
+  body = bytes.encode(saved)
+  concat([crc.crc32c(0, body).be_bytes(), body])
+}
+
+fn decode(contents: [u8]) -> Saved? {
+  checksum = try contents.be32(0)
+  body = contents[checksum_size..]
+  if crc.crc32c(0, body) == checksum { bytes.try_decode<Saved>(body) } else { none }
+}
+
+// Takes the folder for this game alone, and returns the game that's saved there.
+pub fn open(fresh_seed: Int) -> (Store, App) fails Trouble {
+  lock_and_load(fresh_seed) catch e {
+    fail if e is Trouble(trouble) { trouble } else { Trouble.unusable_folder }
+  }
+}
+
+fn lock_and_load(fresh_seed: Int) -> (Store, App) {
+  folder = find_folder()
+  io.make_folders(folder)
+  lock = io.lock("{folder}/", time_to_let_go) catch io.Error { reason: :busy, .. } {
+    fail Trouble.in_use
+  }
+
+  locked_folder = io.stat(folder) else fail Trouble.unusable_folder
+  contents = io.read(file_in(folder)) catch io.Error { reason: :missing, .. } { encode(Saved {}) }
+  saved = decode(contents) else fail Trouble.damaged
+  app = App.from_saved(saved, fresh_seed) else fail Trouble.damaged
+
+  // Writing the same bytes back finds out now whether the folder takes saves.
+  store = Store { folder, lock, locked_folder }
+  store.write(contents)
+  (store, app)
+}
+
+fn Store.write(self, contents: [u8]) {
+  // If the folder has been removed, a new one of the same name may be another game's.
+  if not (io.stat(@folder) is some(now) and now.is_same_file(@locked_folder)) {
+    fail io.error(@folder, :changed)
+  }
+
+  io.save(file_in(@folder), contents)
+}
+
+// Every save has everything in it, so one that succeeds makes up for any that failed.
+pub fn Store.save_if_due(self, edit app: App) {
+  if app.saving is not :due { return }
+
+  @write(encode(app.to_saved())) catch _ { return app.note_save(false) }
+  app.note_save(true)
+}

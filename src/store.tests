@@ -1,0 +1,125 @@
+import system { FakeDisk, FakeEnv }
+
+const folder = "/state/paper-boats"
+const file = "/state/paper-boats/seasons"
+
+with Env = FakeEnv { vars: Map.of_pairs([("XDG_STATE_HOME", "/state"), ("HOME", "/home/me")]) },
+  Fs, Disk, FileInfo, FileControl = FakeDisk.new()
+
+// Starts a game, plays the Dam this many times, and stops. Returns the game as it was left.
+fn play_dams(count: Int, fresh_seed: Int = 12) -> App {
+  var (store, app) = open(fresh_seed)
+  for _ in 0..count {
+    app.play(3)
+    store.save_if_due(edit app)
+  }
+
+  app
+}
+
+fn saved_bytes() -> List<u8> { Fs.files.get(file) else panic("nothing is saved") }
+
+test "a season under way carries on, whatever the fresh seed" {
+  before = play_dams(2)
+  after = play_dams(0, fresh_seed: 99)
+  expect after.season.seed == 12 and after.heat.race == before.heat.race
+  expect before.saving == :saved and after.saving == :saved
+}
+
+test "with no season under way, the game takes the fresh seed" {
+  expect play_dams(0).season.seed == 12
+  expect play_dams(0, fresh_seed: 99).season.seed == 99
+}
+
+test "it writes one file, under XDG_STATE_HOME" {
+  _ = play_dams(1)
+  expect Fs.files.keys() == [file]
+}
+
+test "if XDG_STATE_HOME is unset or empty, the folder is under HOME" {
+  if each(true, false) {
+    Env.vars["XDG_STATE_HOME"] = ""
+  } else {
+    _ = Env.vars.swap_remove("XDG_STATE_HOME")
+  }
+
+  _ = play_dams(1)
+  expect Fs.files.keys() == ["/home/me/.local/state/paper-boats/seasons"]
+}
+
+test "with neither, there's no folder to use" {
+  Env.vars = Map()
+  expect open(1) fails :unusable_folder
+  expect Fs.files.is_empty()
+}
+
+test "a folder that can't be made, read or written is left as it was" {
+  _ = play_dams(1)
+  match each(0..4) {
+    0 => {
+      Fs.files["/plain"] = []
+      Env.vars["XDG_STATE_HOME"] = "/plain"
+    }
+    1 => Fs.denied = [folder]
+    2 => Fs.denied = [file]
+    else => Fs.free_bytes = 0
+  }
+
+  before = copy Fs.files
+  expect open(1) fails :unusable_folder
+  expect Fs.files == before
+}
+
+test "a file that's cut short, added to or changed in any bit is damaged, and is left as it was" {
+  _ = play_dams(3)
+  whole = saved_bytes()
+  var spoiled = List.filled_by(whole.size, size => copy whole[..size])
+  spoiled.push(concat([whole, "\n"]))
+  for bit in 0..8 * whole.size {
+    var changed = copy whole
+    changed[bit / 8] ^= u8(1 << (bit % 8))
+    spoiled.push(changed)
+  }
+
+  for contents in spoiled {
+    Fs.files[file] = contents
+    expect open(1) fails :damaged
+    expect saved_bytes() == contents and Fs.files.size == 1
+  }
+}
+
+test "a file that reads well, but that no season could have made, is damaged" {
+  progress = app.Progress { season: App.new(1).season, picks: [0], stage: :standings }
+  Fs.files[file] = encode(Saved { progress })
+  expect open(1) fails :damaged
+}
+
+test "only one game has the folder at a time" {
+  first = open(1)
+  expect open(2) fails :in_use
+  _ = take first
+  expect play_dams(1).saving == :saved
+}
+
+test "a game whose folder was removed doesn't write over the game that has the new one" {
+  var (store, app) = open(1)
+  io.remove_tree("/state/paper-boats")
+  _ = play_dams(2)
+  theirs = saved_bytes()
+  app.play(0)
+  store.save_if_due(edit app)
+  expect app.saving == :failed and saved_bytes() == theirs
+}
+
+test "after a power cut during a save, the season is as it was before the pick or after it" {
+  _ = play_dams(1)
+  var (store, app) = open(1)
+  app.play(3)
+  Disk.power_loss_after = each(0..10)
+  store.save_if_due(edit app)
+  _ = take store
+  Disk.restart(each(0..5))
+
+  rounds = play_dams(0).heat.race.rounds_played
+  expect rounds == 2 or (rounds == 1 and app.saving == :failed)
+}
