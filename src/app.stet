@@ -72,6 +72,18 @@ pub fn App.to_saved(self) -> Saved { Saved { progress: @progress() } }
 
 pub fn App.is_practice(self) -> Bool { @saving is :practice(_) }
 
+// Whether a season is under way that isn't practice.
+pub fn App.has_saved_season(self) -> Bool { @is_under_way() and not @is_practice() }
+
+// Whether quitting now would lose anything.
+pub fn App.has_unsaved_play(self) -> Bool {
+  match @saving {
+    :practice(_) => @is_under_way()
+    :saved => false
+    :due | :failed => true
+  }
+}
+
 fn App.ask_for_save(edit self) {
   if not @is_practice() { @saving = :due }
 }

@@ -1,6 +1,6 @@
 // paper-boats [--seed N]
 //
-// Plays a season of paper boat races on the terminal.
+// Plays seasons of paper boat races on the terminal, and saves them unless it's given a seed.
 import cli
 import io
 import screen_io { ScreenIo }
@@ -9,6 +9,7 @@ import extra/term_ui as ui
 import ./app { App }
 import ./flow
 import ./gutter { Gutter }
+import ./store { Store }
 import ./view
 
 // Nothing but a tick moves any water, so its claims cover the whole game.
@@ -19,7 +20,7 @@ claim never uses Gutter.send_off_end except [flow.tick]
 
 // Race paper boats down a gutter against three rivals.
 data Options {
-  seed: Int?,  // play the same streets and shuffles again
+  seed: Int?,  // practice on these streets and shuffles, and save nothing
 }
 
 Options is cli.Cli { seed as "--seed N" }
@@ -31,12 +32,17 @@ const fresh_seeds = 1_000_000
 const time_to_stop = 5s
 
 // Takes over the terminal, runs the view until it ends, and then puts the terminal back.
-fn run_on_screen(edit app: App) -> ui.Ending {
+fn run_on_screen(edit app: App, saves: Store?) -> ui.Ending {
   (ending, received) = terminal.full_screen(time_to_stop, screen => with ScreenIo = screen.io() {
     ui.run(
       edit app,
       ui.Options { uses_mouse: false },
-      (edit draft, edit provider) => with ui.View = edit provider { view.show(edit draft) },
+      (edit draft, edit provider) => with ui.View = edit provider {
+        view.show(edit draft)
+
+        // The pass that takes a key is never painted, so a pick is saved before its round is shown.
+        if saves is some(open_store) { open_store.save_if_due(edit draft) }
+      },
     )
   })
 
@@ -45,11 +51,23 @@ fn run_on_screen(edit app: App) -> ui.Ending {
   ending
 }
 
+// There's no store in practice.
+fn start_game(practice_seed: Int?) -> (Store?, App) {
+  if practice_seed is some(seed) { return (none, App.new(seed)) }
+
+  fresh_seed = Random.below(fresh_seeds)
+  (saves, app) = store.open(fresh_seed) catch trouble {
+    return (none, App.new(fresh_seed, trouble))
+  }
+
+  (saves, app)
+}
+
 fn main() -> u8 {
   options = cli.read<Options>("paper-boats") catch e { return cli.report(e) }
-  var app = App.new(options.seed else Random.below(fresh_seeds))
+  var (saves, app) = start_game(options.seed)
   app.shows_rules = true
-  ending = run_on_screen(edit app) catch e {
+  ending = run_on_screen(edit app, saves) catch e {
     return io.report(1, "paper-boats: can't use the terminal: {e}")
   }
 

@@ -26,7 +26,7 @@ pub fn show(edit app: App) {
   })
 
   if ui.is_pressed(:char('q')) {
-    if app.is_under_way() { app.is_confirming_quit = true } else { ui.quit() }
+    if app.has_unsaved_play() { app.is_confirming_quit = true } else { ui.quit() }
   }
 
   if app.is_confirming_quit { quit_dialog(edit app) }
@@ -45,9 +45,27 @@ fn current_screen(edit app: App) {
 
 fn rules_screen(edit app: App) {
   centered(rules.height, (edit frame) => rules.draw(edit frame))
-  hint("Enter play   q quit")
+  hint(
+    if app.has_saved_season() {
+      "Enter carry on: {whereabouts(app)}   q quit"
+    } else {
+      "Enter play   q quit"
+    }
+  )
   if ui.is_pressed(:enter) or ui.is_pressed(:escape) or ui.is_pressed(:char('?')) {
     app.shows_rules = false
+  }
+}
+
+// Where the season stands once any playback is over.
+fn whereabouts(app: App) -> Text {
+  races_run = app.season.results.size
+  if app.stage is :standings {
+    "race {races_run}, the standings"
+  } else if app.heat.awaits_player() {
+    "race {races_run + 1}, round {app.heat.race.rounds_played + 1}"
+  } else {
+    "race {races_run + 1}, the finish"
   }
 }
 

@@ -1,0 +1,150 @@
+// These tests start and stop the real main on a simulated machine, with one disk for all its runs.
+import random
+import extra/tui
+import server/scenarios { HostProcess, read_file_bytes, start_command, wait }
+import ./app { App }
+import ./heat { player }
+import ./main
+import ./rivals
+
+const file = "/state/paper-boats/seasons"
+
+fn on_machine(state_home: Str = "/state", scene: fn()) {
+  scenarios.run(main.main, autostart: false, settings: ["XDG_STATE_HOME={state_home}"], scene)
+}
+
+fn start_game(arguments: Str = "") -> HostProcess {
+  game = start_command(arguments, has_terminal: true)
+  wait(1s)
+  game
+}
+
+fn start_with_fresh_seed(seed: Int) -> HostProcess {
+  Random.below.answer_next(seed)
+  start_game()
+}
+
+// What the screen shows, with a single space between the words of a line.
+fn screen(game: HostProcess) -> Text {
+  var pane = tui.Pane.new(80, 24, 0)
+  _ = pane.push(game.terminal_output().bytes)
+  pane.frame(0).text().lines().map(line => line.words().list().join(" ")).join("\n")
+}
+
+fn press(game: HostProcess, keys: Str) -> Text {
+  game.type_text(keys)
+  wait(100ms)
+  screen(game)
+}
+
+// Fails if the game asks first.
+fn quit(game: HostProcess) {
+  game.type_text("q")
+  expect game.wait_for_exit(1s) == 0
+}
+
+fn kill(game: HostProcess) {
+  game.signal(:kill)
+  expect game.wait_for_exit(1s) is not none
+}
+
+fn line_of(name: Str, shown: Str) -> Text {
+  shown.lines().first_where(line => line.words().get(1) == name and line.contains("■"))
+    else panic("{name} has no line")
+}
+
+test "a game that's stopped as soon as the rivals' cards show carries on from there"
+    with scenarios {
+  on_machine(() => {
+    first = start_with_fresh_seed(12)
+    expect screen(first).contains("Enter play")
+    shown = press(first, "\r4")
+    expect line_of("Mina", shown).ends_with("Puff") and shown.contains("round 1")
+    match each(0..5) {
+      0 => first.signal(:kill)
+      1 => first.signal(:hup)
+      2 => first.type_text("q")
+      3 => first.type_text("\x03")
+      else => scenarios.power_loss()
+    }
+
+    expect first.wait_for_exit(1s) is not none
+
+    game = start_game()
+    expect screen(game).contains("P A P E R")
+    expect screen(game).contains("Enter carry on: race 1, round 2")
+
+    back = press(game, "\r")
+    expect line_of("You", back).contains("■■■■■· crisp reach 6, pool 39")
+    expect line_of("Mina", back).ends_with("Puff sails 4")
+    expect ["┏━ 1 ↘ Right", "2 ↘ Right", "3 → Straight", "4 ▌ Dam"].all(card => back.contains(card))
+    expect back.contains("1824 ran in = 744 in the gutter + 356 drained + 724 out the end")
+
+    next = press(game, "4 ")
+    expect line_of("Mina", next).contains("Left") and line_of("Otto", next).contains("Hop")
+    expect line_of("Priya", next).contains("Left")
+    expect line_of("You", next).contains("reach 12, pool 75")
+    quit(game)
+  })
+}
+
+// Returns a seed, and the keys that take me over the line there while two rivals are still racing.
+fn early_finish() -> (Int, Text) {
+  for seed in 0..10 {
+    var model = App.new(seed), keys = "", rng = random.new(0)
+    while model.heat.awaits_player() {
+      slot = rivals.Rival.otto.choose(model.heat.race, player, model.heat.hand.cards, edit rng)
+      model.play(slot)
+      keys.add(" {slot + 1}")
+    }
+
+    if not model.heat.race.is_over() { return (seed, keys) }
+  }
+
+  panic("I never finished ahead of two others")
+}
+
+test "after Ctrl-C as I cross the line, I carry on at the end of that race" with scenarios {
+  (seed, keys) = early_finish()
+  on_machine(() => {
+    practice = start_game("--seed {seed}")
+    race_end = press(practice, "\r{keys} ")
+    standings = press(practice, "\r")
+    kill(practice)
+    expect race_end.contains("You cross the line 2nd") and standings.contains("for 4 points")
+
+    first = start_with_fresh_seed(seed)
+    first.type_text("\r{keys}\x03")
+    expect first.wait_for_exit(1s) == 130
+
+    second = start_game()
+    expect screen(second).contains("Enter carry on: race 1, the finish")
+    expect press(second, "\r") == race_end and press(second, "\r") == standings
+    kill(second)
+
+    third = start_game()
+    expect screen(third).contains("Enter carry on: race 1, the standings")
+    expect press(third, "\r") == standings and standings.contains("2 You 2nd 4 ")
+    _ = press(third, "\r")
+    kill(third)
+    expect screen(start_game()).contains("Enter carry on: race 2, round 1")
+  })
+}
+
+test "practice neither reads nor changes what's saved, and asks before it quits" with scenarios {
+  on_machine(() => {
+    first = start_with_fresh_seed(12)
+    _ = press(first, "\r4 4")
+    kill(first)
+    before = read_file_bytes(file)
+
+    practice = start_game("--seed 12")
+    expect press(practice, "\r").contains("race 1 of 5 · round 1")
+    expect press(practice, "1q").contains("Go indoors?")
+    practice.type_text("y")
+    expect practice.wait_for_exit(1s) == 0
+
+    expect before is not none and read_file_bytes(file) == before
+    expect screen(start_game()).contains("Enter carry on: race 1, round 3")
+  })
+}
