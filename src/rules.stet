@@ -6,7 +6,7 @@ import ./flow
 import ./heat { player }
 import ./season { points_for_place, race_count }
 
-pub const height = 23
+pub const height = 22
 
 const title = """
            ▲

@@ -1,7 +1,7 @@
 // These tests start and stop the real main on a simulated machine, with one disk for all its runs.
 import random
 import extra/tui
-import server/scenarios { HostProcess, read_file_bytes, start_command, wait }
+import server/scenarios { HostProcess, read_file_bytes, start_command, wait, write_file }
 import ./app { App }
 import ./heat { player }
 import ./main
@@ -57,7 +57,7 @@ test "a game that's stopped as soon as the rivals' cards show carries on from th
     with scenarios {
   on_machine(() => {
     first = start_with_fresh_seed(12)
-    expect screen(first).contains("Enter play")
+    expect screen(first).contains("Enter play") and not screen(first).contains("practice")
     shown = press(first, "\r4")
     expect line_of("Mina", shown).ends_with("Puff") and shown.contains("round 1")
     match each(0..5) {
@@ -139,6 +139,7 @@ test "practice neither reads nor changes what's saved, and asks before it quits"
     before = read_file_bytes(file)
 
     practice = start_game("--seed 12")
+    expect screen(practice).contains("This is practice") and screen(practice).contains("Enter play")
     expect press(practice, "\r").contains("race 1 of 5 · round 1")
     expect press(practice, "1q").contains("Go indoors?")
     practice.type_text("y")
@@ -146,5 +147,61 @@ test "practice neither reads nor changes what's saved, and asks before it quits"
 
     expect before is not none and read_file_bytes(file) == before
     expect screen(start_game()).contains("Enter carry on: race 1, round 3")
+  })
+}
+
+// Starts a game that has to give this reason for practice, plays a card in it, and quits.
+fn expect_practice(reason: Str) {
+  before = read_file_bytes(file)
+  game = start_with_fresh_seed(7)
+  expect screen(game).contains(reason) and screen(game).contains("this is practice")
+  expect press(game, "\r").contains("{App.new(7).heat.race.street.name} · race 1 of 5 · round 1")
+  expect press(game, "1q").contains("Go indoors?")
+  game.type_text("y")
+  expect game.wait_for_exit(1s) == 0 and read_file_bytes(file) == before
+}
+
+test "a second game plays practice, and the first goes on saving" with scenarios {
+  on_machine(() => {
+    first = start_with_fresh_seed(12)
+    _ = press(first, "\r4 ")
+    expect_practice("Another game is running")
+    _ = press(first, "4 ")
+    quit(first)
+    expect screen(start_game()).contains("Enter carry on: race 1, round 3")
+  })
+}
+
+test "of games that start at the same moment, just one saves" with scenarios {
+  on_machine(() => {
+    games = simulate(only: [], () => {
+      started = List.filled_by(3, _ => start_command("", has_terminal: true))
+      wait(1m)
+      started
+    })
+
+    expect games.all(game => screen(game).contains("P A P E R"))
+    expect games.count(game => screen(game).contains("Another game is running")) == 2
+    expect games.count(game => screen(game).contains("practice")) == 2
+  })
+}
+
+test "if what's saved is cut short, the game says that it's damaged" with scenarios {
+  on_machine(() => {
+    first = start_with_fresh_seed(12)
+    _ = press(first, "\r4")
+    quit(first)
+    whole = read_file_bytes(file) else panic("nothing is saved")
+    write_file(file, whole[..whole.size / 2])
+    expect_practice("What's saved is damaged")
+  })
+}
+
+test "if XDG_STATE_HOME names a plain file, the game says that it can't use the folder"
+    with scenarios {
+  on_machine("/plain", () => {
+    write_file("/plain", "mine")
+    expect_practice("can't use the folder")
+    expect read_file_bytes("/plain") == copy "mine".bytes
   })
 }

@@ -1,7 +1,7 @@
 // What the screen shows, and what each key does.
 import extra/term_ui as ui
 import extra/tui { Style }
-import ./app { App }
+import ./app { App, Trouble }
 import ./board { Scene }
 import ./cards { Slot, hand_size }
 import ./heat { player }
@@ -45,6 +45,8 @@ fn current_screen(edit app: App) {
 
 fn rules_screen(edit app: App) {
   centered(rules.height, (edit frame) => rules.draw(edit frame))
+  notice = if app.saving is :practice(trouble) { practice_notice(trouble) } else { "" }
+  ui.label(notice, style: Style { color: :yellow, bold: true }, align: :center)
   hint(
     if app.has_saved_season() {
       "Enter carry on: {whereabouts(app)}   q quit"
@@ -55,6 +57,13 @@ fn rules_screen(edit app: App) {
   if ui.is_pressed(:enter) or ui.is_pressed(:escape) or ui.is_pressed(:char('?')) {
     app.shows_rules = false
   }
+}
+
+table practice_notice(trouble: Trouble?) -> Str {
+  none                   => "This is practice, so nothing is saved."
+  some(:unusable_folder) => "The game can't use the folder that it saves in, so this is practice."
+  some(:damaged)         => "What's saved is damaged, and has been left as it was, so this is practice."
+  some(:in_use)          => "Another game is running, so this is practice."
 }
 
 // Where the season stands once any playback is over.
