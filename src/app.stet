@@ -75,13 +75,11 @@ pub fn App.is_practice(self) -> Bool { @saving is :practice(_) }
 // Whether a season is under way that isn't practice.
 pub fn App.has_saved_season(self) -> Bool { @is_under_way() and not @is_practice() }
 
+pub fn App.is_save_behind(self) -> Bool { @saving is :due | :failed }
+
 // Whether quitting now would lose anything.
 pub fn App.has_unsaved_play(self) -> Bool {
-  match @saving {
-    :practice(_) => @is_under_way()
-    :saved => false
-    :due | :failed => true
-  }
+  if @is_practice() { @is_under_way() } else { @is_save_behind() }
 }
 
 fn App.ask_for_save(edit self) {

@@ -1,7 +1,9 @@
 // These tests start and stop the real main on a simulated machine, with one disk for all its runs.
 import random
 import extra/tui
-import server/scenarios { HostProcess, read_file_bytes, start_command, wait, write_file }
+import server/scenarios {
+  HostProcess, read_file_bytes, set_disk_fault, start_command, wait, write_file,
+}
 import ./app { App }
 import ./heat { player }
 import ./main
@@ -203,5 +205,26 @@ test "if XDG_STATE_HOME names a plain file, the game says that it can't use the 
     write_file("/plain", "mine")
     expect_practice("can't use the folder")
     expect read_file_bytes("/plain") == copy "mine".bytes
+  })
+}
+
+test "while saving fails, the screen says so and q asks, and the next save catches up"
+    with scenarios {
+  on_machine(() => {
+    game = start_with_fresh_seed(12)
+    expect not press(game, "\r4 ").contains("not saved")
+
+    set_disk_fault(each(:full, :error))
+    cards_shown = press(game, "4")
+    expect line_of("Otto", cards_shown).ends_with("Hop") and cards_shown.contains("not saved")
+    picking = press(game, " ")
+    expect picking.contains("round 3") and picking.contains("not saved")
+    expect press(game, "q").contains("Go indoors?")
+    _ = press(game, "n")
+
+    set_disk_fault(:ok)
+    expect not press(game, "1").contains("not saved")
+    quit(game)
+    expect screen(start_game()).contains("Enter carry on: race 1, round 4")
   })
 }

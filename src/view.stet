@@ -20,6 +20,7 @@ pub fn show(edit app: App) {
   ui.with_size((columns, rows) => {
     if columns < min_columns or rows < min_rows {
       ui.text("Please make this window at least {min_columns} by {min_rows}, or press q to quit.")
+      save_warning(app)
     } else {
       ui.column(height: :fill, padding: (0, (rows - min_rows) / 2), () => current_screen(edit app))
     }
@@ -47,12 +48,13 @@ fn rules_screen(edit app: App) {
   centered(rules.height, (edit frame) => rules.draw(edit frame))
   notice = if app.saving is :practice(trouble) { practice_notice(trouble) } else { "" }
   ui.label(notice, style: Style { color: :yellow, bold: true }, align: :center)
-  hint(
+  bottom_row(
+    app,
     if app.has_saved_season() {
       "Enter carry on: {whereabouts(app)}   q quit"
     } else {
       "Enter play   q quit"
-    }
+    },
   )
   if ui.is_pressed(:enter) or ui.is_pressed(:escape) or ui.is_pressed(:char('?')) {
     app.shows_rules = false
@@ -81,7 +83,9 @@ fn whereabouts(app: App) -> Text {
 fn quit_dialog(edit app: App) {
   ui.dialog("quit", "Go indoors?", () => {
     // A window of 30 by 4 leaves two rows of 26 columns, so this mustn't wrap onto the keys' row.
-    ui.label("This season won't be saved")
+    ui.label(
+      if app.is_practice() { "This season won't be saved" } else { "Latest play is not saved" }
+    )
     hint("y quit   n keep racing")
     if ui.is_pressed(:char('y')) { ui.quit() }
     if ui.is_pressed(:char('n')) or ui.is_pressed(:escape) { app.is_confirming_quit = false }
@@ -99,6 +103,20 @@ fn centered(rows: Size, draw: fn(edit tui.Frame)) {
 
 fn hint(text: Str) { ui.label(text, style: Style { dim: true }, align: :center) }
 
+// Every screen ends with this. The longest hint just leaves room for the warning.
+fn bottom_row(app: App, keys: Str) {
+  ui.row(gap: 1, () => {
+    ui.column(width: :fill, () => hint(keys))
+    save_warning(app)
+  })
+}
+
+fn save_warning(app: App) {
+  if app.is_save_behind() {
+    ui.label("not saved", style: Style { color: :red, bold: true })
+  }
+}
+
 fn race_screen(edit app: App) {
   // Only Space skips. A card of mine is played only by Enter or a number, with no playback running.
   claim before App.skip_playback(_) { ui.is_pressed(:char(' ')) returned true }
@@ -111,16 +129,16 @@ fn race_screen(edit app: App) {
 
   draw_race(app)
   if app.playback is not none {
-    hint("Space skip ahead   ? rules   q quit")
+    bottom_row(app, "Space skip ahead   ? rules   q quit")
     if ui.every("playback", playback.beat) { app.advance_playback() }
 
     // Space has no other job, so it does no harm if it comes just after the playback has ended.
     if ui.is_pressed(:char(' ')) { app.skip_playback() }
   } else if app.heat.awaits_player() {
-    hint("1-4 play a card   ←→ look at a card   Enter play it   ? rules   q quit")
+    bottom_row(app, "1-4 play a card   ←→ look at a card   Enter play it   ? rules   q quit")
     pick_card(edit app)
   } else {
-    hint("Enter see the standings   ? rules   q quit")
+    bottom_row(app, "Enter see the standings   ? rules   q quit")
     if ui.is_pressed(:enter) { app.go_on() }
   }
 }
@@ -130,12 +148,13 @@ fn standings_screen(edit app: App) {
     standings.draw(edit frame, app.season, app.heat.race.street.name)
   })
 
-  hint(
+  bottom_row(
+    app,
     if app.season.is_over() {
       "Enter a new season   ? rules   q quit"
     } else {
       "Enter the next race   ? rules   q quit"
-    }
+    },
   )
   if ui.is_pressed(:enter) { app.go_on() }
 }

@@ -349,3 +349,44 @@ test "a screen of any size can be drawn" (columns: u8, rows: u8) {
   var me = Player((Int(columns), Int(rows)))
   expect me.press("4").lines().size <= rows
 }
+
+// Starts with nothing saved yet, on the page of rules. The test has to make or fail each save.
+fn Player.saving(seed: Int) -> Player {
+  var me = Player { ..Player(), app: App.from_saved(app.Saved {}, seed) else panic("it's empty") }
+  me.app.shows_rules = true
+  me
+}
+
+// Presses one key, and gives any save that it asks for this outcome.
+fn Player.press_and_save(edit self, key: Str, has_succeeded: Bool = true) -> Text {
+  _ = @press(key)
+  if @app.saving is :due { @app.note_save(has_succeeded) }
+  @look()
+}
+
+fn words_of(screen: Str) -> Text { screen.words().list().join(" ") }
+
+test "after a save has failed, every screen says so beside all of its hint, and q asks" {
+  set_time_limit(120s)
+  var me = Player.saving(12)
+  _ = me.press("\r")
+  while not me.app.season.is_over() {
+    key = if me.app.playback is not none {
+      " "
+    } else if me.app.heat.awaits_player() {
+      "1"
+    } else {
+      "\r"
+    }
+
+    expect words_of(me.press_and_save(key, false)).ends_with("q quit not saved")
+  }
+
+  expect words_of(me.press("?")).ends_with("q quit not saved")
+  me.session.resize((30, 4))
+  expect me.look().contains("not saved") and words_of(me.look()).contains("q to quit")
+
+  question = me.press("q")
+  expect question.contains("Latest play is not saved") and question.contains("y quit")
+  expect not me.session.has_quit()
+}
