@@ -1,5 +1,7 @@
 import ./cards
 
+pub fn season_of(seed: Int, results: List<Placings>) -> Season { Season { seed, results } }
+
 fn season_after(results: List<Placings>) -> Season { Season { seed: 0, results } }
 
 fn play_out(take heat: Heat, slot: cards.Slot) -> Race {
