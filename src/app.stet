@@ -4,6 +4,7 @@ import ./cards { Slot, hand_size }
 import ./heat { Heat, player }
 import ./playback { Playback }
 import ./race { Seat, Turn }
+import ./record { Entry, Record }
 import ./season { Season }
 
 pub type Stage = racing | standings
@@ -16,8 +17,9 @@ pub data Progress {
   stage: Stage,
 }
 
-// All that's kept from one run of the game to the next.
-pub data Saved { progress: Progress? = none }
+// All that's kept from one run of the game to the next. A season leaves `progress` and enters
+// `record` in one save, so it can't be in both, or be lost between them.
+pub data Saved { record: Record = Record {}, progress: Progress? = none }
 
 pub Saved is Bytes { is_saved = true }
 
@@ -32,6 +34,7 @@ pub type Saving =
 
 pub type App {
   pub readonly saving: Saving = :practice(none),
+  pub readonly record: Record = Record {},
   pub readonly stage: Stage = :racing,
   pub readonly season: Season,
   pub readonly heat: Heat,
@@ -41,6 +44,7 @@ pub type App {
   pub readonly last_turns: List<Turn> = [],
   pub readonly playback: Playback? = none,
   pub shows_rules: Bool = false,
+  pub shows_record: Bool = false,
   pub is_confirming_quit: Bool = false,
 }
   // The standings include the race that has just been run, and a full season has no more races.
@@ -65,10 +69,11 @@ pub fn App.from_saved(saved: Saved, fresh_seed: Int) -> App? {
   }
 
   app.saving = :saved
+  app.record = saved.record
   app
 }
 
-pub fn App.to_saved(self) -> Saved { Saved { progress: @progress() } }
+pub fn App.to_saved(self) -> Saved { Saved { record: @record, progress: @progress() } }
 
 pub fn App.is_practice(self) -> Bool { @saving is :practice(_) }
 
@@ -151,6 +156,7 @@ pub fn App.go_on(edit self) {
     :racing => {
       @season.record(@heat.race)
       @stage = :standings
+      if @season.is_over() and not @is_practice() { @record.entries.push(Entry.of(@season)) }
     }
     :standings if @season.is_over() => @start_race(Season.new(@season.seed +% 1))
     :standings => @start_race(@season)
@@ -162,7 +168,7 @@ pub fn App.go_on(edit self) {
 fn App.start_race(edit self, take season: Season) {
   require not season.is_over()
 
-  self = App { saving: @saving, heat: season.next_heat(), season }
+  self = App { saving: @saving, record: @record, heat: season.next_heat(), season }
 }
 
 // The selection wraps around the ends of the hand.

@@ -111,7 +111,7 @@ test "after Ctrl-C as I cross the line, I carry on at the end of that race" with
   on_machine(() => {
     practice = start_game("--seed {seed}")
     race_end = press(practice, "\r{keys} ")
-    standings = press(practice, "\r")
+    standings = press(practice, "\r").replace("? rules", "r record ? rules")
     kill(practice)
     expect race_end.contains("You cross the line 2nd") and standings.contains("for 4 points")
 
@@ -227,4 +227,48 @@ test "while saving fails, the screen says so and q asks, and the next save catch
     quit(game)
     expect screen(start_game()).contains("Enter carry on: race 1, round 4")
   })
+}
+
+// Card 1 in every round, and then Enter. This many picks will finish any race.
+const whole_race = "1 ".repeat(40) + "\r"
+
+test "a season that's quit after every pick ends as in practice, and is recorded once"
+    with scenarios {
+  set_time_limit(120s)
+  on_machine(() => {
+    practice = start_game("--seed 12")
+    expected = press(practice, "\r{whole_race}".repeat(5)).lines().first_items(17).join("\n")
+    expect expected.contains("Mina wins the season")
+    quit(practice)
+
+    var game = start_with_fresh_seed(12)
+    loop {
+      var shown = press(game, "\r")
+      if shown.contains("Enter the next race") { shown = press(game, "\r") }
+      shown = press(game, if shown.contains("see the standings") { "\r" } else { "1" })
+      if shown.contains("Enter a new season") { break }
+
+      quit(game)
+      game = start_game()
+    }
+
+    final = screen(game)
+    expect final.starts_with(expected)
+    expect ["Mina", "Otto", "Priya", "You"].map(name => points_of(name, final)) == [24, 18, 18, 5]
+
+    record = press(game, "r")
+    expect record.contains("1 played · 0 won · most points 5\n")
+    expect record.contains("Seed Place Points Winner\n12 4th 5 Mina\n\n")
+    for _ in 0..2 {
+      kill(game)
+      game = start_game()
+      expect screen(game).contains("Enter play") and press(game, "r") == record
+    }
+  })
+}
+
+fn points_of(name: Str, standings: Str) -> Int? {
+  line =
+    try standings.lines().first_where(line => line.words().get(1) == name and line.contains("█"))
+  (try line.words().get(7)).to_int()
 }

@@ -21,7 +21,7 @@ const results_column = 16
 const result_width = 8
 const points_column = results_column + race_count * result_width + 1
 
-fn put_centered(edit frame: Frame, row: Int, text: Str, style: Style) {
+pub fn put_centered(edit frame: Frame, row: Int, text: Str, style: Style) {
   frame.put((frame.columns - text.char_count()) / 2, row, text, style)
 }
 

@@ -8,6 +8,7 @@ import ./heat { player }
 import ./panels
 import ./playback
 import ./race { Race, max_rounds, seat_count }
+import ./record_page
 import ./rules
 import ./season { race_count }
 import ./standings { ordinal }
@@ -34,6 +35,7 @@ pub fn show(edit app: App) {
 }
 
 fn current_screen(edit app: App) {
+  if app.shows_record { return record_screen(edit app) }
   if app.shows_rules { return rules_screen(edit app) }
 
   match app.stage {
@@ -48,14 +50,10 @@ fn rules_screen(edit app: App) {
   centered(rules.height, (edit frame) => rules.draw(edit frame))
   notice = if app.saving is :practice(trouble) { practice_notice(trouble) } else { "" }
   ui.label(notice, style: Style { color: :yellow, bold: true }, align: :center)
-  bottom_row(
-    app,
-    if app.has_saved_season() {
-      "Enter carry on: {whereabouts(app)}   q quit"
-    } else {
-      "Enter play   q quit"
-    },
-  )
+
+  enter = if app.has_saved_season() { "carry on: {whereabouts(app)}" } else { "play" }
+  bottom_row(app, "Enter {enter}{record_hint(app)}   q quit")
+  listen_for_record(edit app)
   if ui.is_pressed(:enter) or ui.is_pressed(:escape) or ui.is_pressed(:char('?')) {
     app.shows_rules = false
   }
@@ -77,6 +75,22 @@ fn whereabouts(app: App) -> Text {
     "race {races_run + 1}, round {app.heat.race.rounds_played + 1}"
   } else {
     "race {races_run + 1}, the finish"
+  }
+}
+
+fn record_hint(app: App) -> Str {
+  if app.is_practice() { "" } else { "   r record" }
+}
+
+fn listen_for_record(edit app: App) {
+  if not app.is_practice() and ui.is_pressed(:char('r')) { app.shows_record = true }
+}
+
+fn record_screen(edit app: App) {
+  centered(record_page.height, (edit frame) => record_page.draw(edit frame, app.record))
+  bottom_row(app, "Enter, Esc or r go back   q quit")
+  if ui.is_pressed(:enter) or ui.is_pressed(:escape) or ui.is_pressed(:char('r')) {
+    app.shows_record = false
   }
 }
 
@@ -148,14 +162,9 @@ fn standings_screen(edit app: App) {
     standings.draw(edit frame, app.season, app.heat.race.street.name)
   })
 
-  bottom_row(
-    app,
-    if app.season.is_over() {
-      "Enter a new season   ? rules   q quit"
-    } else {
-      "Enter the next race   ? rules   q quit"
-    },
-  )
+  next = if app.season.is_over() { "a new season" } else { "the next race" }
+  bottom_row(app, "Enter {next}{record_hint(app)}   ? rules   q quit")
+  listen_for_record(edit app)
   if ui.is_pressed(:enter) { app.go_on() }
 }
 

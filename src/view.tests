@@ -390,3 +390,34 @@ test "after a save has failed, every screen says so beside all of its hint, and 
   expect question.contains("Latest play is not saved") and question.contains("y quit")
   expect not me.session.has_quit()
 }
+
+test "r shows the record from the rules or the standings, and Enter, Esc or r goes back there" {
+  var me = Player.saving(12)
+  if each(false, true) {
+    race_start = me.press("\r")
+    expect not race_start.contains("r record") and me.press("r") == race_start
+    _ = me.finish_race()
+    _ = me.press_and_save("\r")
+  }
+
+  before = me.look()
+  expect before.contains("r record") and me.press("r").contains("It's empty")
+  expect me.press(each("\r", "\x1b", "r")) == before
+}
+
+test "in practice, r does nothing and has no hint" {
+  var me = Player.with_seed(12)
+  page = me.look()
+  expect not page.contains("r record") and me.press("r") == page
+
+  _ = me.press("\r")
+  _ = me.finish_race()
+  table_shown = me.press("\r")
+  expect not table_shown.contains("r record") and me.press("r") == table_shown
+}
+
+test "a full record fits the screen, with its hint" {
+  saved = app.Saved { record: helpers.twelve_seasons() }
+  var me = Player { ..Player(), app: App.from_saved(saved, 1) else panic("it's sound") }
+  expect words_of(me.press("?r")).ends_with("103 1st 22 You Enter, Esc or r go back q quit")
+}
