@@ -45,6 +45,7 @@ pub type App {
   pub readonly playback: Playback? = none,
   pub shows_rules: Bool = false,
   pub shows_record: Bool = false,
+  pub is_confirming_give_up: Bool = false,
   pub is_confirming_quit: Bool = false,
 }
   // The standings include the race that has just been run, and a full season has no more races.
@@ -158,12 +159,24 @@ pub fn App.go_on(edit self) {
       @stage = :standings
       if @season.is_over() and not @is_practice() { @record.entries.push(Entry.of(@season)) }
     }
-    :standings if @season.is_over() => @start_race(Season.new(@season.seed +% 1))
+    :standings if @season.is_over() => @start_next_season()
     :standings => @start_race(@season)
   }
 
   @ask_for_save()
 }
+
+// The next season is then ready behind the page of rules.
+pub fn App.give_up(edit self) {
+  require @has_saved_season()
+
+  @record.entries.push(Entry.of(@season))
+  @start_next_season()
+  @shows_rules = true
+  @ask_for_save()
+}
+
+fn App.start_next_season(edit self) { @start_race(Season.new(@season.seed +% 1)) }
 
 fn App.start_race(edit self, take season: Season) {
   require not season.is_over()

@@ -33,9 +33,10 @@ fn screen(game: HostProcess) -> Text {
   pane.frame(0).text().lines().map(line => line.words().list().join(" ")).join("\n")
 }
 
+// Keys that come together are drawn once, after all of their saves, and each save takes time.
 fn press(game: HostProcess, keys: Str) -> Text {
   game.type_text(keys)
-  wait(100ms)
+  wait(50ms * keys.size)
   screen(game)
 }
 
@@ -48,6 +49,11 @@ fn quit(game: HostProcess) {
 fn kill(game: HostProcess) {
   game.signal(:kill)
   expect game.wait_for_exit(1s) is not none
+}
+
+// The heading of a season's first round.
+fn opening_of(seed: Int) -> Text {
+  "{App.new(seed).heat.race.street.name} · race 1 of 5 · round 1"
 }
 
 fn line_of(name: Str, shown: Str) -> Text {
@@ -157,7 +163,7 @@ fn expect_practice(reason: Str) {
   before = read_file_bytes(file)
   game = start_with_fresh_seed(7)
   expect screen(game).contains(reason) and screen(game).contains("this is practice")
-  expect press(game, "\r").contains("{App.new(7).heat.race.street.name} · race 1 of 5 · round 1")
+  expect press(game, "\r").contains(opening_of(7))
   expect press(game, "1q").contains("Go indoors?")
   game.type_text("y")
   expect game.wait_for_exit(1s) == 0 and read_file_bytes(file) == before
@@ -271,4 +277,30 @@ fn points_of(name: Str, standings: Str) -> Int? {
   line =
     try standings.lines().first_where(line => line.words().get(1) == name and line.contains("█"))
   (try line.words().get(7)).to_int()
+}
+
+test "I can give up a season once I've picked in it, and then the next seed is ready"
+    with scenarios {
+  set_time_limit(120s)
+  on_machine(() => {
+    game = start_with_fresh_seed(12)
+    expect press(game, "\r{whole_race}".repeat(5)).contains("Enter a new season")
+    expect press(game, "\r").contains(opening_of(13))
+
+    page = press(game, "?")
+    expect not page.contains("give up") and press(game, "g") == page
+
+    expect press(game, "\r1?g").contains("Give up this season?")
+    expect press(game, "n").contains("Enter carry on: race 1, round 2")
+    expect press(game, "gy") == page
+
+    record = press(game, "r")
+    expect record.contains("2 played · 0 won · most points 5\n")
+    expect record.contains("Winner\n13 gave up\n12 4th 5 Mina\n\n")
+    expect press(game, "r\r").contains(opening_of(14))
+
+    kill(game)
+    next = start_game()
+    expect screen(next) == page and press(next, "r") == record
+  })
 }

@@ -52,11 +52,15 @@ fn rules_screen(edit app: App) {
   ui.label(notice, style: Style { color: :yellow, bold: true }, align: :center)
 
   enter = if app.has_saved_season() { "carry on: {whereabouts(app)}" } else { "play" }
-  bottom_row(app, "Enter {enter}{record_hint(app)}   q quit")
+  give_up = if app.has_saved_season() { "   g give up" } else { "" }
+  bottom_row(app, "Enter {enter}{record_hint(app)}{give_up}   q quit")
   listen_for_record(edit app)
+  if app.has_saved_season() and ui.is_pressed(:char('g')) { app.is_confirming_give_up = true }
   if ui.is_pressed(:enter) or ui.is_pressed(:escape) or ui.is_pressed(:char('?')) {
     app.shows_rules = false
   }
+
+  if app.is_confirming_give_up { give_up_dialog(edit app) }
 }
 
 table practice_notice(trouble: Trouble?) -> Str {
@@ -92,6 +96,15 @@ fn record_screen(edit app: App) {
   if ui.is_pressed(:enter) or ui.is_pressed(:escape) or ui.is_pressed(:char('r')) {
     app.shows_record = false
   }
+}
+
+fn give_up_dialog(edit app: App) {
+  ui.dialog("give up", "Give up this season?", () => {
+    ui.label("It will go in your record as given up")
+    hint("y give up   n keep it")
+    if ui.is_pressed(:char('y')) { app.give_up() }
+    if ui.is_pressed(:char('n')) or ui.is_pressed(:escape) { app.is_confirming_give_up = false }
+  })
 }
 
 fn quit_dialog(edit app: App) {

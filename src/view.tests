@@ -405,7 +405,7 @@ test "r shows the record from the rules or the standings, and Enter, Esc or r go
   expect me.press(each("\r", "\x1b", "r")) == before
 }
 
-test "in practice, r does nothing and has no hint" {
+test "in practice, r and g do nothing and have no hints" {
   var me = Player.with_seed(12)
   page = me.look()
   expect not page.contains("r record") and me.press("r") == page
@@ -414,10 +414,44 @@ test "in practice, r does nothing and has no hint" {
   _ = me.finish_race()
   table_shown = me.press("\r")
   expect not table_shown.contains("r record") and me.press("r") == table_shown
+  expect me.press("?") == page and me.press("gy") == page and me.app.season.seed == 12
 }
 
 test "a full record fits the screen, with its hint" {
   saved = app.Saved { record: helpers.twelve_seasons() }
   var me = Player { ..Player(), app: App.from_saved(saved, 1) else panic("it's sound") }
   expect words_of(me.press("?r")).ends_with("103 1st 22 You Enter, Esc or r go back q quit")
+}
+
+test "g works only on the rules, and its question takes only y, n or Esc" {
+  var me = Player.saving(12)
+  racing = me.press("\r1 ")
+  expect not racing.contains("give up") and me.press("gy") == racing
+
+  page = me.press("?")
+  question = me.press("g")
+  expect page.contains("g give up") and question.contains("y give up   n keep it")
+  expect me.press("\rr?1 ") == question
+  expect me.press(each("n", "\x1b")) == page and me.app.record.entries.is_empty()
+}
+
+test "a small window hides the question of giving up, so that q works and y gives nothing up" {
+  var me = Player.saving(12)
+  _ = me.press_and_save("\r1?g")
+  me.session.resize((30, 4))
+  expect words_of(me.press("y")).contains("q to quit") and me.app.record.entries.is_empty()
+  _ = me.press("q")
+  expect me.session.has_quit()
+}
+
+test "a season can be given up until its final standings appear, and not after" {
+  var me = Player.saving(12)
+  for _ in 0..4 { _ = me.press("\r{"1 ".repeat(40)}\r") }
+  _ = me.press("\r{"1 ".repeat(40)}")
+  has_seen_standings = each(false, true)
+  if has_seen_standings { _ = me.press("\r") }
+
+  page = me.press("?gygy")
+  expect page.contains("Enter play") and not page.contains("give up")
+  expect me.app.record.entries.map(entry => entry.finish is not none) == [has_seen_standings]
 }
