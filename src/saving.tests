@@ -1,4 +1,5 @@
 // These tests start and stop the real main on a simulated machine, with one disk for all its runs.
+import codec
 import random
 import extra/tui
 import server/scenarios {
@@ -302,5 +303,83 @@ test "I can give up a season once I've picked in it, and then the next seed is r
     kill(game)
     next = start_game()
     expect screen(next) == page and press(next, "r") == record
+  })
+}
+
+// A file from the first release that saved. Its record has two seasons, and seed 12 has been played
+// with card 1 up to the last pick of the last race. If the format or the races change, this still
+// has to open.
+const before_last_pick =
+  "c485f96082fc014e8581abeda202842de9ece0186883fdc753db2afa02130118698377123a451971"
+    + "c0dfd082ba26e9ec6444030102004403010200440102030044020103000c4d00000000000000000000000000"
+
+const first_two = "105 2nd 19 Otto\n104 gave up"
+
+// `keys` lead to this from the milestone before, and the screen then `shows` that. If the game is
+// started again from there, it has this `hint`, and these `seasons` in its record.
+data Milestone { keys: Text, shows: Text, hint: Text, seasons: Text }
+
+const milestones: List<Milestone> = [
+  Milestone { keys: "\r", shows: "round 14", hint: "race 5, round 14", seasons: first_two },
+  Milestone { keys: "1", shows: "Space skip", hint: "race 5, the finish", seasons: first_two },
+  Milestone {
+    keys: " \r",
+    shows: "wins the season",
+    hint: "Enter play",
+    seasons: "12 4th 5 Mina\n{first_two}",
+  },
+  Milestone {
+    keys: "\r1",
+    shows: "Space skip",
+    hint: "race 1, round 2",
+    seasons: "12 4th 5 Mina\n{first_two}",
+  },
+  Milestone {
+    keys: "?gy",
+    shows: "Enter play",
+    hint: "Enter play",
+    seasons: "13 gave up\n12 4th 5 Mina\n{first_two}",
+  },
+]
+
+// Plays for as long as the game keeps up. Returns the last milestone that it showed as saved.
+fn play_through_milestones() -> Int {
+  game = start_game()
+  var promised = 0
+  for at, milestone in milestones {
+    if game.exit_code() is not none or screen(game).contains("practice") { break }
+
+    shown = press(game, milestone.keys)
+    if not shown.contains(milestone.shows) { break }
+    if not shown.contains("not saved") { promised = at }
+  }
+
+  if game.exit_code() is none { game.signal(:kill) }
+  promised
+}
+
+test "whenever a kill or a fault comes, nothing that I saw is undone, or recorded twice"
+    with scenarios {
+  set_time_limit(120s)
+  on_machine(() => {
+    write_file(file, codec.from_hex(before_last_pick) else panic("it's hex"))
+    promised = simulate(play_through_milestones)
+    wait(1m)
+
+    game = start_game()
+    page = screen(game)
+    record = press(game, "r")
+    reached = milestones.find_where(
+      milestone => page.contains(milestone.hint)
+        and record.contains("Winner\n{milestone.seasons}\n\n")
+    )
+    expect reached is some(at) and at >= promised
+  })
+}
+
+test "with no fault, a file from the first release plays through every milestone" with scenarios {
+  on_machine(() => {
+    write_file(file, codec.from_hex(before_last_pick) else panic("it's hex"))
+    expect play_through_milestones() == milestones.size - 1
   })
 }
