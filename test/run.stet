@@ -1,19 +1,15 @@
-// Plays a whole season in the built program, PROGRAM, on a terminal of its own.
+// Plays a whole season in the built program, PROGRAM, on a terminal of its own, and kills the game
+// in each race.
 import exec
-import net
 import settings
 import tasks
 import extra/tui
 
-// Plays the program's output on `screen`, which is a terminal emulator, until that shows `text`.
-fn wait_for(terminal: net.Conn, edit screen: tui.Pane, text: Str) {
-  while not screen.frame(0).text().contains(text) {
-    output = tasks.limit_waits(10s, () => terminal.next()) catch _ { none }
-    _ = screen.push(output else panic("it didn't show {text}, but {screen.frame(0).text()}"))
-  }
-}
+// `screen` is a terminal emulator.
+type Game { child: exec.Child, screen: tui.Pane }
 
-fn main() {
+// Starts the program, which saves in this script's folder, and waits for its page of rules.
+fn Game.new(expected: Str) -> Game {
   program = settings.program("PROGRAM") else panic("PROGRAM isn't set")
   options = exec.Start {
     input: :terminal,
@@ -25,27 +21,69 @@ fn main() {
   }
 
   :started(child) = exec.start(program, options) else panic("it didn't start")
-  terminal = Exec.stream(child, :input) else panic("it has no terminal")
-  var screen = tui.Pane.new(80, 24, 0)
-  wait_for(terminal, edit screen, "P A P E R")
-  terminal.add("\r".bytes)
-  wait_for(terminal, edit screen, "round 1")
-  terminal.add("4".bytes)
-  wait_for(terminal, edit screen, "round 2")
+  var game = Game { child, screen: tui.Pane.new(80, 24, 0) }
+  game.wait_for("P A P E R")
+  game.wait_for(expected)
+  game
+}
 
+fn Game.send(self, keys: Str) {
+  terminal = Exec.stream(@child, :input) else panic("it has no terminal")
+  terminal.add(keys.bytes)
+}
+
+// This is none once the program has ended.
+fn Game.next_output(self) -> List<u8>? {
+  terminal = Exec.stream(@child, :input) else panic("it has no terminal")
+  tasks.limit_waits(30s, () => terminal.next())
+}
+
+// Plays the program's output on the screen, until that shows `text`.
+fn Game.wait_for(edit self, text: Str) {
+  while not @screen.frame(0).text().contains(text) {
+    output = @next_output() catch _ { none }
+    _ = @screen.push(output else panic("it didn't show {text}, but {@screen.frame(0).text()}"))
+  }
+}
+
+fn Game.press(edit self, keys: Str, expected: Str) {
+  @send(keys)
+  @wait_for(expected)
+}
+
+fn Game.kill(self) {
+  if Exec.signal(@child, :kill, false) is not :done { panic("it couldn't be killed") }
+  _ = exec.wait_for_end(@child)
+}
+
+fn Game.quit(self) {
+  @send("q")
+
+  // Read to the end, since it can't end while the terminal's buffer is full.
+  while @next_output() is not none {}
+  if not exec.wait_for_end(@child) is :exited(0) { panic("it didn't end cleanly") }
+}
+
+fn main() {
   // A number plays a card and Space skips its playback, and neither does anything once the race is
   // over. So this many will finish any race.
   whole_race = "1 ".repeat(40)
+  var game = Game("Enter play   r record")
   for number in 1..=5 {
-    wait_for(terminal, edit screen, "race {number} of 5")
-    terminal.add(whole_race.bytes)
-    wait_for(terminal, edit screen, "see the standings")
-    terminal.add("\r".bytes)
-    wait_for(terminal, edit screen, if number < 5 { "the next race" } else { "a new season" })
-    terminal.add(if number < 5 { "\r".bytes } else { "q".bytes })
+    game.press("\r", "race {number} of 5 · round 1")
+    game.press("4", "round 2")
+    game.press("4", "Space skip ahead")
+    game.kill()
+
+    game = Game("Enter carry on: race {number}, round 3")
+    game.press("\r{whole_race}", "see the standings")
+    game.press("\r", if number < 5 { "the next race" } else { "a new season" })
   }
 
-  // Read to the end, since it can't end while the terminal's buffer is full.
-  while tasks.limit_waits(10s, () => terminal.next()) is not none {}
-  if not exec.wait_for_end(child) is :exited(0) { panic("it didn't end cleanly") }
+  Game("Another game is running").quit()
+  game.quit()
+
+  game = Game("Enter play   r record")
+  game.press("r", "1 played")
+  game.quit()
 }
