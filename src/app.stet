@@ -54,6 +54,26 @@ pub type App {
     :standings => @heat.race.is_over() and @season.results.last() == @heat.race.placings()
   }
 
+  // Practice never turns into a game that saves, or the other way round.
+  claim every pub method { (@saving is :practice(_)) == (old @saving is :practice(_)) }
+
+  // Whatever changes the game also asks for a save.
+  claim every pub method except [note_save] {
+    if @saving is :saved | :failed {
+      @saving == old @saving
+        and @record == old @record
+        and @season == old @season
+        and @stage == old @stage
+        and @picks == old @picks
+        and identical(@heat, old @heat)
+    }
+  }
+
+  // Nothing else touches the record, or ends a season.
+  claim every pub method except [go_on, give_up] {
+    @record == old @record and @season == old @season
+  }
+
 // Starts a practice season.
 pub fn App.new(seed: Int, trouble: Trouble? = none) -> App {
   season = Season.new(seed)
@@ -63,6 +83,8 @@ pub fn App.new(seed: Int, trouble: Trouble? = none) -> App {
 // Carries on with the season under way, or else starts one with the fresh seed. This is none if the
 // game can't have saved that.
 pub fn App.from_saved(saved: Saved, fresh_seed: Int) -> App? {
+  claim if result is some(app) { app.record == saved.record and app.saving is :saved }
+
   var app = if saved.progress is some(progress) {
     try App.resume(progress)
   } else {
@@ -144,6 +166,14 @@ pub fn App.go_on(edit self) {
     :standings => @season == old @season
   }
 
+  // A saved season enters the record just as its final standings appear, and is then never saved as
+  // under way.
+  claim if @season.is_over() and not @is_practice() {
+    @record.entries == old @record.entries + [Entry.of(@season)] and @to_saved().progress is none
+  } else {
+    @record == old @record
+  }
+
   claim if @stage is :racing { @heat.race.rounds_played == 0 }
 
   // Everyone starts each race one lane farther over.
@@ -169,6 +199,9 @@ pub fn App.go_on(edit self) {
 // The next season is then ready behind the page of rules.
 pub fn App.give_up(edit self) {
   require @has_saved_season()
+
+  claim @record.entries == old @record.entries + [Entry { seed: old @season.seed, finish: none }]
+  claim @to_saved().progress is none and @season == Season.new(old @season.seed +% 1)
 
   @record.entries.push(Entry.of(@season))
   @start_next_season()

@@ -18,6 +18,9 @@ claim never uses Gutter.shift except [flow.tick]
 claim never uses Gutter.send_down_drain except [flow.tick]
 claim never uses Gutter.send_off_end except [flow.tick]
 
+// The same goes for these two and the disk.
+claim never uses files except [store.open, Store.save_if_due]
+
 // Race paper boats down a gutter against three rivals.
 data Options {
   seed: Int?,  // practice on these streets and shuffles, and save nothing
@@ -53,6 +56,9 @@ fn run_on_screen(edit app: App, saves: Store?) -> ui.Ending {
 
 // There's no store in practice.
 fn start_game(practice_seed: Int?) -> (Store?, App) {
+  claim if practice_seed is not none { store.open never called and result.0 is none }
+  claim (result.0 is none) == result.1.is_practice()
+
   if practice_seed is some(seed) { return (none, App.new(seed)) }
 
   fresh_seed = Random.below(fresh_seeds)

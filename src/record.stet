@@ -14,6 +14,13 @@ pub data Record { entries: List<Entry> = [] }
 
 // A season that isn't over goes down as given up.
 pub fn Entry.of(season: Season) -> Entry {
+  claim result.seed == season.seed and (result.finish is not none) == season.is_over()
+  claim if result.finish is some(finish) {
+    season.standings()[finish.place] == player
+      and season.standings()[0] == finish.winner
+      and finish.points == season.points(player)
+  }
+
   if not season.is_over() { return Entry { seed: season.seed, finish: none } }
 
   order = season.standings()
@@ -31,7 +38,17 @@ pub fn Entry.is_win(self) -> Bool { @finish is some(finish) and finish.place == 
 pub fn Record.wins(self) -> Int { @entries.count(entry => entry.is_win()) }
 
 // This is none until a season has been finished.
-pub fn Record.most_points(self) -> Int? { @entries.filter_map(entry => entry.finish?.points).max() }
+pub fn Record.most_points(self) -> Int? {
+  claim every entry in @entries {
+    if entry.finish is some(finish) { result is some(most) and finish.points <= most }
+  }
+
+  claim if result is some(most) {
+    any entry in @entries { entry.finish is some(finish) and finish.points == most }
+  }
+
+  @entries.filter_map(entry => entry.finish?.points).max()
+}
 
 // Returns the current run of wins, and the longest.
 pub fn Record.runs(self) -> (Int, Int) {

@@ -24,6 +24,8 @@ const checksum_size = 4
 
 // A checksum comes first, since a damaged seed or pick would still read as some other season.
 fn encode(saved: Saved) -> List<u8> {
+  claim decode(result) == saved
+
   body = bytes.encode(saved)
   concat([crc.crc32c(0, body).be_bytes(), body])
 }
@@ -42,6 +44,9 @@ pub fn open(fresh_seed: Int) -> (Store, App) fails Trouble {
 }
 
 fn lock_and_load(fresh_seed: Int) -> (Store, App) {
+  // Nothing is written unless this game has the lock, and has found what's saved to be sound.
+  claim before io.save(_, _) { io.lock returned _ and App.from_saved returned some(_) }
+
   folder = find_folder()
   io.make_folders(folder)
   lock = io.lock("{folder}/", time_to_let_go) catch io.Error { reason: :busy, .. } {
@@ -70,6 +75,13 @@ fn Store.write(self, contents: [u8]) {
 
 // Every save has everything in it, so one that succeeds makes up for any that failed.
 pub fn Store.save_if_due(self, edit app: App) {
+  claim if (old app).is_practice() { io.save never called }
+
+  // It counts as saved only once all of it has been written.
+  claim if old app.saving is :due and app.saving is :saved {
+    any io.save(_, contents) returned _ { decode(contents) == app.to_saved() }
+  }
+
   if app.saving is not :due { return }
 
   @write(encode(app.to_saved())) catch _ { return app.note_save(false) }
