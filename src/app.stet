@@ -5,7 +5,7 @@ import ./heat { Heat, player }
 import ./playback { Playback }
 import ./race { Seat, Turn }
 import ./record { Entry, Record }
-import ./season { Season }
+import ./season { Season, race_count }
 
 pub type Stage = racing | standings
 
@@ -54,6 +54,9 @@ pub type App {
     :standings => @heat.race.is_over() and @season.results.last() == @heat.race.placings()
   }
 
+  // The race, every hand and the cards that are face down all follow from the season and the picks.
+  claim identical(replayed(opening_of(@season, @stage), @picks), some(@heat))
+
   // Practice never turns into a game that saves, or the other way round.
   claim every pub method { (@saving is :practice(_)) == (old @saving is :practice(_)) }
 
@@ -84,6 +87,12 @@ pub fn App.new(seed: Int, trouble: Trouble? = none) -> App {
 // game can't have saved that.
 pub fn App.from_saved(saved: Saved, fresh_seed: Int) -> App? {
   claim if result is some(app) { app.record == saved.record and app.saving is :saved }
+  claim if saved.progress is some(progress) and App.resume(progress) is some(resumed) {
+    result is some(app)
+      and identical(app.heat, resumed.heat)
+      and app.season == resumed.season
+      and app.stage == resumed.stage
+  }
 
   var app = if saved.progress is some(progress) {
     try App.resume(progress)
@@ -127,6 +136,21 @@ pub fn App.is_under_way(self) -> Bool {
 
 // This is none unless a season is under way.
 fn App.progress(self) -> Progress? {
+  claim (result is not none) == @is_under_way()
+
+  // Replaying it leads to this very heat, which `resume` is proved to bring back.
+  claim if result is some(progress) {
+    identical(replayed(opening_of(progress.season, :racing), progress.picks), some(@heat))
+      and progress.stage == @stage
+      and progress.season.seed == @season.seed
+      and @season.results
+        == if @stage is :racing {
+          progress.season.results
+        } else {
+          progress.season.results + [@heat.race.placings()]
+        }
+  }
+
   if not @is_under_way() { return none }
 
   season = if @stage is :standings { @season.before_latest_race() } else { copy @season }
@@ -136,12 +160,43 @@ fn App.progress(self) -> Progress? {
 // Brings back a season with its playback skipped, and the first card marked. This is none if no
 // season under way could have made that progress.
 fn App.resume(progress: Progress) -> App? {
+  // This leaves out a race in which the rivals still have to race on without the player.
+  claim if replayed(opening_of(progress.season, :racing), progress.picks) is some(heat) {
+    if progress.stage is :racing {
+      if (heat.awaits_player() or heat.race.is_over())
+          and heat.race.rounds_played + progress.season.results.size > 0 {
+        result is some(app)
+          and identical(app.heat, heat)
+          and app.stage is :racing
+          and app.season == progress.season
+      }
+    } else if heat.race.is_over() and progress.season.results.size < race_count - 1 {
+      result is some(app)
+        and identical(app.heat, heat)
+        and app.stage is :standings
+        and app.season.seed == progress.season.seed
+        and app.season.results == progress.season.results + [heat.race.placings()]
+    }
+  }
+
+  proof no_way_back(opening_of(progress.season, :racing), progress.picks, 0)
   if progress.season.is_over() { return none }
 
   var app = App { heat: progress.season.next_heat(), season: progress.season }
-  for slot in progress.picks {
-    if app.heat.race.is_over() { return none }
+  for at, slot in progress.picks {
+    invariant app.picks == progress.picks[..at]
+      and app.season == progress.season
+      and app.stage is :racing
+      and app.is_practice()
+
+    if app.heat.race.is_over() {
+      prove progress.picks[..at + 1] == app.picks + [slot]
+      proof no_way_back(opening_of(progress.season, :racing), progress.picks, at + 1)
+      return none
+    }
+
     app.play(slot)
+    prove progress.picks[..at + 1] == progress.picks[..at] + [slot]
   }
 
   app.skip_playback()
@@ -164,6 +219,10 @@ pub fn App.go_on(edit self) {
     :racing => @season.results == old @season.results + [(old @heat.race).placings()]
     :standings if (old @season).is_over() => @season.results.is_empty()
     :standings => @season == old @season
+  }
+
+  claim if @stage is :standings {
+    identical(@heat, old @heat) and @season.seed == old @season.seed
   }
 
   // A saved season enters the record just as its final standings appear, and is then never saved as
@@ -230,6 +289,8 @@ pub fn App.play(edit self, slot: Slot) {
     if turn.seat == player { turn.move.card == (old @heat.hand.cards)[slot] }
   }
 
+  claim @picks == old @picks + [slot] and @stage == old @stage
+
   before = copy @heat.race
   round = @heat.play(slot)
   @picks.push(slot)
@@ -258,7 +319,40 @@ pub fn App.advance_playback(edit self) {
 pub fn App.skip_playback(edit self) {
   // No card is played for a player who is still racing.
   claim if (old @heat.race).boats[player].is_racing() { identical(@heat, old @heat) }
+  claim if (old @heat.race).is_over() { identical(@heat, old @heat) }
+  claim @stage == old @stage
 
   while @is_watching() { @play(@selected) }
   @playback = none
+}
+
+// The rest of this file is for the claims.
+
+// The latest race as it began.
+fn opening_of(season: Season, stage: Stage) -> Heat? {
+  if stage is :standings and season.results.is_empty() { return none }
+
+  before = if stage is :standings { season.before_latest_race() } else { copy season }
+  if before.is_over() { none } else { before.next_heat() }
+}
+
+fn after_pick(heat: Heat?, slot: Slot) -> Heat? {
+  var next = copy try heat
+  if next.race.is_over() { return none }
+
+  _ = next.play(slot)
+  next
+}
+
+spec fn replayed(opening: Heat?, picks: [Slot]) -> Heat? {
+  last = picks.last() else return opening
+  after_pick(replayed(opening, picks[..picks.size - 1]), last)
+}
+
+// Once a pick can't be played, no more picks will mend that.
+proof fn no_way_back(opening: Heat?, picks: [Slot], count: Int) {
+  require 0 <= count <= picks.size
+  claim if replayed(opening, picks[..count]) is none { replayed(opening, picks) is none }
+
+  if count < picks.size { no_way_back(opening, picks[..picks.size - 1], count) }
 }
