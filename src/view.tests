@@ -455,3 +455,27 @@ test "a season can be given up until its final standings appear, and not after" 
   expect page.contains("Enter play") and not page.contains("give up")
   expect me.app.record.entries.map(entry => entry.finish is not none) == [has_seen_standings]
 }
+
+test "whatever I press, what's saved opens again, and has each season that's over once" (
+  choices: Choices,
+) {
+  set_time_limit(120s)
+  var me = Player.saving(12), on_disk = me.app.to_saved()
+  for choice in choices {
+    _ = me.look()
+    events = me.session.active_events()
+    me.session.send_event(events[choice % events.size])
+    _ = me.look()
+    if me.app.saving is :due {
+      on_disk = me.app.to_saved()
+      me.app.note_save(true)
+    }
+  }
+
+  back = App.from_saved(on_disk, me.app.season.seed) else panic("it didn't open")
+  over = me.app.season.seed - 12 + if me.app.season.is_over() { 1 } else { 0 }
+  expect back.record.entries.map(entry => entry.seed) == List.filled_by(over, at => 12 + at)
+
+  me.app.skip_playback()
+  expect me.app.season.is_over() or back.heat.race == me.app.heat.race
+}
