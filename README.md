@@ -6,8 +6,8 @@ as the water under it allows. Run aground on purpose, and the water pools behind
 ahead go short, and the pool carries you a long way when you let go. But soaking weakens paper.
 
     stet build             # writes tmp/main
-    tmp/main               # plays a new season
-    tmp/main --seed 12     # plays the same streets and shuffles each time
+    tmp/main               # carries on with your season, or starts a new one
+    tmp/main --seed 12     # practice: the same streets and shuffles each time, and nothing saved
 
 It needs a UTF-8 terminal of at least 80 by 24, and a wider one shows more of the street. It opens
 on a page of rules.
@@ -19,9 +19,25 @@ on a page of rules.
 | Enter | Plays the marked card, or goes on |
 | Space | Skips the animation, or the rest of a race that you've finished, and does nothing else |
 | ? | Shows the rules |
-| q | Quits |
+| r | Shows your record, from the rules or the standings. Enter, Esc or r goes back. |
+| g | Gives up the season under way, from the rules. It asks first. |
+| q | Quits. It asks first only if that would lose some play. |
 
 Enter and 1 to 4 do nothing while an animation runs, and aren't kept for later.
+
+## Saving
+The game saves each pick by itself, so you can stop at any moment and carry on at the next start. It
+also keeps a record of the seasons that you've finished or given up.
+
+All of that is in the folder `$XDG_STATE_HOME/paper-boats`, or `~/.local/state/paper-boats` if that
+variable isn't set, and the game writes nowhere else. **Removing the folder starts afresh.**
+
+With `--seed`, you play practice seasons: nothing is read or saved, and r and g do nothing. You also
+get practice if the folder can't be used, what's saved is damaged, or another game is running. The
+page of rules then says which, and what's saved is left as it was.
+
+If a later save fails, play goes on, and the screen says "not saved" until one succeeds. It tries
+again at each round, and whenever you go on or give up.
 
 ## What's proved
 **Water**
@@ -67,6 +83,20 @@ Enter and 1 to 4 do nothing while an animation runs, and aren't kept for later.
 - Going on from a race records it once. Its places score 6, 4, 2 and 1, and the standings run from
   the most points to the fewest, with the latest race settling a tie.
 
+**Saving and the record**
+- Carrying on from what a season saves gives back its results, its race, every hand, every card to
+  be drawn and the rivals' face-down cards. That leaves out a stop while the rivals are racing on
+  without you, which is only tested.
+- Whatever changes a saved season asks for a save. That counts as done only once a file has been
+  written that reads back as the season and the record.
+- A saved season enters the record when its final standings are reached or you give it up, and is
+  from then on not saved as under way. Nothing else changes the record.
+- A finished season's entry has its seed, and the place, points and winner of its final standings.
+  Your most points are the most of any finished season.
+- With `--seed`, the folder isn't opened. Practice never writes a save, or turns into a game that
+  does. At the start, no save is written unless the game has the folder's lock and could carry on
+  from what it found.
+
 **Keys**
 - The race's screen skips ahead only when Space is pressed. It plays a card of yours only when Enter
   or 1 to 4 is pressed, and no animation is running.
@@ -85,5 +115,10 @@ screen, and of all else that the keys do.
   the shuffles, so it's the random generator that keeps one from giving away another.
 - That each rival chooses afresh in each round, from its own hand and in its own way, and how well.
 - The streets, and the cards' forecasts.
+- That a pick is saved before its round is shown, and that a kill, a power cut or a failing disk
+  undoes nothing that was shown without "not saved". Those faults are simulated.
+- That damage is noticed, which rests on a checksum, and that just one game saves at a time.
+- The record's counts of seasons and wins, and its runs.
 - The rest of what the keys do, including that one pressed during an animation isn't kept for later.
-- Everything on the screen. A script plays a whole season in the built program.
+- Everything on the screen. A script plays a whole season in the built program, and kills it in
+  each race.
