@@ -117,7 +117,8 @@ screen, and of all else that the keys do.
 - The streets, and the cards' forecasts.
 - That a pick is saved before its round is shown, and that a kill, a power cut or a failing disk
   undoes nothing that was shown without "not saved". Those faults are simulated.
-- That damage is noticed, which rests on a checksum, and that just one game saves at a time.
+- Finding and reading the file at the start, that its checksum catches damage, and that just one
+  game saves at a time.
 - The record's counts of seasons and wins, and its runs.
 - The rest of what the keys do, including that one pressed during an animation isn't kept for later.
 - Everything on the screen. A script plays a whole season in the built program, and kills it in

@@ -105,7 +105,11 @@ pub fn App.from_saved(saved: Saved, fresh_seed: Int) -> App? {
   app
 }
 
-pub fn App.to_saved(self) -> Saved { Saved { record: @record, progress: @progress() } }
+pub fn App.to_saved(self) -> Saved {
+  claim result.record == @record and result.progress == @progress()
+
+  Saved { record: @record, progress: @progress() }
+}
 
 pub fn App.is_practice(self) -> Bool { @saving is :practice(_) }
 

@@ -18,8 +18,9 @@ claim never uses Gutter.shift except [flow.tick]
 claim never uses Gutter.send_down_drain except [flow.tick]
 claim never uses Gutter.send_off_end except [flow.tick]
 
-// The same goes for these two and the disk.
+// Nothing else reaches the disk, so what these claim of practice covers the whole game.
 claim never uses files except [store.open, Store.save_if_due]
+claim never uses store.open except [start_game]
 
 // Race paper boats down a gutter against three rivals.
 data Options {

@@ -1,5 +1,5 @@
 // Keeps what's saved in one file, which each save replaces whole. So however the game is stopped,
-// the file has the last save or the one before it.
+// the file holds all of some save, and never a part of one.
 import bytes
 import crc
 import io
