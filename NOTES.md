@@ -1,8 +1,11 @@
 # Notes
 
 ## Open questions
-- Should a folder that can be read but not written, as on a full disk, count as one that can't be
-  used? For now it does: the game tries a save as it starts, and plays practice if that fails.
+- Should u take back a pick in a saved season too? For now it works only in practice. The ticket
+  that asked for u doesn't mention rule 8, by which I can never pick again in a round of a saved
+  season whose cards I've seen, and every take-back would do just that. It stays off while the
+  screen says "not saved", since that exception is for a lost save. To allow it, rule 8 has to
+  change, and the record would then count seasons in which I took picks back.
 
 ## Rules that must always hold
 1. **No water appears or vanishes.** Every whole unit that has run in is in the gutter, has gone
@@ -22,6 +25,9 @@
    can never pick again in a round whose cards I've seen.
 9. **Each saved season that I finish or give up is in the record exactly once,** and practice never
    changes what's saved.
+10. **A pick that I've taken back leaves no trace.** The season goes on exactly as if I had made
+    only the picks that I kept.
+11. **u never plays a card,** or changes a race that's already in the standings.
 
 ## Other rules
 The game's page of rules (src/rules.stet) has the main numbers. These are the rest.
@@ -62,7 +68,17 @@ The game's page of rules (src/rules.stet) has the main numbers. These are the re
 - Quitting asks first in the middle of a practice season, or while the screen says "not saved". It
   shows both of its keys in any window of at least 30 by 4. Ctrl-C doesn't ask, and exits with 130.
 
+**Taking back a pick**
+- u brings back the screen where I made my latest pick in this race, with that card marked, and the
+  same report of the round before. The cards to be drawn and the rivals' face-down cards are as they
+  were then.
+- If that pick took me over the line, the rounds that the rivals raced without me go too.
+- It does nothing in round 1 before I've picked, on the standings, the page of rules or the record,
+  or while a question is showing. The hint shows u just where it would do something.
+- Taking back every pick in race 1 leaves the season not yet under way.
+
 **Saving**
+- A folder that can't be written at the start, as on a full disk, is one that can't be used.
 - Each pick is saved before any rival's card in that round is shown. So is going on, and giving up.
 - Carrying on brings back the screen that I left, with the first card marked. An animation that was
   cut off counts as skipped.
