@@ -304,6 +304,32 @@ pub fn App.play(edit self, slot: Slot) {
   @ask_for_save()
 }
 
+// Only in practice, since a saved season never has a second pick in a round whose cards were seen.
+pub fn App.can_take_back(self) -> Bool {
+  @is_practice() and @stage is :racing and not @picks.is_empty()
+}
+
+// Goes back to where the player made their latest pick, with that card marked. It runs through the
+// race again to find that, since any later rounds were raced by the rivals alone.
+pub fn App.take_back(edit self) {
+  require @can_take_back()
+
+  picks = copy @picks
+  var heat = @season.next_heat(), turns = List<Turn>()
+  for at, slot in picks {
+    if heat.awaits_player() {
+      @heat = heat
+      @picks = copy picks[..at]
+      @last_turns = turns
+      @selected = slot
+    }
+
+    turns = heat.play(slot).turns
+  }
+
+  @playback = none
+}
+
 // Once the player has finished, the others race on with nothing to wait for.
 fn App.is_watching(self) -> Bool { not @heat.awaits_player() and not @heat.race.is_over() }
 

@@ -60,3 +60,74 @@ test "progress that no season could have made is refused" {
   last_race = app.season.before_latest_race()
   expect App.resume(Progress { season: last_race, picks: app.picks, stage: :standings }) is none
 }
+
+// The hidden cards are compared by playing both races out.
+fn expect_same_game(take one: App, take other: App) {
+  expect one.season == other.season and one.stage == other.stage and one.picks == other.picks
+  expect one.selected == other.selected and one.playback is none and other.playback is none
+  loop {
+    expect one.heat.race == other.heat.race and one.heat.hand.cards == other.heat.hand.cards
+    expect one.last_turns == other.last_turns
+    if one.heat.race.is_over() { return }
+
+    one.play(0)
+    other.play(0)
+  }
+}
+
+test "taking back every pick of a race goes through each place where I picked, latest first" {
+  set_time_limit(120s)
+  seed = each(3, 12)
+  var app = App.new(seed), rng = random.new(seed)
+  for _ in 0..each(0, 4) {
+    while app.stage is :racing { app.step(0) }
+    app.go_on()
+  }
+
+  var places = List<App>()
+  while app.heat.awaits_player() {
+    slot = Slot(rng.below(hand_size))
+    places.push(App { ..app, selected: slot })
+    app.play(slot)
+    app.skip_playback()
+  }
+
+  for place in places.reversed() {
+    app.take_back()
+    expect_same_game(app, place)
+  }
+
+  expect not app.can_take_back() and app.is_under_way() == not app.season.results.is_empty()
+}
+
+test "a pick that took me over the line goes with any rounds that the rivals have raced since" {
+  var app = App.new(12)
+  for key in [1, 1, 1, 1, 1, 1, 2, 2, 2, 1, 1, 4, 1, 4, 1] { app.step(key - 1) }
+  app.skip_playback()
+  before = copy app
+
+  app.play(0)
+  expect app.is_watching()
+  match each(0..3) {
+    0 => {}
+    1 => while app.is_watching() { app.advance_playback() }
+    else => app.skip_playback()
+  }
+
+  app.take_back()
+  expect_same_game(app, before)
+}
+
+test "no pick can be taken back from the standings, or in a saved season" {
+  var practice = App.new(12, each(none, some(Trouble.in_use)))
+  while not practice.heat.race.is_over() { practice.step(0) }
+  expect practice.can_take_back()
+  practice.go_on()
+  expect not practice.can_take_back()
+
+  var saved = App.from_saved(Saved {}, 12) else panic("it's empty")
+  saved.play(0)
+  expect not saved.can_take_back()
+  saved.note_save(each(true, false))
+  expect not saved.can_take_back()
+}
