@@ -18,6 +18,7 @@ on a page of rules.
 | ← → | Marks a card's course on the water, without playing it |
 | Enter | Plays the marked card, or goes on |
 | Space | Skips the animation, or the rest of a race that you've finished, and does nothing else |
+| u | Takes back your latest pick in this race, as often as you like, until you go on to the standings. It works only in practice. |
 | ? | Shows the rules |
 | r | Shows your record, from the rules or the standings. Enter, Esc or r goes back. |
 | g | Gives up the season under way, from the rules. It asks first. |
@@ -35,6 +36,8 @@ variable isn't set, and the game writes nowhere else. **Removing the folder star
 With `--seed`, you play practice seasons: nothing is read or saved, and r and g do nothing. You also
 get practice if the folder can't be used, what's saved is damaged, or another game is running. The
 page of rules then says which, and what's saved is left as it was.
+
+Only practice lets you take back a pick. In a saved season, a pick stands once you've seen the cards.
 
 If a later save fails, play goes on, and the screen says "not saved" until one succeeds. It tries
 again at each round, and whenever you go on or give up.

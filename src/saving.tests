@@ -117,7 +117,7 @@ test "after Ctrl-C as I cross the line, I carry on at the end of that race" with
   (seed, keys) = early_finish()
   on_machine(() => {
     practice = start_game("--seed {seed}")
-    race_end = press(practice, "\r{keys} ")
+    race_end = press(practice, "\r{keys} ").replace("u undo ", "")
     standings = press(practice, "\r").replace("? rules", "r record ? rules")
     kill(practice)
     expect race_end.contains("You cross the line 2nd") and standings.contains("for 4 points")
@@ -156,6 +156,19 @@ test "practice neither reads nor changes what's saved, and asks before it quits"
 
     expect before is not none and read_file_bytes(file) == before
     expect screen(start_game()).contains("Enter carry on: race 1, round 3")
+  })
+}
+
+test "u never gives me a second pick in a saved season, before or after I stop" with scenarios {
+  on_machine(() => {
+    first = start_with_fresh_seed(12)
+    shown = press(first, "\r4 ")
+    before = read_file_bytes(file)
+    expect press(first, "u") == shown and shown.contains("round 2")
+    quit(first)
+
+    game = start_game()
+    expect press(game, "\ru").contains("round 2") and read_file_bytes(file) == before
   })
 }
 

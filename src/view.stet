@@ -130,7 +130,7 @@ fn centered(rows: Size, draw: fn(edit tui.Frame)) {
 
 fn hint(text: Str) { ui.label(text, style: Style { dim: true }, align: :center) }
 
-// Every screen ends with this. The longest hint just leaves room for the warning.
+// Every screen ends with this. Outside practice, the longest hint just leaves room for the warning.
 fn bottom_row(app: App, keys: Str) {
   ui.row(gap: 1, () => {
     ui.column(width: :fill, () => hint(keys))
@@ -155,19 +155,27 @@ fn race_screen(edit app: App) {
   }
 
   draw_race(app)
+  other_keys = "{take_back_hint(app)}   ? rules   q quit"
   if app.playback is not none {
-    bottom_row(app, "Space skip ahead   ? rules   q quit")
+    bottom_row(app, "Space skip ahead{other_keys}")
     if ui.every("playback", playback.beat) { app.advance_playback() }
 
     // Space has no other job, so it does no harm if it comes just after the playback has ended.
     if ui.is_pressed(:char(' ')) { app.skip_playback() }
   } else if app.heat.awaits_player() {
-    bottom_row(app, "1-4 play a card   ←→ look at a card   Enter play it   ? rules   q quit")
+    bottom_row(app, "1-4 play a card   ←→ look at a card   Enter play it{other_keys}")
     pick_card(edit app)
   } else {
-    bottom_row(app, "Enter see the standings   ? rules   q quit")
+    bottom_row(app, "Enter see the standings{other_keys}")
     if ui.is_pressed(:enter) { app.go_on() }
   }
+
+  if app.can_take_back() and ui.is_pressed(:char('u')) { app.take_back() }
+}
+
+// A question takes all the keys, but the hint can still be seen behind it.
+fn take_back_hint(app: App) -> Str {
+  if app.can_take_back() and not app.is_confirming_quit { "   u undo" } else { "" }
 }
 
 fn standings_screen(edit app: App) {

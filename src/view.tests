@@ -150,7 +150,7 @@ test "Enter and the numbers do nothing during the playback, and aren't kept for 
   expect me.app.heat.race.rounds_played == 1
 }
 
-type Effect = skips | plays_my_card | neither
+type Effect = skips | plays_my_card | takes_back | neither
 
 // Tries the event on a copy of the game.
 fn effect_of(event: tui.Event, app: App) -> Effect {
@@ -158,6 +158,7 @@ fn effect_of(event: tui.Event, app: App) -> Effect {
   _ = me.look()
   me.session.send_event(event)
   _ = me.look()
+  if me.app.heat.race.rounds_played < app.heat.race.rounds_played { return :takes_back }
   if app.heat.awaits_player() and me.app.heat.race != app.heat.race { return :plays_my_card }
   if app.playback is not none and me.app.playback is none { :skips } else { :neither }
 }
@@ -172,6 +173,7 @@ test "no key that skips the playback ever plays a card of mine, however early or
       match effect_of(event, me.app) {
         :skips => skipping.push_unique(event)
         :plays_my_card => playing.push_unique(event)
+        :takes_back => expect event == :key(:char('u'), :plain)
         :neither => {}
       }
     }
@@ -181,6 +183,7 @@ test "no key that skips the playback ever plays a card of mine, however early or
 
   expect not skipping.is_empty() and not playing.is_empty()
   expect skipping.filter(event => playing.has(event)) == []
+  expect not playing.has(:key(:char('u'), :plain))
 }
 
 // Plays the first card in every round, without waiting for the playback.
@@ -478,4 +481,134 @@ test "whatever I press, what's saved opens again, and has each season that's ove
 
   me.app.skip_playback()
   expect me.app.season.is_over() or back.heat.race == me.app.heat.race
+}
+
+// Starts `--seed 12`, goes past the rules, and presses these keys, skipping each playback.
+fn Player.after(keys: Str) -> Player {
+  var me = Player.with_seed(12)
+  _ = me.press("\r")
+  for key in keys.chars { _ = me.press("{key} ") }
+  me
+}
+
+fn hint_of(screen: Str) -> Text {
+  screen.trim().lines().last()?.trim() else panic("it's blank")
+}
+
+fn has_hand(screen: Str, titles: [Str]) -> Bool { titles.all(title => screen.contains(title)) }
+
+test "the hint shows u once I have a pick to take back, beside all of its other keys" {
+  var me = Player.after("")
+  start = me.look()
+  expect hint_of(start) == "1-4 play a card   ←→ look at a card   Enter play it   ? rules   q quit"
+  expect me.press("u") == start
+
+  expect hint_of(me.press("4")) == "Space skip ahead   u undo   ? rules   q quit"
+  expect hint_of(me.press(" "))
+    == "1-4 play a card   ←→ look at a card   Enter play it   u undo   ? rules   q quit"
+  expect hint_of(me.finish_race()) == "Enter see the standings   u undo   ? rules   q quit"
+}
+
+test "u brings back the screen where I picked, and the rivals keep the cards that they put down" {
+  var me = Player.after("4")
+  before = me.look()
+  back = me.press("4 u")
+  expect back == before and back.contains("round 2") and back.contains("┏━ 4 ▌ Dam")
+  expect line_of("You", back).contains("■■■■■· crisp   reach 6, pool 39     ▌ Dam")
+  expect words_of(line_of("Mina", back)).ends_with("Puff sails 4")
+  expect back.contains("1824 ran in = 744 in the gutter + 356 drained + 724 out the end")
+
+  next = me.press("1 ")
+  expect line_of("Mina", next).contains("Left") and line_of("Otto", next).contains("Hop")
+  expect line_of("Priya", next).contains("Left") and line_of("You", next).contains("surges 6!")
+  expect has_hand(next, ["1 ∩ Hop", "2 ↘ Right", "3 → Straight", "4 ▌ Dam"])
+  expect next.contains("2112 ran in = 740 in the gutter + 456 drained + 916 out the end")
+}
+
+test "u during the playback ends it, and I draw the same card when I pick again" {
+  var me = Player.after("")
+  start = me.look()
+  _ = me.press("1")
+  expect me.wait(each(0, 12, 30)).contains("Space skip ahead")
+
+  back = me.press("u")
+  expect back == start and me.wait(100) == start and back.contains("round 1")
+  expect has_hand(back, ["1 ↘ Right", "2 ↘ Right", "3 → Straight", "4 ▌ Dam"])
+  expect ["You", "Mina", "Otto", "Priya"].all(name => line_of(name, back).words().count() == 6)
+  expect back.contains("1536 ran in = 744 in the gutter + 260 drained + 532 out the end")
+  expect me.press("1 ").contains("1 ∩ Hop")
+}
+
+test "u goes back as far as round 1, where q doesn't ask" {
+  var me = Player.after("442uuuuu")
+  back = me.look()
+  expect back.contains("round 1") and back.contains("┏━ 4 ▌ Dam") and not back.contains("u undo")
+  expect line_of("You", back).contains("■■■■■■")
+  _ = me.press("q")
+  expect me.session.has_quit()
+}
+
+test "u takes back the pick that crossed the line, and the round that the rivals raced after it" {
+  var me = Player.after("1111112221141411")
+  expect me.look().contains("You cross the line 1st!") and me.look().contains("round 17")
+
+  back = me.press("u")
+  expect back.contains("round 16") and me.app.heat.race.finishers.is_empty()
+  expect line_of("You", back).contains("reach 5")
+  expect back.contains("5856 ran in = 945 in the gutter + 1605 drained + 3306 out the end")
+  expect me.press("1 \r").contains("for 6 points") and me.app.season.points(player) == 6
+}
+
+test "u works at the end of a race, but not on its standings or at the start of the next" {
+  var me = Player.after("1".repeat(16))
+  expect me.look().contains("The others are home, and you come 4th.")
+  expect me.press("u").contains("round 16") and me.app.heat.race.finishers.is_empty()
+
+  table_shown = me.press("1 \r")
+  expect not table_shown.contains("u undo") and me.press("u") == table_shown
+  expect race.seats.map(seat => me.app.season.points(seat)) == [1, 4, 2, 6]
+
+  start = me.press("\r")
+  expect start.contains("race 2 of 5 · round 1") and not start.contains("u undo")
+  expect me.press("u") == start
+}
+
+test "u does nothing on the rules, under a question or in a small window, and has no hint there" {
+  var me = Player.after("4")
+  before = me.look()
+  page = me.press("?")
+  expect not page.contains("u undo") and me.press("u") == page and me.press("\r") == before
+
+  question = me.press("q")
+  expect not question.contains("u undo") and me.press("u") == question and me.press("n") == before
+
+  me.session.resize((79, 24))
+  expect not me.press("u").contains("u undo")
+  me.session.resize((80, 24))
+  expect me.look() == before and before.contains("round 2")
+}
+
+test "a season with a Dam taken back in every round ends as if I had only played card 1" {
+  set_time_limit(120s)
+  var me = Player.after(""), steady = Player.after("")
+  while not me.app.season.is_over() {
+    if me.app.heat.awaits_player() {
+      expect me.press("4 u1 ") == steady.press("1 ")
+    } else {
+      expect me.press("\r") == steady.press("\r")
+    }
+  }
+
+  expect race.seats.map(seat => me.app.season.points(seat)) == [5, 24, 18, 18]
+}
+
+test "in a saved season, u does nothing on any screen and has no hint, even if saves fail" {
+  var me = Player.saving(12)
+  saves_succeed = each(true, false)
+  for key in "r\r\r4 ?gn\r{"1 ".repeat(20)}\r".chars {
+    screen = me.press_and_save("{key}", saves_succeed)
+    expect not screen.contains("u undo") and me.press("u") == screen
+  }
+
+  expect me.app.stage is :standings
 }
