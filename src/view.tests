@@ -612,3 +612,26 @@ test "in a saved season, u does nothing on any screen and has no hint, even if s
 
   expect me.app.stage is :standings
 }
+
+// The model is a list of the picks that I kept, which a second game plays with no u at all.
+test "whatever I press, the race is that of the picks that I kept" (seed: Int, choices: Choices) {
+  set_time_limit(120s)
+  var me = Player { ..Player(), app: App.new(seed) }, kept = List<Slot>()
+  for choice in choices {
+    key = ["u", "1 ", "2 ", "3 ", "4 ", "1", "4", " "][choice % 8]
+    if key == "u" {
+      _ = kept.pop()
+    } else if key.trim().to_int() is some(number) {
+      if me.app.playback is none and me.app.heat.awaits_player() { kept.push(number - 1) }
+    }
+
+    _ = me.press(key)
+  }
+
+  var steady = App.new(seed)
+  for slot in kept { steady.play(slot) }
+  steady.skip_playback()
+  me.app.skip_playback()
+  expect me.app.heat.race == steady.heat.race and me.app.last_turns == steady.last_turns
+  expect me.app.heat.hand.cards == steady.heat.hand.cards
+}

@@ -1,5 +1,5 @@
 // Plays a whole season in the built program, PROGRAM, on a terminal of its own, and kills the game
-// in each race.
+// in each race. A second game plays practice beside it, and takes back a whole race.
 import exec
 import settings
 import tasks
@@ -80,7 +80,11 @@ fn main() {
     game.press("\r", if number < 5 { "the next race" } else { "a new season" })
   }
 
-  Game("Another game is running").quit()
+  var practice = Game("Another game is running")
+  practice.press("\r{whole_race}", "see the standings   u undo")
+  practice.press("u".repeat(40), "Enter play it   ? rules")
+  practice.wait_for("race 1 of 5 · round 1")
+  practice.quit()
   game.quit()
 
   game = Game("Enter play   r record")
