@@ -58,7 +58,7 @@ again at each round, and whenever you go on or give up.
   it, up to what the dam can hold plus 9. The downspout never fills it past that.
 - The Dam or leaves strand a boat that hasn't finished, and nothing else does. A move that leaves a
   boat aground costs one paper, or two in leaves, while it has any, and no other move costs any.
-- Paper never gets stronger in a race, and weaker paper never has a higher top speed or holds more.
+- No round makes paper stronger, and weaker paper never has a higher top speed or holds more.
 
 **Rivals**
 - In each round, you play the card that you picked, and every rival plays the one that it had
@@ -100,9 +100,16 @@ again at each round, and whenever you go on or give up.
   does. At the start, no save is written unless the game has the folder's lock and could carry on
   from what it found.
 
+**Taking back a pick**
+- It drops your latest pick, and any rounds that the rivals raced after it without you. The race,
+  every hand, the cards to be drawn and the rivals' face-down cards are then just those of the picks
+  that you kept. It's your turn, with the card that you had picked marked, and no animation running.
+- It plays no card, and changes neither the standings, a race that's in them, nor the record.
+- In a saved season, the picks of a race are only ever added to, until you go on or give up.
+
 **Keys**
 - The race's screen skips ahead only when Space is pressed. It plays a card of yours only when Enter
-  or 1 to 4 is pressed, and no animation is running.
+  or 1 to 4 is pressed, and no animation is running. It takes a pick back only when u is pressed.
 
 The proofs are about calls that return, so they don't rule out a panic. Indexes, arithmetic and
 `require` lines that aren't proved safe are checked at run time. The proofs stop short of the
@@ -123,6 +130,7 @@ screen, and of all else that the keys do.
 - Finding and reading the file at the start, that its checksum catches damage, and that just one
   game saves at a time.
 - The record's counts of seasons and wins, and its runs.
+- That u works wherever its hint shows, and brings back the report of the round before.
 - The rest of what the keys do, including that one pressed during an animation isn't kept for later.
 - Everything on the screen. A script plays a whole season in the built program, and kills it in
   each race.

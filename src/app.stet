@@ -72,6 +72,13 @@ pub type App {
     }
   }
 
+  // Until its race is left behind, a round of a saved season is never played again.
+  claim every pub method except [go_on, give_up] {
+    if @saving is not :practice(_) {
+      @picks.size >= old @picks.size and @picks[..old @picks.size] == old @picks
+    }
+  }
+
   // Nothing else touches the record, or ends a season.
   claim every pub method except [go_on, give_up] {
     @record == old @record and @season == old @season
@@ -314,9 +321,36 @@ pub fn App.can_take_back(self) -> Bool {
 pub fn App.take_back(edit self) {
   require @can_take_back()
 
+  // It only drops picks, so no card is played. The race and the hands follow from those it keeps.
+  claim @picks.size < old @picks.size and @picks == (old @picks)[..@picks.size]
+  claim @heat.awaits_player() and @selected == (old @picks)[@picks.size] and @playback is none
+
+  // It drops just one pick of the player's.
+  claim every later in @picks.size + 1..old @picks.size {
+    not is_players_turn(replayed(opening_of(@season, :racing), (old @picks)[..later]))
+  }
+
+  // The race isn't in the standings yet.
+  claim old @stage is :racing and @stage is :racing
+
   picks = copy @picks
   var heat = @season.next_heat(), turns = List<Turn>()
   for at, slot in picks {
+    invariant identical(replayed(opening_of(@season, :racing), picks[..at]), some(heat))
+    invariant at == 0 or @picks.size < at
+    invariant if at == 0 {
+      heat.awaits_player()
+    } else {
+      @picks == picks[..@picks.size]
+        and identical(replayed(opening_of(@season, :racing), @picks), some(@heat))
+        and @heat.awaits_player()
+        and @selected == picks[@picks.size]
+    }
+
+    invariant every later in @picks.size + 1..at {
+      not is_players_turn(replayed(opening_of(@season, :racing), picks[..later]))
+    }
+
     if heat.awaits_player() {
       @heat = heat
       @picks = copy picks[..at]
@@ -325,6 +359,7 @@ pub fn App.take_back(edit self) {
     }
 
     turns = heat.play(slot).turns
+    prove picks[..at + 1] == picks[..at] + [slot]
   }
 
   @playback = none
@@ -378,6 +413,8 @@ spec fn replayed(opening: Heat?, picks: [Slot]) -> Heat? {
   last = picks.last() else return opening
   after_pick(replayed(opening, picks[..picks.size - 1]), last)
 }
+
+spec fn is_players_turn(heat: Heat?) -> Bool { heat is some(now) and now.awaits_player() }
 
 // Once a pick can't be played, no more picks will mend that.
 proof fn no_way_back(opening: Heat?, picks: [Slot], count: Int) {

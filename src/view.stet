@@ -154,6 +154,9 @@ fn race_screen(edit app: App) {
     }
   }
 
+  // Only u takes a pick back.
+  claim before App.take_back(_) { ui.is_pressed(:char('u')) returned true }
+
   draw_race(app)
   other_keys = "{take_back_hint(app)}   ? rules   q quit"
   if app.playback is not none {
