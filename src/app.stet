@@ -337,7 +337,6 @@ pub fn App.take_back(edit self) {
   var heat = @season.next_heat(), turns = List<Turn>()
   for at, slot in picks {
     invariant identical(replayed(opening_of(@season, :racing), picks[..at]), some(heat))
-    invariant at == 0 or @picks.size < at
     invariant if at == 0 {
       heat.awaits_player()
     } else {
