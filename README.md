@@ -44,18 +44,19 @@ again at each round, and whenever you go on or give up.
 
 ## What's proved
 **Water**
+- After the boats have moved in a round, the water runs for 12 steps, called ticks. Nothing else in
+  the round changes it.
 - The water that has run in always equals what's in the gutter, plus what has drained, plus what has
   left the end. No tick sets those counts back to hide a loss.
 - It comes in only at the top or from a downspout, and goes out only down a drain or from the last
   cell of a lane. In between, it moves only to the next cell downstream or sideways.
-- After the boats have moved in a round, the water runs for 12 ticks, and nothing else changes it.
 
 **Dams**
-- In each of those ticks, every stranded boat with paper left is a dam, and nothing else is.
+- In each tick, every stranded boat with paper left is a dam, and nothing else is.
 - No water gets past a dam until its pool is full. Up to then, the pool keeps all that runs down
   into it, even over a drain. A leaf dam draws no more from the sides than it has room for.
-- In each tick, a pool under a downspout gains at least 3 more than the running water would leave
-  it, up to what the dam can hold plus 9. The downspout never fills it past that.
+- A pool under a downspout gets at least 3 extra units in each tick, until it has 9 more than the
+  dam can hold. The downspout never fills it past that.
 - The Dam or leaves strand a boat that hasn't finished, and nothing else does. A move that leaves a
   boat aground costs one paper, or two in leaves, while it has any, and no other move costs any.
 - No round makes paper stronger, and weaker paper never has a higher top speed or holds more.
@@ -90,15 +91,16 @@ again at each round, and whenever you go on or give up.
 - Carrying on from what a season saves gives back its results, its race, every hand, every card to
   be drawn and the rivals' face-down cards. That leaves out a stop while the rivals are racing on
   without you, which is only tested.
-- Whatever changes a saved season asks for a save. That counts as done only once a file has been
-  written that reads back as the season and the record.
-- A saved season enters the record when its final standings are reached or you give it up, and is
-  from then on not saved as under way. Nothing else changes the record.
+- After any change to a saved season, the game counts it as saved only once it has written the whole
+  season and the record to a file.
+- A saved season enters the record when you reach its final standings or give it up. The save that
+  records it leaves no season to carry on with. Nothing else changes the record.
 - A finished season's entry has its seed, and the place, points and winner of its final standings.
   Your most points are the most of any finished season.
 - With `--seed`, the folder isn't opened. Practice never writes a save, or turns into a game that
-  does. At the start, no save is written unless the game has the folder's lock and could carry on
-  from what it found.
+  does.
+- At the start, no save is written until the game has taken a lock. That it leaves a damaged save
+  alone is only tested.
 
 **Taking back a pick**
 - It drops your latest pick, and any rounds that the rivals raced after it without you. The race,
@@ -127,8 +129,8 @@ screen, and of all else that the keys do.
 - The streets, and the cards' forecasts.
 - That a pick is saved before its round is shown, and that a kill, a power cut or a failing disk
   undoes nothing that was shown without "not saved". Those faults are simulated.
-- Finding and reading the file at the start, that its checksum catches damage, and that just one
-  game saves at a time.
+- That the next start finds and reads the file that was saved, that it notices damage, and that just
+  one game saves at a time.
 - The record's counts of seasons and wins, and its runs.
 - That u works wherever its hint shows, and brings back the report of the round before.
 - The rest of what the keys do, including that one pressed during an animation isn't kept for later.
