@@ -41,3 +41,47 @@ Through a caller that isn't committed:
    another under way, change the file's last bit. Every start is then practice, r does nothing, and
    the only way that's given to save again is to remove the folder, record and all. The screen says
    that the save is damaged, but not where it is.
+
+## 2027-01-07, at 60ad081
+**No bug was found.** This looked where the review above didn't, and its four points are still open.
+
+### What I tried
+In the built program, on a terminal:
+- 42 saved seasons, played by a script that knew only what the screen showed. After each of 2,551
+  picks, the moves, lanes, paper, pools, order, marked course and count of the water agreed with
+  each other. So did 171 banners and standings, and the record after each season, which took in
+  wins, 10 seasons given up and 2 with a tie at the top.
+- Teatime, with u and the same pick again. To see it, play `--seed 256` with card 1 all through
+  race 1, and then 3121241421411121321124122313444444444444. Two boats are left, and rank as they
+  lie. If the third finishes in round 40, the banner also says "Teatime!", with the right place.
+- Cases 2 to 7 of the ticket, and a save from the version before u.
+- Real failures to write, by limiting the game's file size and open files, at the start and during
+  play. The old save was kept, and the next one caught up.
+- 41 keys and terminal replies, such as function keys, Alt, the keypad and the mouse. Keys pressed
+  while the game was frozen in an animation. No color, other terminal types and locales, a window of
+  1000 by 300, and 15 odd settings of XDG_STATE_HOME and HOME.
+
+Through a caller that isn't committed:
+- 7,500 races with random picks, sorting their 448,815 moves by what the screen says of each. None
+  panicked, and no wording was false.
+- A search of 3,000 races for the picks that hold a rival back longest. Four lasted 40 rounds.
+
+### For the owner to decide
+1. **An Enter too many at the end of a season can cost a run of wins.** On a saved season's final
+   standings, press Enter twice. The second plays card 1 in a new season, which is saved at once.
+   The only ways out are to finish it, or to give it up, which counts as played and ends the run.
+   This is the ticket's "Enter pressed twice", so it bears on the open question in NOTES.md.
+2. **Practice that I didn't ask for is named only on the page of rules.** Start when the save can't
+   be written, press Enter, and play five races. No later screen says "practice" or "not saved", q
+   on the final standings doesn't ask, and the season isn't in the record. Another game left running
+   also leads to practice. README.md says so, but it's easy to press Enter past that one line.
+3. **A running game doesn't notice a change to its save.** Copy a backup over the file `seasons`
+   while a game is open, and pick a card. The restored record is overwritten without a word. With
+   the game closed, restoring works. And if the folder is removed, "not saved" shows only at the
+   next save, so a q before then doesn't ask, and the season is gone.
+4. **On a slow link, Delete can play a card.** While picking, send Esc, and 80 ms later `[3~`, which
+   together are the Delete key. Card 3 is played, and in a saved season it stands. With a gap of
+   40 ms or none, nothing happens. I split the key by hand, and it should be rare.
+5. **A relative XDG_STATE_HOME is taken from the current folder.** With `XDG_STATE_HOME=rel`, or a
+   `~` that the shell didn't expand, starting in another folder shows no season to carry on with.
+   The XDG convention is to ignore such a value.
