@@ -396,3 +396,25 @@ test "with no fault, a file from the first release plays through every milestone
     expect play_through_milestones() == milestones.size - 1
   })
 }
+
+test "a second game says that it is practice all through its season, and the first never does"
+    with scenarios {
+  set_time_limit(120s)
+  on_machine(() => {
+    first = start_with_fresh_seed(12)
+    second = start_with_fresh_seed(12)
+    for _ in 0..5 {
+      for (keys, expected) in [
+        ("\r", "Enter play it"),
+        ("1", "Space skip ahead"),
+        (" 1".repeat(40) + " ", "see the standings"),
+        ("\r", "You came"),
+      ] {
+        saved = press(first, keys)
+        practice = press(second, keys)
+        expect saved.contains(expected) and not saved.contains("practice")
+        expect practice.contains(expected) and practice.contains("practice")
+      }
+    }
+  })
+}

@@ -635,3 +635,15 @@ test "whatever I press, the race is that of the picks that I kept" (seed: Int, c
   expect me.app.heat.race == steady.heat.race and me.app.last_turns == steady.last_turns
   expect me.app.heat.hand.cards == steady.heat.hand.cards
 }
+
+test "as teatime nears, the word practice leaves room for all of the heading and the hint" {
+  var me = Player.with_seed(256)
+  _ = me.press("\r{"1 ".repeat(40)}\r\r")
+  for key in "312124142141112132112412231344".chars { _ = me.press("{key} ") }
+
+  screen = me.look()
+  expect screen.contains("Hawthorn Grove · race 2 of 5 · round 31 of 40, and then it's teatime")
+  expect hint_of(screen)
+    == "1-4 play a card   ←→ look at a card   Enter play it   u undo   ? rules   q quit"
+  expect screen.contains("practice")
+}
