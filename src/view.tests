@@ -647,3 +647,25 @@ test "as teatime nears, the word practice leaves room for all of the heading and
     == "1-4 play a card   ←→ look at a card   Enter play it   u undo   ? rules   q quit"
   expect screen.contains("practice")
 }
+
+test "whatever I press, the screen says practice just when it is" (
+  is_saved: Bool,
+  trouble: Trouble?,
+  races_run: race.Seat,
+  choices: Choices,
+) {
+  set_time_limit(120s)
+  var me = if is_saved {
+    Player.saving(12)
+  } else {
+    Player { ..Player(), app: App.new(12, trouble) }
+  }
+
+  me.app.shows_rules = true
+  _ = me.press("\r{"1 ".repeat(40)}\r".repeat(races_run))
+  for choice in choices {
+    expect me.look().contains("practice") == not is_saved
+    events = me.session.active_events()
+    me.session.send_event(events[choice % events.size])
+  }
+}
