@@ -35,7 +35,8 @@ variable isn't set, and the game writes nowhere else. **Removing the folder star
 
 With `--seed`, you play practice seasons: nothing is read or saved, and r and g do nothing. You also
 get practice if the folder can't be used, what's saved is damaged, or another game is running. The
-page of rules then says which, and what's saved is left as it was.
+page of rules then says which, and what's saved is left as it was. In any practice season, the
+race's screen and the standings say "practice" at the top.
 
 Only practice lets you take back a pick. In a saved season, a pick stands once you've seen the cards.
 

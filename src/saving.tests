@@ -117,8 +117,8 @@ test "after Ctrl-C as I cross the line, I carry on at the end of that race" with
   (seed, keys) = early_finish()
   on_machine(() => {
     practice = start_game("--seed {seed}")
-    race_end = press(practice, "\r{keys} ").replace("u undo ", "")
-    standings = press(practice, "\r").replace("? rules", "r record ? rules")
+    race_end = press(practice, "\r{keys} ").replace("u undo ", "").replace(" · practice", "")
+    standings = press(practice, "\r").replace("practice", "").replace("? rules", "r record ? rules")
     kill(practice)
     expect race_end.contains("You cross the line 2nd") and standings.contains("for 4 points")
 
@@ -273,7 +273,7 @@ test "a season that's quit after every pick ends as in practice, and is recorded
     }
 
     final = screen(game)
-    expect final.starts_with(expected)
+    expect final.starts_with(expected.trim_prefix("practice"))
     expect ["Mina", "Otto", "Priya", "You"].map(name => points_of(name, final)) == [24, 18, 18, 5]
 
     record = press(game, "r")

@@ -1,6 +1,6 @@
 // What the screen shows, and what each key does.
 import extra/term_ui as ui
-import extra/tui { Style }
+import extra/tui { Run, Style }
 import ./app { App, Trouble }
 import ./board { Scene }
 import ./cards { Slot, hand_size }
@@ -11,10 +11,11 @@ import ./race { Race, max_rounds, seat_count }
 import ./record_page
 import ./rules
 import ./season { race_count }
-import ./standings { ordinal }
+import ./standings { ordinal, put_centered }
 
 const min_columns = 80
 const min_rows = 24
+const practice_style = Style { color: :yellow, bold: true }
 
 // This runs again after every key or timer, so the state changes only inside a handler.
 pub fn show(edit app: App) {
@@ -49,7 +50,7 @@ fn current_screen(edit app: App) {
 fn rules_screen(edit app: App) {
   centered(rules.height, (edit frame) => rules.draw(edit frame))
   notice = if app.saving is :practice(trouble) { practice_notice(trouble) } else { "" }
-  ui.label(notice, style: Style { color: :yellow, bold: true }, align: :center)
+  ui.label(notice, style: practice_style, align: :center)
 
   enter = if app.has_saved_season() { "carry on: {whereabouts(app)}" } else { "play" }
   give_up = if app.has_saved_season() { "   g give up" } else { "" }
@@ -184,6 +185,7 @@ fn take_back_hint(app: App) -> Str {
 fn standings_screen(edit app: App) {
   centered(standings.height, (edit frame) => {
     standings.draw(edit frame, app.season, app.heat.race.street.name)
+    if app.is_practice() { put_centered(edit frame, 0, "practice", practice_style) }
   })
 
   next = if app.season.is_over() { "a new season" } else { "the next race" }
@@ -199,7 +201,16 @@ fn draw_race(app: App) {
   is_picking = app.playback is none and app.heat.awaits_player()
   plan = if is_picking { race.forecast(player, app.heat.hand.cards[app.selected]).1 } else { none }
 
-  ui.label(heading(app), style: Style { bold: true }, align: :center)
+  // The longest heading leaves just enough room for this.
+  mark = if app.is_practice() { " · practice" } else { "" }
+  ui.styled_text(
+    [
+      Run { text: heading(app), style: Style { bold: true } },
+      Run { text: mark, style: practice_style },
+    ],
+    wraps: false,
+    align: :center,
+  )
   ui.canvas(
     height: :fixed(board.height),
     (edit frame) => board.draw(edit frame, race.street, scene, plan),

@@ -2,6 +2,7 @@
 import random
 import ./helpers
 import ./rivals
+import ./street
 
 const left = "\x1b[D"
 const right = "\x1b[C"
@@ -646,6 +647,12 @@ test "as teatime nears, the word practice leaves room for all of the heading and
   expect hint_of(screen)
     == "1-4 play a card   ←→ look at a card   Enter play it   u undo   ? rules   q quit"
   expect screen.contains("practice")
+
+  // There would be room on the street with the longest name too.
+  names =
+    List.filled_by(500, seed => helpers.generated_street(seed, street.Kind.all[seed % 5]).name)
+  longest = names.max_by(name => name.size) else panic("there are 500")
+  expect screen.lines()[0].trim().replace("Hawthorn Grove", longest).char_count() <= min_columns
 }
 
 test "whatever I press, the screen says practice just when it is" (
