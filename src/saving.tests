@@ -1,15 +1,17 @@
 // These tests start and stop the real main on a simulated machine, with one disk for all its runs.
 import codec
+import io
 import random
 import extra/tui
 import server/scenarios {
-  HostProcess, read_file_bytes, set_disk_fault, start_command, wait, write_file,
+  HostProcess, main_host, read_file_bytes, set_disk_fault, start_command, wait, write_file,
 }
 import ./app { App }
 import ./heat { player }
 import ./main
 import ./rivals
 
+const folder = "/state/paper-boats"
 const file = "/state/paper-boats/seasons"
 
 fn on_machine(state_home: Str = "/state", scene: fn()) {
@@ -416,5 +418,52 @@ test "a second game says that it is practice all through its season, and the fir
         expect practice.contains(expected) and practice.contains("practice")
       }
     }
+  })
+}
+
+fn move(from: Path, to: Path) { main_host().run_function(() => io.rename(from, to)) }
+
+fn remove_folder() { main_host().run_function(() => io.remove_tree(folder)) }
+
+// Presses q, which has to ask, and then y.
+fn quit_anyway(game: HostProcess) {
+  question = press(game, "q")
+  expect question.contains("Go indoors?") and question.ends_with("not saved")
+  game.type_text("y")
+  expect game.wait_for_exit(1s) == 0
+}
+
+test "a backup that I copy over the save of a running game is left as it is" with scenarios {
+  set_time_limit(120s)
+  on_machine(() => {
+    first = start_with_fresh_seed(12)
+    _ = press(first, "\r{whole_race}".repeat(5))
+    quit(first)
+    backup = read_file_bytes(file) else panic("nothing is saved")
+    remove_folder()
+
+    game = start_game()
+    expect not press(game, "\r1 ").contains("not saved")
+    write_file(file, backup)
+    expect press(game, "1 ").contains("not saved")
+    quit_anyway(game)
+    expect read_file_bytes(file) == backup
+    expect press(start_game(), "r").contains("Winner\n12 4th 5 Mina\n\n")
+  })
+}
+
+test "while the saved file is away, the game makes no other, and it saves again once that's back"
+    with scenarios {
+  on_machine(() => {
+    game = start_with_fresh_seed(12)
+    _ = press(game, "\r1 ")
+    move(file, "/state/away")
+    expect press(game, "1 ").contains("not saved")
+    expect main_host().run_function(() => io.list_names(folder)).is_empty()
+
+    move("/state/away", file)
+    expect not press(game, "1 ").contains("not saved")
+    quit(game)
+    expect screen(start_game()).contains("Enter carry on: race 1, round 4")
   })
 }
