@@ -123,3 +123,54 @@ test "after a power cut during a save, the season is as it was before the pick o
   rounds = play_dams(0).heat.race.rounds_played
   expect rounds == 2 or (rounds == 1 and app.saving == :failed)
 }
+
+// What can happen to the saved file while a game is open.
+type Step =
+  | pick
+  | pick_with_fault(calls_before: u8)
+  | remove
+  | write(List<u8>)
+  | restore(age: u8)  // one of the game's own saves, of which 0 is the latest
+
+type Steps = List<Step> where it.size <= 12
+
+test "a save goes ahead just when the file holds what this game last put there" (steps: Steps) {
+  var (store, app) = open(12)
+  var own_saves: List<List<u8>> = [saved_bytes()]
+  for step in steps {
+    match step {
+      :remove => _ = Fs.files.swap_remove(file)
+      :write(contents) => Fs.files[file] = contents
+      :restore(age) => Fs.files[file] = own_saves.reversed()[age % own_saves.size]
+      :pick | :pick_with_fault(_) => {
+        before = copy Fs.files
+        if step is :pick_with_fault(calls_before) { Fs.failing_calls = [calls_before % 40] }
+        app.play(3)
+        store.save_if_due(edit app)
+        Fs.failing_calls = []
+
+        if before.get(file) == own_saves.last() {
+          if step is :pick { expect app.saving == :saved }
+          if app.saving is :saved { expect decode(saved_bytes()) == app.to_saved() }
+          own_saves.push_unique(saved_bytes())
+        } else {
+          expect Fs.files.get(file) == before.get(file) and app.saving == :failed
+        }
+      }
+    }
+  }
+}
+
+test "however far a save gets before the disk stops answering, the next one catches up" {
+  var (store, app) = open(12)
+  for _ in 0..2 {
+    Fs.failing_calls = [each(0..40)] + List.filled(100, 0)
+    app.play(3)
+    store.save_if_due(edit app)
+  }
+
+  Fs.failing_calls = []
+  app.play(3)
+  store.save_if_due(edit app)
+  expect app.saving == :saved and decode(saved_bytes()) == app.to_saved()
+}
