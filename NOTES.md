@@ -28,6 +28,8 @@
 10. **A pick that I've taken back leaves no trace.** The season goes on exactly as if I had made
     only the picks that I kept.
 11. **u never plays a card,** or changes a race that's already in the standings.
+12. **The game never writes over a saved file that something else has changed,** unless the change
+    comes at the very moment of a save. Nor does it make the file again if that's been removed.
 
 ## Other rules
 The game's page of rules (src/rules.stet) has the main numbers. These are the rest.
@@ -88,6 +90,9 @@ The game's page of rules (src/rules.stet) has the main numbers. These are the re
 - A game waits half a second for another to let go of the folder, in case that one is just ending.
 - If the folder is removed or replaced while a game runs, that game says "not saved", and doesn't
   write to the new one.
+- The saved file counts as changed only by what it holds, and not by its date. A save that failed
+  partway never counts as someone else's change. If the file can't even be read back after such a
+  save, both that save and the one before count as the game's own until it can be.
 
 **The record**
 - It has how many seasons I've played and won, my most points in a finished one, my current and

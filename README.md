@@ -43,6 +43,11 @@ Only practice lets you take back a pick. In a saved season, a pick stands once y
 If a later save fails, play goes on, and the screen says "not saved" until one succeeds. It tries
 again at each round, and whenever you go on or give up.
 
+If anything else changes or removes the saved file while a game is open, as when you copy a backup
+over it, that game leaves it as it finds it, and says "not saved" from its next save. Saving resumes
+if the file again holds what that game last put there. A copy that's made at the very moment of a
+save may be missed, and written over, so it's safest to quit first.
+
 ## What's proved
 **Water**
 - After the boats have moved in a round, the water runs for 12 steps, called ticks. Nothing else in
@@ -132,6 +137,8 @@ screen, and of all else that the keys do.
   undoes nothing that was shown without "not saved". Those faults are simulated.
 - That the next start finds and reads the file that was saved, that it notices damage, and that just
   one game saves at a time.
+- That a file which something else has changed is left alone, and that a save which failed partway
+  isn't taken for such a change.
 - The record's counts of seasons and wins, and its runs.
 - That u works wherever its hint shows, and brings back the report of the round before.
 - The rest of what the keys do, including that one pressed during an animation isn't kept for later.

@@ -35,17 +35,20 @@ const fresh_seeds = 1_000_000
 // How long the program has to finish after a signal such as SIGTERM.
 const time_to_stop = 5s
 
+// The interface copies this at each event, so it can't hold the lock. Practice has no store.
+data Game { saves: Store?, app: App }
+
 // Takes over the terminal, runs the view until it ends, and then puts the terminal back.
-fn run_on_screen(edit app: App, saves: Store?) -> ui.Ending {
+fn run_on_screen(edit game: Game) -> ui.Ending {
   (ending, received) = terminal.full_screen(time_to_stop, screen => with ScreenIo = screen.io() {
     ui.run(
-      edit app,
+      edit game,
       ui.Options { uses_mouse: false },
       (edit draft, edit provider) => with ui.View = edit provider {
-        view.show(edit draft)
+        view.show(edit draft.app)
 
         // The pass that takes a key is never painted, so a pick is saved before its round is shown.
-        if saves is some(open_store) { open_store.save_if_due(edit draft) }
+        if edit draft.saves is some(saves) { saves.save_if_due(edit draft.app) }
       },
     )
   })
@@ -55,26 +58,25 @@ fn run_on_screen(edit app: App, saves: Store?) -> ui.Ending {
   ending
 }
 
-// There's no store in practice.
-fn start_game(practice_seed: Int?) -> (Store?, App) {
-  claim if practice_seed is not none { store.open never called and result.0 is none }
-  claim (result.0 is none) == result.1.is_practice()
+fn start_game(practice_seed: Int?) -> (io.Lock?, Game) {
+  claim if practice_seed is not none { store.open never called and result.1.saves is none }
+  claim (result.1.saves is none) == result.1.app.is_practice()
 
-  if practice_seed is some(seed) { return (none, App.new(seed)) }
+  if practice_seed is some(seed) { return (none, Game { saves: none, app: App.new(seed) }) }
 
   fresh_seed = Random.below(fresh_seeds)
-  (saves, app) = store.open(fresh_seed) catch trouble {
-    return (none, App.new(fresh_seed, trouble))
+  (lock, saves, app) = store.open(fresh_seed) catch trouble {
+    return (none, Game { saves: none, app: App.new(fresh_seed, trouble) })
   }
 
-  (saves, app)
+  (lock, Game { saves, app })
 }
 
 fn main() -> u8 {
   options = cli.read<Options>("paper-boats") catch e { return cli.report(e) }
-  var (saves, app) = start_game(options.seed)
-  app.shows_rules = true
-  ending = run_on_screen(edit app, saves) catch e {
+  var (_lock, game) = start_game(options.seed)
+  game.app.shows_rules = true
+  ending = run_on_screen(edit game) catch e {
     return io.report(1, "paper-boats: can't use the terminal: {e}")
   }
 

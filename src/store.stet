@@ -2,6 +2,7 @@
 // the file holds all of some save, and never a part of one.
 import bytes
 import crc
+import file_changes { Snapshot }
 import io
 import settings
 import ./app { App, Saved, Trouble }
@@ -9,8 +10,13 @@ import ./app { App, Saved, Trouble }
 // A game that has just been stopped may take a moment to let go of the folder.
 const time_to_let_go = 500ms
 
-// The lock is on the folder, and ends with the process, so a kill leaves nothing to clear up.
-pub type Store { folder: Path, lock: io.Lock, locked_folder: io.Stat }
+pub type Store {
+  folder: Path,
+  locked_folder: io.Stat,
+  // What this game last put in the file. There are two if a save failed and the file couldn't be
+  // read back, since that save may have taken effect or not.
+  own_contents: List<List<u8>?>,
+}
 
 fn find_folder() -> Path {
   settings.path("XDG_STATE_HOME/paper-boats")
@@ -36,16 +42,19 @@ fn decode(contents: [u8]) -> Saved? {
   if crc.crc32c(0, body) == checksum { bytes.try_decode<Saved>(body) } else { none }
 }
 
-// Takes the folder for this game alone, and returns the game that's saved there.
-pub fn open(fresh_seed: Int) -> (Store, App) fails Trouble {
+// Takes the folder for this game alone, and returns the game that's saved there. Keep the lock for
+// as long as the store. It ends with the process, so a kill never leaves the folder locked.
+pub fn open(fresh_seed: Int) -> (io.Lock, Store, App) fails Trouble {
   lock_and_load(fresh_seed) catch e {
     fail if e is Trouble(trouble) { trouble } else { Trouble.unusable_folder }
   }
 }
 
-fn lock_and_load(fresh_seed: Int) -> (Store, App) {
+fn lock_and_load(fresh_seed: Int) -> (io.Lock, Store, App) {
   // Nothing is written unless this game has the lock, and has found what's saved to be sound.
-  claim before io.save(_, _) { io.lock returned _ and App.from_saved returned some(_) }
+  claim before Snapshot.replace_if_unchanged(_, _, _) {
+    io.lock returned _ and App.from_saved returned some(_)
+  }
 
   folder = find_folder()
   io.make_folders(folder)
@@ -54,32 +63,52 @@ fn lock_and_load(fresh_seed: Int) -> (Store, App) {
   }
 
   locked_folder = io.stat(folder) else fail Trouble.unusable_folder
-  contents = io.read(file_in(folder)) catch io.Error { reason: :missing, .. } { encode(Saved {}) }
+  found = file_changes.snapshot(file_in(folder))
+  contents = found.bytes else encode(Saved {})
   saved = decode(contents) else fail Trouble.damaged
   app = App.from_saved(saved, fresh_seed) else fail Trouble.damaged
 
   // Writing the same bytes back finds out now whether the folder takes saves.
-  store = Store { folder, lock, locked_folder }
+  var store = Store { folder, locked_folder, own_contents: [found.bytes] }
   store.write(contents)
-  (store, app)
+  (lock, store, app)
 }
 
-fn Store.write(self, contents: [u8]) {
+// Fails if something else has changed the file, or removed it.
+fn Store.read_own_file(edit self) -> Snapshot {
+  found = file_changes.snapshot(file_in(@folder))
+  if not @own_contents.has(found.bytes) { fail io.error(file_in(@folder), :changed) }
+
+  @own_contents = [found.bytes]
+  found
+}
+
+fn Store.write(edit self, contents: [u8]) {
   // If the folder has been removed, a new one of the same name may be another game's.
   if not (io.stat(@folder) is some(now) and now.is_same_file(@locked_folder)) {
     fail io.error(@folder, :changed)
   }
 
-  io.save(file_in(@folder), contents)
+  found = @read_own_file()
+  found.replace_if_unchanged(file_in(@folder), contents) catch e {
+    // It may have failed after the new file took the old one's place.
+    @own_contents.push(copy contents)
+    _ = @read_own_file()
+    fail e
+  }
+
+  @own_contents = [copy contents]
 }
 
 // Every save has everything in it, so one that succeeds makes up for any that failed.
-pub fn Store.save_if_due(self, edit app: App) {
-  claim if (old app).is_practice() { io.save never called }
+pub fn Store.save_if_due(edit self, edit app: App) {
+  claim if (old app).is_practice() { Snapshot.replace_if_unchanged never called }
 
   // It counts as saved only once all of it has been written.
   claim if old app.saving is :due and app.saving is :saved {
-    any io.save(_, contents) returned _ { decode(contents) == app.to_saved() }
+    any Snapshot.replace_if_unchanged(_, _, contents) returned _ {
+      decode(contents) == app.to_saved()
+    }
   }
 
   if app.saving is not :due { return }

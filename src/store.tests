@@ -8,7 +8,7 @@ with Env = FakeEnv { vars: Map.of_pairs([("XDG_STATE_HOME", "/state"), ("HOME", 
 
 // Starts a game, plays the Dam this many times, and stops. Returns the game as it was left.
 fn play_dams(count: Int, fresh_seed: Int = 12) -> App {
-  var (store, app) = open(fresh_seed)
+  var (_lock, store, app) = open(fresh_seed)
   for _ in 0..count {
     app.play(3)
     store.save_if_due(edit app)
@@ -102,7 +102,7 @@ test "only one game has the folder at a time" {
 }
 
 test "a game whose folder was removed doesn't write over the game that has the new one" {
-  var (store, app) = open(1)
+  var (_lock, store, app) = open(1)
   io.remove_tree("/state/paper-boats")
   _ = play_dams(2)
   theirs = saved_bytes()
@@ -113,11 +113,11 @@ test "a game whose folder was removed doesn't write over the game that has the n
 
 test "after a power cut during a save, the season is as it was before the pick or after it" {
   _ = play_dams(1)
-  var (store, app) = open(1)
+  var (lock, store, app) = open(1)
   app.play(3)
   Disk.power_loss_after = each(0..10)
   store.save_if_due(edit app)
-  _ = take store
+  _ = take lock
   Disk.restart(each(0..5))
 
   rounds = play_dams(0).heat.race.rounds_played
@@ -135,7 +135,7 @@ type Step =
 type Steps = List<Step> where it.size <= 12
 
 test "a save goes ahead just when the file holds what this game last put there" (steps: Steps) {
-  var (store, app) = open(12)
+  var (_lock, store, app) = open(12)
   var own_saves: List<List<u8>> = [saved_bytes()]
   for step in steps {
     match step {
@@ -162,7 +162,7 @@ test "a save goes ahead just when the file holds what this game last put there" 
 }
 
 test "however far a save gets before the disk stops answering, the next one catches up" {
-  var (store, app) = open(12)
+  var (_lock, store, app) = open(12)
   for _ in 0..2 {
     Fs.failing_calls = [each(0..40)] + List.filled(100, 0)
     app.play(3)
