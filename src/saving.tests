@@ -467,3 +467,30 @@ test "while the saved file is away, the game makes no other, and it saves again 
     expect screen(start_game()).contains("Enter carry on: race 1, round 4")
   })
 }
+
+test "q tries a save that failed again, and so does y" with scenarios {
+  on_machine(() => {
+    game = start_with_fresh_seed(12)
+    _ = press(game, "\r1 ")
+    move(folder, "/state/away")
+    expect press(game, "1 ").contains("not saved")
+
+    has_asked = each(false, true)
+    if has_asked { expect press(game, "q").contains("Go indoors?") }
+    move("/state/away", folder)
+    game.type_text(if has_asked { "y" } else { "q" })
+    expect game.wait_for_exit(1s) == 0
+    expect screen(start_game()).contains("Enter carry on: race 1, round 3")
+  })
+}
+
+test "q asks if the folder has gone since the last save, and y doesn't make it again"
+    with scenarios {
+  on_machine(() => {
+    game = start_with_fresh_seed(12)
+    _ = press(game, "\r1 ")
+    remove_folder()
+    quit_anyway(game)
+    expect main_host().run_function(() => io.list_names("/state")).is_empty()
+  })
+}
