@@ -494,3 +494,63 @@ test "q asks if the folder has gone since the last save, and y doesn't make it a
     expect main_host().run_function(() => io.list_names("/state")).is_empty()
   })
 }
+
+// Each move is undone by the next of its kind.
+type Step = pick | pick_on_full_disk | move_folder | move_file | swap_with_backup
+type Steps = List<Step> where it.size <= 8
+
+fn swap_files(one: Path, other: Path) {
+  main_host().run_function(() => {
+    has_one = io.exists(one)
+    if has_one { io.rename(one, "/state/spare") }
+    if io.exists(other) { io.rename(other, one) }
+    if has_one { io.rename("/state/spare", other) }
+  })
+}
+
+test "q asks just when the next start would lack some play, and loses none that it could save" (
+  steps: Steps,
+  is_disk_full: Bool,
+) with scenarios {
+  set_time_limit(120s)
+  on_machine(() => {
+    backup = codec.from_hex(before_last_pick) else panic("it's hex")
+    write_file("/state/backup", backup)
+    game = start_with_fresh_seed(12)
+    _ = press(game, "\r4 ")
+
+    var round = 2, is_folder_away = false
+    for step in steps {
+      file_now: Path = if is_folder_away { "/state/away/seasons" } else { file }
+      match step {
+        :pick | :pick_on_full_disk => {
+          if step is :pick_on_full_disk { set_disk_fault(:full, optional: true) }
+          _ = press(game, "4 ")
+          set_disk_fault(:ok)
+          round += 1
+        }
+        :move_folder => {
+          swap_files(folder, "/state/away")
+          is_folder_away = not is_folder_away
+        }
+        :move_file => swap_files(file_now, "/state/elsewhere")
+        :swap_with_backup => swap_files(file_now, "/state/backup")
+      }
+    }
+
+    could_save = not is_disk_full and read_file_bytes(file) is some(found) and found != backup
+    if is_disk_full { set_disk_fault(:full, optional: true) }
+    shown = press(game, "q")
+    has_asked = game.wait_for_exit(1s) is none
+    if has_asked {
+      expect shown.contains("Go indoors?") and shown.ends_with("not saved")
+      game.type_text("y")
+    }
+
+    expect game.wait_for_exit(1s) == 0
+    set_disk_fault(:ok)
+    is_kept = screen(start_game()).contains("Enter carry on: race 1, round {round} ")
+    expect has_asked == not is_kept
+    if could_save { expect is_kept }
+  })
+}
