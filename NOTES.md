@@ -30,6 +30,7 @@
 11. **u never plays a card,** or changes a race that's already in the standings.
 12. **The game never writes over a saved file that something else has changed,** unless the change
     comes at the very moment of a save. Nor does it make the file again if that's been removed.
+13. **Outside practice, q never loses play without asking,** and never asks when all of it is saved.
 
 ## Other rules
 The game's page of rules (src/rules.stet) has the main numbers. These are the rest.
@@ -67,8 +68,8 @@ The game's page of rules (src/rules.stet) has the main numbers. These are the re
 - A new season after the last race, or after I give up, uses the next seed.
 - A season is under way from my first pick until its final standings appear. If none is under way
   when the game starts, it draws a fresh seed.
-- Quitting asks first in the middle of a practice season, or while the screen says "not saved". It
-  shows both of its keys in any window of at least 30 by 4. Ctrl-C doesn't ask, and exits with 130.
+- Quitting asks first in the middle of a practice season, or if the saved file doesn't hold the game.
+  It shows both of its keys in any window of at least 30 by 4. Ctrl-C doesn't ask, and exits with 130.
 
 **Taking back a pick**
 - u brings back the screen where I made my latest pick in this race, with that card marked, and the
@@ -86,7 +87,9 @@ The game's page of rules (src/rules.stet) has the main numbers. These are the re
   cut off counts as skipped.
 - The hint for carrying on names the round of my next pick. If I have no more picks in that race, it
   says "the finish" or "the standings".
-- A save that fails is tried again at the next round, or when I go on or give up.
+- For q, the file holds the game if carrying on from it would bring back my season and my record.
+  So it needn't have the rounds that the rivals raced without me, and with no record and no season
+  under way, there needn't be a file. One that can't be read doesn't hold the game.
 - A game waits half a second for another to let go of the folder, in case that one is just ending.
 - If the folder is removed or replaced while a game runs, that game says "not saved", and doesn't
   write to the new one.

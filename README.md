@@ -41,7 +41,9 @@ race's screen and the standings say "practice" at the top.
 Only practice lets you take back a pick. In a saved season, a pick stands once you've seen the cards.
 
 If a later save fails, play goes on, and the screen says "not saved" until one succeeds. It tries
-again at each round, and whenever you go on or give up.
+again at each round, whenever you go on or give up, and when you press q. Then q asks, with "not
+saved" on the screen, only if the saved file doesn't hold the game as it stands. Answering y tries
+once more, and quits either way. Ctrl-C and signals stop the game without another try.
 
 If anything else changes or removes the saved file while a game is open, as when you copy a backup
 over it, that game leaves it as it finds it, and says "not saved" from its next save. Saving resumes
@@ -98,7 +100,7 @@ save may be missed, and written over, so it's safest to quit first.
   be drawn and the rivals' face-down cards. That leaves out a stop while the rivals are racing on
   without you, which is only tested.
 - After any change to a saved season, the game counts it as saved only once it has written the whole
-  season and the record to a file.
+  season and the record to a file, or, as you quit, has read them back from one.
 - A saved season enters the record when you reach its final standings or give it up. The save that
   records it leaves no season to carry on with. Nothing else changes the record.
 - A finished season's entry has its seed, and the place, points and winner of its final standings.
@@ -139,6 +141,8 @@ screen, and of all else that the keys do.
   one game saves at a time.
 - That a file which something else has changed is left alone, and that a save which failed partway
   isn't taken for such a change.
+- That q and y try a save that's behind, and that q asks just when the next start would lack some
+  play.
 - The record's counts of seasons and wins, and its runs.
 - That u works wherever its hint shows, and brings back the report of the round before.
 - The rest of what the keys do, including that one pressed during an animation isn't kept for later.

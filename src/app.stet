@@ -118,6 +118,14 @@ pub fn App.to_saved(self) -> Saved {
   Saved { record: @record, progress: @progress() }
 }
 
+// Whether carrying on from that save would bring back this game and its record. The save needn't
+// have the rounds that the rivals race without the player, since those are raced again.
+pub fn App.is_all_in(self, saved: Saved) -> Bool {
+  var skipped = copy self
+  skipped.skip_playback()
+  App.from_saved(saved, @season.seed) is some(back) and back.to_saved() == skipped.to_saved()
+}
+
 pub fn App.is_practice(self) -> Bool { @saving is :practice(_) }
 
 // Whether a season is under way that isn't practice.
@@ -135,7 +143,7 @@ fn App.ask_for_save(edit self) {
 }
 
 pub fn App.note_save(edit self, has_succeeded: Bool) {
-  require @saving is :due
+  require not @is_practice()
 
   @saving = if has_succeeded { :saved } else { :failed }
 }

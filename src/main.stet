@@ -19,7 +19,7 @@ claim never uses Gutter.send_down_drain except [flow.tick]
 claim never uses Gutter.send_off_end except [flow.tick]
 
 // Nothing else reaches the disk, so what these claim of practice covers the whole game.
-claim never uses files except [store.open, Store.save_if_due]
+claim never uses files except [store.open, Store.save_if_due, Store.catch_up]
 claim never uses store.open except [start_game]
 
 // Race paper boats down a gutter against three rivals.
@@ -45,7 +45,9 @@ fn run_on_screen(edit game: Game) -> ui.Ending {
       edit game,
       ui.Options { uses_mouse: false },
       (edit draft, edit provider) => with ui.View = edit provider {
-        view.show(edit draft.app)
+        view.show(edit draft.app, (edit app) => if edit draft.saves is some(saves) {
+          saves.catch_up(edit app)
+        })
 
         // The pass that takes a key is never painted, so a pick is saved before its round is shown.
         if edit draft.saves is some(saves) { saves.save_if_due(edit draft.app) }

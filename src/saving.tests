@@ -554,3 +554,56 @@ test "q asks just when the next start would lack some play, and loses none that 
     if could_save { expect is_kept }
   })
 }
+
+test "q doesn't ask if the save that failed had no play in it that the file lacks" with scenarios {
+  on_machine(() => {
+    write_file(file, codec.from_hex(before_last_pick) else panic("it's hex"))
+    game = start_game()
+    expect press(game, "\r1 \r").contains("Enter a new season")
+    set_disk_fault(:full)
+    expect press(game, "\r").contains("not saved")
+    quit(game)
+  })
+}
+
+test "q doesn't ask if all that the file lacks is rounds that the rivals raced without me"
+    with scenarios {
+  (seed, keys) = early_finish()
+  on_machine(() => {
+    var game = start_with_fresh_seed(seed)
+    _ = press(game, "\r{keys}")
+    has_stopped = each(false, true)
+    if has_stopped {
+      kill(game)
+      game = start_game()
+    }
+
+    set_disk_fault(:full, optional: has_stopped)
+    expect press(game, " ").contains("not saved") == not has_stopped
+    quit(game)
+  })
+}
+
+test "with the folder gone, q asks if there's a record to lose, and not if there's nothing"
+    with scenarios {
+  on_machine(() => {
+    game = start_game()
+    has_record = each(false, true)
+    if has_record { _ = press(game, "\r1?gy") }
+    remove_folder()
+    if has_record { quit_anyway(game) } else { quit(game) }
+  })
+}
+
+test "Ctrl-C and signals don't try a failed save again" with scenarios {
+  on_machine(() => {
+    game = start_with_fresh_seed(12)
+    _ = press(game, "\r1 ")
+    move(folder, "/state/away")
+    _ = press(game, "1 ")
+    move("/state/away", folder)
+    if each(true, false) { game.type_text("\x03") } else { game.signal(:term) }
+    expect game.wait_for_exit(1s) is not none
+    expect screen(start_game()).contains("Enter carry on: race 1, round 2")
+  })
+}

@@ -42,6 +42,9 @@ fn decode(contents: [u8]) -> Saved? {
   if crc.crc32c(0, body) == checksum { bytes.try_decode<Saved>(body) } else { none }
 }
 
+// With no file, the game starts afresh.
+fn contents_of(found: Snapshot) -> List<u8> { found.bytes else encode(Saved {}) }
+
 // Takes the folder for this game alone, and returns the game that's saved there. Keep the lock for
 // as long as the store. It ends with the process, so a kill never leaves the folder locked.
 pub fn open(fresh_seed: Int) -> (io.Lock, Store, App) fails Trouble {
@@ -64,7 +67,7 @@ fn lock_and_load(fresh_seed: Int) -> (io.Lock, Store, App) {
 
   locked_folder = io.stat(folder) else fail Trouble.unusable_folder
   found = file_changes.snapshot(file_in(folder))
-  contents = found.bytes else encode(Saved {})
+  contents = contents_of(found)
   saved = decode(contents) else fail Trouble.damaged
   app = App.from_saved(saved, fresh_seed) else fail Trouble.damaged
 
@@ -111,8 +114,29 @@ pub fn Store.save_if_due(edit self, edit app: App) {
     }
   }
 
-  if app.saving is not :due { return }
+  if app.saving is :due { @save(edit app) }
+}
 
+fn Store.save(edit self, edit app: App) {
   @write(encode(app.to_saved())) catch _ { return app.note_save(false) }
   app.note_save(true)
+}
+
+// Tries any save that's behind, and then goes by what the file holds. How the last save ended can't
+// tell: the file may have gone since, or a save that failed may have had nothing new in it.
+pub fn Store.catch_up(edit self, edit app: App) {
+  claim if (old app).is_practice() { Snapshot.replace_if_unchanged never called }
+
+  // It counts as saved only if the file, as it was last read, brings this game back.
+  claim if app.saving is :saved {
+    last file_changes.snapshot returned found
+      and decode(contents_of(found)) is some(saved)
+      and app.is_all_in(saved)
+  }
+
+  if app.is_practice() { return }
+  if app.is_save_behind() { @save(edit app) }
+
+  found = file_changes.snapshot(file_in(@folder)) catch _ { return app.note_save(false) }
+  app.note_save(decode(contents_of(found)) is some(saved) and app.is_all_in(saved))
 }

@@ -18,7 +18,8 @@ const min_rows = 24
 const practice_style = Style { color: :yellow, bold: true }
 
 // This runs again after every key or timer, so the state changes only inside a handler.
-pub fn show(edit app: App) {
+// `catch_up` tries any save that's behind, and notes whether the saved file holds the game.
+pub fn show(edit app: App, catch_up: fn(edit App)) {
   ui.with_size((columns, rows) => {
     if columns < min_columns or rows < min_rows {
       ui.text("Please make this window at least {min_columns} by {min_rows}, or press q to quit.")
@@ -29,10 +30,11 @@ pub fn show(edit app: App) {
   })
 
   if ui.is_pressed(:char('q')) {
+    catch_up(edit app)
     if app.has_unsaved_play() { app.is_confirming_quit = true } else { ui.quit() }
   }
 
-  if app.is_confirming_quit { quit_dialog(edit app) }
+  if app.is_confirming_quit { quit_dialog(edit app, catch_up) }
 }
 
 fn current_screen(edit app: App) {
@@ -108,14 +110,18 @@ fn give_up_dialog(edit app: App) {
   })
 }
 
-fn quit_dialog(edit app: App) {
+fn quit_dialog(edit app: App, catch_up: fn(edit App)) {
   ui.dialog("quit", "Go indoors?", () => {
     // A window of 30 by 4 leaves two rows of 26 columns, so this mustn't wrap onto the keys' row.
     ui.label(
       if app.is_practice() { "This season won't be saved" } else { "Latest play is not saved" }
     )
     hint("y quit   n keep racing")
-    if ui.is_pressed(:char('y')) { ui.quit() }
+    if ui.is_pressed(:char('y')) {
+      catch_up(edit app)
+      ui.quit()
+    }
+
     if ui.is_pressed(:char('n')) or ui.is_pressed(:escape) { app.is_confirming_quit = false }
   })
 }

@@ -13,8 +13,13 @@ fn Player.new(size: (Int, Int) = (80, 24)) -> Player {
   Player { app: App.new(1), session: ui.Session.new(size) }
 }
 
+// There's no file here, so q goes by how the test ended the last save.
 fn Player.look(edit self) -> Text {
-  @session.render((edit provider) => with ui.View = edit provider { show(edit @app) }).text()
+  @session
+    .render((edit provider) => with ui.View = edit provider {
+      show(edit @app, (edit _app) => {})
+    })
+    .text()
 }
 
 fn Player.press(edit self, keys: Str) -> Text {
