@@ -607,3 +607,38 @@ test "Ctrl-C and signals don't try a failed save again" with scenarios {
     expect screen(start_game()).contains("Enter carry on: race 1, round 2")
   })
 }
+
+// Newest first.
+fn seeds_in(record: Str) -> List<Int> {
+  rows = record.cut_text("Winner\n").1 else panic("it has no seasons")
+  rows.lines().filter_map(row => (try row.words().first()).to_int())
+}
+
+test "a saved season shows its seed only once it's over" with scenarios {
+  set_time_limit(120s)
+  on_machine(() => {
+    var game = start_with_fresh_seed(831374)
+    for _ in 1..=4 {
+      standings = press(game, "\r{whole_race}")
+      expect standings.contains("the next race")
+      expect not standings.contains("seed") and not standings.contains("831374")
+      quit(game)
+      game = start_game()
+      expect press(game, "\r") == standings
+    }
+
+    expect press(game, "\r{whole_race}").contains("--seed 831374")
+    expect seeds_in(press(game, "r")) == [831374]
+  })
+}
+
+test "each saved season of a sitting draws a fresh seed" with scenarios {
+  on_machine(() => {
+    write_file(file, codec.from_hex(before_last_pick) else panic("it's hex"))
+    game = start_game()
+    expect press(game, "\r1 \r").contains("--seed 12")
+    _ = press(game, "\r1?gy".repeat(3))
+    seeds = seeds_in(press(game, "r")).first_items(4).sorted()
+    expect seeds.has(12) and [1, 2, 3].all(at => seeds[at] > seeds[at - 1] + 1)
+  })
+}

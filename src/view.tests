@@ -681,3 +681,12 @@ test "whatever I press, the screen says practice just when it is" (
     me.session.send_event(events[choice % events.size])
   }
 }
+
+test "practice shows its seed on all of its standings, and goes on to the next seed" {
+  var me = Player { ..Player(), app: App.new(12, each(none, some(Trouble.in_use))) }
+  me.app.shows_rules = true
+  next_standings = "\r{"1 ".repeat(40)}\r"
+  for _ in 0..5 { expect me.press(next_standings).contains("--seed 12") }
+  expect race.seats.map(seat => me.app.season.points(seat)) == [5, 24, 18, 18]
+  expect me.press(next_standings).contains("--seed 13")
+}
