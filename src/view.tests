@@ -690,3 +690,29 @@ test "practice shows its seed on all of its standings, and goes on to the next s
   expect race.seats.map(seat => me.app.season.points(seat)) == [5, 24, 18, 18]
   expect me.press(next_standings).contains("--seed 13")
 }
+
+// Has the game draw these seeds, in order. Nothing else on a screen has so many digits.
+fn deal_fresh_seeds(count: Size) -> List<Int> {
+  seeds = List.filled_by(count, at => 987_654 - 1_009 * at)
+  for seed in seeds { Random.below.answer_next(seed) }
+  seeds
+}
+
+type FewChoices = List<u8> where it.size <= 30
+
+test "whatever I press, each saved season has a fresh seed, which shows only once it's over" (
+  races_run: race.Seat,
+  choices: FewChoices,
+) {
+  set_time_limit(120s)
+  seeds = [831_374] + deal_fresh_seeds(choices.size)
+  race_keys = "{"1 ".repeat(40)}\r"
+  var me = Player.saving(seeds[0])
+  _ = me.press("\r{race_keys}".repeat(races_run + 1))
+  for choice in choices {
+    screen = me.press(["\r", "1", " ", "?", "r", "g", "?gy", race_keys][choice % 8])
+    over = me.app.record.entries.size
+    expect me.app.season.seed == seeds[if me.app.season.is_over() { over - 1 } else { over }]
+    expect seeds[over..].all(seed => not screen.contains("{seed}"))
+  }
+}
