@@ -31,6 +31,8 @@
 12. **The game never writes over a saved file that something else has changed,** unless the change
     comes at the very moment of a save. Nor does it make the file again if that's been removed.
 13. **Outside practice, q never loses play without asking,** and never asks when all of it is saved.
+14. **No screen shows the seed of a saved season that isn't over,** and that seed doesn't follow from
+    an earlier season's.
 
 ## Other rules
 The game's page of rules (src/rules.stet) has the main numbers. These are the rest.
@@ -65,7 +67,8 @@ The game's page of rules (src/rules.stet) has the main numbers. These are the re
   or after 40 rounds, and the boats that are left rank as they lie.
 - Everyone starts one lane farther over in each race.
 - The latest race settles a tie on points.
-- A new season after the last race, or after I give up, uses the next seed.
+- A fresh seed is any of a million, each as likely, so one may come up again by chance. A season
+  that an earlier version saved keeps its seed, even if that was the next after the one before.
 - A season is under way from my first pick until its final standings appear. If none is under way
   when the game starts, it draws a fresh seed.
 - Quitting asks first in the middle of a practice season, or if the saved file doesn't hold the game.

@@ -39,6 +39,9 @@ page of rules then says which, and what's saved is left as it was. In any practi
 race's screen and the standings say "practice" at the top.
 
 Only practice lets you take back a pick. In a saved season, a pick stands once you've seen the cards.
+Every saved season draws a fresh seed, which shows only once the season is over: on its final
+standings, and in the record. Practice shows its seed on all of its standings, and goes on to the
+next seed.
 
 If a later save fails, play goes on, and the screen says "not saved" until one succeeds. It tries
 again at each round, whenever you go on or give up, and when you press q. Then q asks, with "not
@@ -105,6 +108,8 @@ save may be missed, and written over, so it's safest to quit first.
   records it leaves no season to carry on with. Nothing else changes the record.
 - A finished season's entry has its seed, and the place, points and winner of its final standings.
   Your most points are the most of any finished season.
+- A saved season that follows a finished or given-up one in the same sitting has a newly drawn
+  random number for its seed. Practice goes on to the next seed.
 - With `--seed`, the folder isn't opened. Practice never writes a save, or turns into a game that
   does.
 - At the start, no save is written until the game has taken a lock. That it leaves a damaged save
@@ -143,6 +148,8 @@ screen, and of all else that the keys do.
   isn't taken for such a change.
 - That q and y try a save that's behind, and that q asks just when the next start would lack some
   play.
+- That a start with no season under way draws a fresh seed, and that no screen shows a saved
+  season's seed before it's over.
 - The record's counts of seasons and wins, and its runs.
 - That u works wherever its hint shows, and brings back the report of the round before.
 - The rest of what the keys do, including that one pressed during an animation isn't kept for later.

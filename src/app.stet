@@ -84,6 +84,11 @@ pub type App {
     @record == old @record and @season == old @season
   }
 
+// A fresh seed is short enough to jot down.
+const fresh_seeds = 1_000_000
+
+pub fn draw_fresh_seed() -> Int { Random.below(fresh_seeds) }
+
 // Starts a practice season.
 pub fn App.new(seed: Int, trouble: Trouble? = none) -> App {
   season = Season.new(seed)
@@ -130,6 +135,9 @@ pub fn App.is_practice(self) -> Bool { @saving is :practice(_) }
 
 // Whether a season is under way that isn't practice.
 pub fn App.has_saved_season(self) -> Bool { @is_under_way() and not @is_practice() }
+
+// Practice on a season's seed would give away the rivals' cards in the races that are left.
+pub fn App.can_show_seed(self) -> Bool { @is_practice() or @season.is_over() }
 
 pub fn App.is_save_behind(self) -> Bool { @saving is :due | :failed }
 
@@ -222,7 +230,7 @@ fn App.resume(progress: Progress) -> App? {
   app.selected = 0
   if progress.stage is :standings {
     if not app.heat.race.is_over() { return none }
-    app.go_on()
+    app.enter_standings()
   }
 
   if app.is_under_way() { app } else { none }
@@ -254,6 +262,15 @@ pub fn App.go_on(edit self) {
 
   claim if @stage is :racing { @heat.race.rounds_played == 0 }
 
+  // A saved season's seed is drawn afresh, so it doesn't follow from the one before.
+  claim if not (old @season).is_over() {
+    @season.seed == old @season.seed
+  } else if @is_practice() {
+    @season.seed == old @season.seed +% 1
+  } else {
+    last Random.below returned seed and @season.seed == seed
+  }
+
   // Everyone starts each race one lane farther over.
   claim if @stage is :racing {
     every seat: Seat {
@@ -262,11 +279,7 @@ pub fn App.go_on(edit self) {
   }
 
   match @stage {
-    :racing => {
-      @season.record(@heat.race)
-      @stage = :standings
-      if @season.is_over() and not @is_practice() { @record.entries.push(Entry.of(@season)) }
-    }
+    :racing => @enter_standings()
     :standings if @season.is_over() => @start_next_season()
     :standings => @start_race(@season)
   }
@@ -274,12 +287,21 @@ pub fn App.go_on(edit self) {
   @ask_for_save()
 }
 
+fn App.enter_standings(edit self) {
+  require @stage is :racing and @heat.race.is_over()
+
+  @season.record(@heat.race)
+  @stage = :standings
+  if @season.is_over() and not @is_practice() { @record.entries.push(Entry.of(@season)) }
+}
+
 // The next season is then ready behind the page of rules.
 pub fn App.give_up(edit self) {
   require @has_saved_season()
 
   claim @record.entries == old @record.entries + [Entry { seed: old @season.seed, finish: none }]
-  claim @to_saved().progress is none and @season == Season.new(old @season.seed +% 1)
+  claim @to_saved().progress is none
+  claim last Random.below returned seed and @season == Season.new(seed)
 
   @record.entries.push(Entry.of(@season))
   @start_next_season()
@@ -287,7 +309,9 @@ pub fn App.give_up(edit self) {
   @ask_for_save()
 }
 
-fn App.start_next_season(edit self) { @start_race(Season.new(@season.seed +% 1)) }
+fn App.start_next_season(edit self) {
+  @start_race(Season.new(if @is_practice() { @season.seed +% 1 } else { draw_fresh_seed() }))
+}
 
 fn App.start_race(edit self, take season: Season) {
   require not season.is_over()

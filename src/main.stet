@@ -6,7 +6,7 @@ import io
 import screen_io { ScreenIo }
 import terminal
 import extra/term_ui as ui
-import ./app { App }
+import ./app { App, draw_fresh_seed }
 import ./flow
 import ./gutter { Gutter }
 import ./store { Store }
@@ -28,9 +28,6 @@ data Options {
 }
 
 Options is cli.Cli { seed as "--seed N" }
-
-// A fresh seed is short enough to jot down.
-const fresh_seeds = 1_000_000
 
 // How long the program has to finish after a signal such as SIGTERM.
 const time_to_stop = 5s
@@ -66,7 +63,7 @@ fn start_game(practice_seed: Int?) -> (io.Lock?, Game) {
 
   if practice_seed is some(seed) { return (none, Game { saves: none, app: App.new(seed) }) }
 
-  fresh_seed = Random.below(fresh_seeds)
+  fresh_seed = draw_fresh_seed()
   (lock, saves, app) = store.open(fresh_seed) catch trouble {
     return (none, Game { saves: none, app: App.new(fresh_seed, trouble) })
   }

@@ -120,7 +120,10 @@ test "after Ctrl-C as I cross the line, I carry on at the end of that race" with
   on_machine(() => {
     practice = start_game("--seed {seed}")
     race_end = press(practice, "\r{keys} ").replace("u undo ", "").replace(" · practice", "")
-    standings = press(practice, "\r").replace("practice", "").replace("? rules", "r record ? rules")
+    standings = press(practice, "\r")
+      .replace("practice", "")
+      .replace("These are the streets of --seed {seed}", "")
+      .replace("? rules", "r record ? rules")
     kill(practice)
     expect race_end.contains("You cross the line 2nd") and standings.contains("for 4 points")
 
@@ -295,25 +298,27 @@ fn points_of(name: Str, standings: Str) -> Int? {
   (try line.words().get(7)).to_int()
 }
 
-test "I can give up a season once I've picked in it, and then the next seed is ready"
+test "I can give up a season once I've picked in it, and then a fresh seed is ready"
     with scenarios {
   set_time_limit(120s)
   on_machine(() => {
     game = start_with_fresh_seed(12)
     expect press(game, "\r{whole_race}".repeat(5)).contains("Enter a new season")
-    expect press(game, "\r").contains(opening_of(13))
+    Random.below.answer_next(70)
+    expect press(game, "\r").contains(opening_of(70))
 
     page = press(game, "?")
     expect not page.contains("give up") and press(game, "g") == page
 
     expect press(game, "\r1?g").contains("Give up this season?")
     expect press(game, "n").contains("Enter carry on: race 1, round 2")
+    Random.below.answer_next(500)
     expect press(game, "gy") == page
 
     record = press(game, "r")
     expect record.contains("2 played · 0 won · most points 5\n")
-    expect record.contains("Winner\n13 gave up\n12 4th 5 Mina\n\n")
-    expect press(game, "r\r").contains(opening_of(14))
+    expect record.contains("Winner\n70 gave up\n12 4th 5 Mina\n\n")
+    expect press(game, "r\r").contains(opening_of(500))
 
     kill(game)
     next = start_game()
@@ -353,7 +358,7 @@ const milestones: List<Milestone> = [
     keys: "?gy",
     shows: "Enter play",
     hint: "Enter play",
-    seasons: "13 gave up\n12 4th 5 Mina\n{first_two}",
+    seasons: "70 gave up\n12 4th 5 Mina\n{first_two}",
   },
 ]
 
@@ -364,6 +369,7 @@ fn play_through_milestones() -> Int {
   for at, milestone in milestones {
     if game.exit_code() is not none or screen(game).contains("practice") { break }
 
+    if milestone.keys == "\r1" { Random.below.answer_next(70) }  // the new season's seed
     shown = press(game, milestone.keys)
     if not shown.contains(milestone.shows) { break }
     if not shown.contains("not saved") { promised = at }

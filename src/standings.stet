@@ -26,7 +26,7 @@ pub fn put_centered(edit frame: Frame, row: Int, text: Str, style: Style) {
 }
 
 // `street_name` is where the latest race was.
-pub fn draw(edit frame: Frame, season: Season, street_name: Str) {
+pub fn draw(edit frame: Frame, season: Season, street_name: Str, shows_seed: Bool) {
   latest = season.results.last() else panic("the standings are shown only after a race")
   place = place_of(player, latest)
   points = points_for_place[place].with_noun("point", "points")
@@ -43,7 +43,9 @@ pub fn draw(edit frame: Frame, season: Season, street_name: Str) {
   frame.put(points_column, table_row - 1, "Points", dim)
   for rank, seat in season.standings() { draw_row(edit frame, season, seat, rank) }
 
-  put_centered(edit frame, height - 2, "These are the streets of --seed {season.seed}", dim)
+  if shows_seed {
+    put_centered(edit frame, height - 2, "These are the streets of --seed {season.seed}", dim)
+  }
 }
 
 fn draw_row(edit frame: Frame, season: Season, seat: Seat, rank: Int) {

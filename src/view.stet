@@ -190,7 +190,7 @@ fn take_back_hint(app: App) -> Str {
 
 fn standings_screen(edit app: App) {
   centered(standings.height, (edit frame) => {
-    standings.draw(edit frame, app.season, app.heat.race.street.name)
+    standings.draw(edit frame, app.season, app.heat.race.street.name, app.can_show_seed())
     if app.is_practice() { put_centered(edit frame, 0, "practice", practice_style) }
   })
 

@@ -469,6 +469,7 @@ test "whatever I press, what's saved opens again, and has each season that's ove
   choices: Choices,
 ) {
   set_time_limit(120s)
+  seeds = [12] + deal_fresh_seeds(choices.size)
   var me = Player.saving(12), on_disk = me.app.to_saved()
   for choice in choices {
     _ = me.look()
@@ -482,8 +483,9 @@ test "whatever I press, what's saved opens again, and has each season that's ove
   }
 
   back = App.from_saved(on_disk, me.app.season.seed) else panic("it didn't open")
-  over = me.app.season.seed - 12 + if me.app.season.is_over() { 1 } else { 0 }
-  expect back.record.entries.map(entry => entry.seed) == List.filled_by(over, at => 12 + at)
+  earlier = seeds.find(me.app.season.seed) else panic("that seed wasn't dealt")
+  over = earlier + if me.app.season.is_over() { 1 } else { 0 }
+  expect back.record.entries.map(entry => entry.seed) == seeds[..over]
 
   me.app.skip_playback()
   expect me.app.season.is_over() or back.heat.race == me.app.heat.race
