@@ -53,6 +53,19 @@ test "with neither, there's no folder to use" {
   expect Fs.files.is_empty()
 }
 
+test "if XDG_STATE_HOME is relative, the folder is under HOME, and what's saved there carries on" {
+  Env.vars["XDG_STATE_HOME"] = each("rel", "~/st")
+  _ = play_dams(1)
+  expect Fs.files.keys() == ["/home/me/.local/state/paper-boats/seasons"]
+  expect play_dams(0).heat.race.rounds_played == 1 and io.list_names(".").is_empty()
+}
+
+test "if HOME is relative too, there's no folder to use, and none is made" {
+  Env.vars = Map.of_pairs([("XDG_STATE_HOME", "rel"), ("HOME", "relhome")])
+  expect open(1) fails :unusable_folder
+  expect Fs.files.is_empty() and io.list_names(".").is_empty()
+}
+
 test "a folder that can't be made, read or written is left as it was" {
   _ = play_dams(1)
   match each(0..4) {
