@@ -66,6 +66,37 @@ test "if HOME is relative too, there's no folder to use, and none is made" {
   expect Fs.files.is_empty() and io.list_names(".").is_empty()
 }
 
+type PathPiece = slash | dot | dots | tilde | space | name
+type PathPieces = List<PathPiece> where it.size <= 4
+
+table text_of(piece: PathPiece) -> Str {
+  :slash => "/"
+  :dot   => "."
+  :dots  => ".."
+  :tilde => "~"
+  :space => " "
+  :name  => "st"
+}
+
+test "a value that doesn't begin with / counts as not set" (
+  state_home: PathPieces?,
+  home: PathPieces?,
+) {
+  Env.vars = Map()
+  var expected = List<Text>()
+  for (name, pieces, below) in [
+    ("XDG_STATE_HOME", state_home, "paper-boats"),
+    ("HOME", home, ".local/state/paper-boats"),
+  ] {
+    value = (pieces else continue).map(piece => text_of(piece)).join("")
+    Env.vars[name] = value
+    if value.starts_with("/") { expected.push("{value}/{below}") }
+  }
+
+  found: Path? = find_folder() catch Trouble(_) { none }
+  expect found?.display() == expected.first()
+}
+
 test "a folder that can't be made, read or written is left as it was" {
   _ = play_dams(1)
   match each(0..4) {
