@@ -31,7 +31,9 @@ The game saves each pick by itself, so you can stop at any moment and carry on a
 also keeps a record of the seasons that you've finished or given up.
 
 All of that is in the folder `$XDG_STATE_HOME/paper-boats`, or `~/.local/state/paper-boats` if that
-variable isn't set, and the game writes nowhere else. **Removing the folder starts afresh.**
+variable isn't set, and the game writes nowhere else. **Removing the folder starts afresh.** A value
+of XDG_STATE_HOME or HOME that doesn't begin with `/` counts as not set, and what an earlier version
+saved under one isn't looked for. With neither, there's no folder that can be used.
 
 With `--seed`, you play practice seasons: nothing is read or saved, and r and g do nothing. You also
 get practice if the folder can't be used, what's saved is damaged, or another game is running. The

@@ -5,3 +5,9 @@ limits src/main.stet
   may edit $XDG_STATE_HOME/paper-boats, $HOME/.local/state/paper-boats
   may run nothing
   only src/store may use files
+
+// The script that tests the built program looks at its own scratch folder.
+limits test/run.stet
+  may edit .
+  may run $PROGRAM *
+  only test/run may use files

@@ -19,9 +19,14 @@ pub type Store {
 }
 
 fn find_folder() -> Path {
-  settings.path("XDG_STATE_HOME/paper-boats")
-    else settings.path("HOME/.local/state/paper-boats")
+  if_absolute(settings.path("XDG_STATE_HOME/paper-boats"))
+    else if_absolute(settings.path("HOME/.local/state/paper-boats"))
     else fail Trouble.unusable_folder
+}
+
+// Any other path would depend on where the game is started.
+fn if_absolute(path: Path?) -> Path? {
+  if (try path).display().starts_with("/") { path } else { none }
 }
 
 fn file_in(folder: Path) -> Path { "{folder}/seasons" }

@@ -78,6 +78,12 @@ table text_of(piece: PathPiece) -> Str {
   :name  => "st"
 }
 
+// A path from the root begins with an empty step. A dot or a second slash leads nowhere new.
+fn steps_of(path: Str) -> List<Text> {
+  steps = path.split('/').map(step => copy step)
+  steps[..1] + steps[1..].filter(step => step != "" and step != ".")
+}
+
 test "a value that doesn't begin with / counts as not set" (
   state_home: PathPieces?,
   home: PathPieces?,
@@ -94,7 +100,7 @@ test "a value that doesn't begin with / counts as not set" (
   }
 
   found: Path? = find_folder() catch Trouble(_) { none }
-  expect found?.display() == expected.first()
+  expect found.map(path => steps_of(path.display())) == expected.first().map(path => steps_of(path))
 }
 
 test "a folder that can't be made, read or written is left as it was" {

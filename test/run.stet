@@ -1,6 +1,8 @@
 // Plays a whole season in the built program, PROGRAM, on a terminal of its own, and kills the game
-// in each race. A second game plays practice beside it, and takes back a whole race.
+// in each race. A second game plays practice beside it, and takes back a whole race. Last, it
+// starts from two folders with a relative XDG_STATE_HOME.
 import exec
+import io
 import settings
 import tasks
 import extra/tui
@@ -9,14 +11,19 @@ import extra/tui
 type Game { child: exec.Child, screen: tui.Pane }
 
 // Starts the program, which saves in this script's folder, and waits for its page of rules.
-fn Game.new(expected: Str) -> Game {
+fn Game.new(expected: Str, state_home: Text? = none, folder: Path = ".") -> Game {
+  here = io.real_path(".")
   program = settings.program("PROGRAM") else panic("PROGRAM isn't set")
   options = exec.Start {
     input: :terminal,
     output: :terminal,
     rows: 24,
     columns: 80,
-    settings: [exec.EnvVar { name: "XDG_STATE_HOME", value: "state" }],
+    folder,
+    settings: [
+      exec.any_env("XDG_STATE_HOME", state_home else "{here}/state"),
+      exec.any_env("HOME", "{here}/home"),
+    ],
     input_permit: exec.any_input(),
   }
 
@@ -90,4 +97,15 @@ fn main() {
   game = Game("Enter play   r record")
   game.press("r", "1 played")
   game.quit()
+
+  io.make_folders("one")
+  io.make_folders("other")
+  game = Game("Enter play   r record", state_home: "rel", folder: "one")
+  game.press("\r1", "Space skip ahead")
+  game.quit()
+  Game("Enter carry on: race 1, round 2", state_home: "~/st", folder: "other").quit()
+  if not io.exists("home/.local/state/paper-boats/seasons") { panic("it didn't save under HOME") }
+  if io.list_names("one").size + io.list_names("other").size > 0 {
+    panic("it left something behind")
+  }
 }
