@@ -1,11 +1,7 @@
 # Notes
 
 ## Open questions
-- Should u take back a pick in a saved season too? For now it works only in practice. The ticket
-  that asked for u doesn't mention rule 8, by which I can never pick again in a round of a saved
-  season whose cards I've seen, and every take-back would do just that. It stays off while the
-  screen says "not saved", since that exception is for a lost save. To allow it, rule 8 has to
-  change, and the record would then count seasons in which I took picks back.
+None.
 
 ## Rules that must always hold
 1. **No water appears or vanishes.** Every whole unit that has run in is in the gutter, has gone
@@ -79,6 +75,7 @@ The game's page of rules (src/rules.stet) has the main numbers. These are the re
   same report of the round before. The cards to be drawn and the rivals' face-down cards are as they
   were then.
 - If that pick took me over the line, the rounds that the rivals raced without me go too.
+- It stays off in a saved season, even while the screen says "not saved".
 - It does nothing in round 1 before I've picked, on the standings, the page of rules or the record,
   or while a question is showing. The hint shows u just where it would do something.
 - Taking back every pick in race 1 leaves the season not yet under way.
