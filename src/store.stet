@@ -82,9 +82,17 @@ fn lock_and_load(fresh_seed: Int) -> (io.Lock, Store, App) {
   (lock, store, app)
 }
 
+fn Store.read_file(self) -> Snapshot {
+  // Reading a named pipe would freeze the game.
+  file = file_in(@folder)
+  if io.stat(file) is some(now) and now.kind is not :file { fail io.error(file, :not_file) }
+
+  file_changes.snapshot(file)
+}
+
 // Fails if something else has changed the file, or removed it.
 fn Store.read_own_file(edit self) -> Snapshot {
-  found = file_changes.snapshot(file_in(@folder))
+  found = @read_file()
   if not @own_contents.has(found.bytes) { fail io.error(file_in(@folder), :changed) }
 
   @own_contents = [found.bytes]
@@ -142,6 +150,6 @@ pub fn Store.catch_up(edit self, edit app: App) {
   if app.is_practice() { return }
   if app.is_save_behind() { @save(edit app) }
 
-  found = file_changes.snapshot(file_in(@folder)) catch _ { return app.note_save(false) }
+  found = @read_file() catch _ { return app.note_save(false) }
   app.note_save(decode(contents_of(found)) is some(saved) and app.is_all_in(saved))
 }

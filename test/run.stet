@@ -2,6 +2,7 @@
 // in each race. A second game plays practice beside it, and takes back a whole race. Last, it
 // starts from two folders with a relative XDG_STATE_HOME.
 import exec
+import file_details
 import io
 import settings
 import tasks
@@ -108,4 +109,12 @@ fn main() {
   if io.list_names("one").size + io.list_names("other").size > 0 {
     panic("it left something behind")
   }
+
+  // A named pipe in the saved file's place mustn't freeze a game that's open.
+  game = Game("Enter play   r record")
+  io.remove("state/paper-boats/seasons")
+  file_details.make_pipe("state/paper-boats/seasons", 0o600)
+  game.press("\r1", "not saved")
+  game.press("q", "Go indoors?")
+  game.kill()
 }
