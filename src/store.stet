@@ -143,8 +143,8 @@ pub fn Store.catch_up(edit self, edit app: App) {
   // It counts as saved only if the file, as it was last read, brings this game back.
   claim if app.saving is :saved {
     last file_changes.snapshot returned found
-      and decode(contents_of(found)) is some(saved)
-      and app.is_all_in(saved)
+      and last App.is_all_in(_, saved) returned true
+      and decode(contents_of(found)) == saved
   }
 
   if app.is_practice() { return }
