@@ -105,7 +105,8 @@ save may be missed, and written over, so it's safest to quit first.
   be drawn and the rivals' face-down cards. That leaves out a stop while the rivals are racing on
   without you, which is only tested.
 - After any change to a saved season, the game counts it as saved only once it has written the whole
-  season and the record to a file, or, as you quit, has read them back from one.
+  season and the record to a file. As you quit, it goes by the file as it has just read it back.
+  Judging whether that file holds the game is only tested.
 - A saved season enters the record when you reach its final standings or give it up. The save that
   records it leaves no season to carry on with. Nothing else changes the record.
 - A finished season's entry has its seed, and the place, points and winner of its final standings.
