@@ -648,3 +648,93 @@ test "each saved season of a sitting draws a fresh seed" with scenarios {
     expect seeds.has(12) and [1, 2, 3].all(at => seeds[at] > seeds[at - 1] + 1)
   })
 }
+
+test "practice goes on from the largest seed to the smallest, and a larger one is refused"
+    with scenarios {
+  set_time_limit(120s)
+  on_machine(() => {
+    game = start_game("--seed 9223372036854775807")
+    final = press(game, "\r{whole_race}".repeat(5))
+    expect ["Priya", "Mina", "Otto", "You"].map(name => points_of(name, final)) == [26, 18, 16, 5]
+    expect press(game, "\r{whole_race}").contains("--seed -9223372036854775808")
+    expect start_game("--seed 9223372036854775808").exit_code() == 2
+  })
+}
+
+test "the question of giving up ignores q and outlasts a small window, and Ctrl-C keeps the season"
+    with scenarios {
+  on_machine(() => {
+    game = start_game()
+    question = press(game, "\r1?g")
+    expect question.contains("Give up this season?") and press(game, "q") == question
+
+    game.resize(60, 20)
+    wait(1s)
+    expect not screen(game).contains("Give up this season?")
+    game.resize(80, 24)
+    wait(1s)
+    expect screen(game) == question
+
+    game.type_text("\x03")
+    expect game.wait_for_exit(1s) == 130
+
+    next = start_game()
+    expect screen(next).contains("race 1, round 2") and press(next, "r").contains("It's empty")
+  })
+}
+
+test "the record ignores the keys of other pages, and stays behind q's question" with scenarios {
+  on_machine(() => {
+    game = start_game()
+    record = press(game, "\r1?r")
+    expect record.contains("Your record")
+    for key in "?g1 ".chars { expect press(game, "{key}") == record }
+
+    remove_folder()
+    expect press(game, "q").contains("Go indoors?")
+    expect press(game, "n") == record.replace("q quit", "q quit not saved")
+
+    game.type_text("\x1b")
+    wait(1s)
+    expect screen(game).contains("P A P E R") and screen(game).contains("race 1, round 2")
+  })
+}
+
+test "a season that I give up while the folder is away is saved by q, and recorded once"
+    with scenarios {
+  on_machine(() => {
+    game = start_with_fresh_seed(12)
+    _ = press(game, "\r1")
+    move(folder, "/state/away")
+    page = press(game, "?gy")
+    expect page.contains("Enter play") and page.contains("not saved")
+    move("/state/away", folder)
+    quit(game)
+
+    next = start_game()
+    expect screen(next).contains("Enter play")
+    record = press(next, "r")
+    expect record.contains("1 played") and record.contains("Winner\n12 gave up\n\n")
+  })
+}
+
+test "removing a damaged file starts afresh, and putting a copy back carries on" with scenarios {
+  on_machine(() => {
+    first = start_game()
+    _ = press(first, "\r1")
+    quit(first)
+    whole = read_file_bytes(file) else panic("nothing is saved")
+    write_file(file, whole[..whole.size - 1])
+    damaged = start_game()
+    expect screen(damaged).contains("What's saved is damaged")
+    quit(damaged)
+
+    main_host().run_function(() => io.remove(file))
+    fresh = start_game()
+    expect screen(fresh).contains("Enter play") and not screen(fresh).contains("practice")
+    quit(fresh)
+
+    write_file(file, whole)
+    expect screen(start_game()).contains("race 1, round 2")
+  })
+}

@@ -718,3 +718,67 @@ test "whatever I press, each saved season has a fresh seed, which shows only onc
     expect seeds[over..].all(seed => not screen.contains("{seed}"))
   }
 }
+
+test "at teatime, the boats that are left rank as they lie, and u brings back the last round" {
+  var me = Player.with_seed(256)
+  _ = me.press("\r{"1 ".repeat(40)}\r\r")
+  for key in "3121241421411121321124122313444444444444".chars { _ = me.press("{key} ") }
+
+  teatime = me.look()
+  expect teatime.contains("Teatime! Your boat lies 4th.")
+  expect ["Mina", "Priya", "Otto"].map(name => line_of(name, teatime).contains("finished"))
+    == [true, true, false]
+
+  back = me.press("u")
+  expect back.contains("round 40 of 40") and back.contains("┏━ 4 ▌ Dam")
+  expect me.press("4 ") == teatime
+
+  _ = me.press("\r")
+  expect me.app.season.standings() == [1, 3, 2, 0]
+  expect race.seats.map(seat => me.app.season.points(seat)) == [2, 12, 4, 8]
+}
+
+test "the page of rules holds the playback up, and so does a small window" {
+  var me = Player.with_seed(12)
+  _ = me.press("\r4")
+  if each(true, false) {
+    _ = me.press("?")
+    _ = me.wait(100)
+    _ = me.press("\r")
+  } else {
+    me.session.resize((60, 20))
+    _ = me.wait(100)
+    me.session.resize((80, 24))
+  }
+
+  expect me.look().contains("round 1") and me.look().contains("Space skip ahead")
+  expect line_of("You", me.watch()).contains("reach 6, pool 39")
+}
+
+test "the playback runs on under q's question" {
+  var me = Player.with_seed(12)
+  expect me.press("\r4q").contains("Go indoors?")
+  _ = me.wait(100)
+  picking = me.press("n")
+  expect picking.contains("round 2") and picking.contains("Enter play it")
+}
+
+test "a window of 192 columns shows the finishing line from the start, halfway down" {
+  var me = Player.with_seed(12)
+  me.session.resize((192, 50))
+  wide = me.press("\r")
+  expect wide.contains("▀▄▀") and wide.lines()[13].contains("race 1 of 5 · round 1")
+
+  me.session.resize((191, 50))
+  expect not me.look().contains("▀▄▀")
+}
+
+test "q can ask over the question of giving up, which is back once I answer n" {
+  var me = Player.saving(12)
+  _ = me.press_and_save("\r1", false)
+  question = me.press("?g")
+  me.session.resize((60, 20))
+  _ = me.press("q")
+  me.session.resize((80, 24))
+  expect me.look().contains("Go indoors?") and me.press("n") == question
+}
