@@ -3,25 +3,26 @@ import random
 // Picks this slot, or goes on if there's nothing to pick. The playback is left running.
 fn App.step(edit self, slot: Slot) {
   @skip_playback()
-  if @heat.awaits_player() { @play(slot) } else { @go_on() }
+  if @position.heat.awaits_player() { @play(slot) } else { @go_on() }
 }
 
 fn App.resumed(self) -> App {
-  App.resume(@progress() else panic("no season is under way")) else panic("it didn't resume")
+  progress = Progress.of(@position) else panic("no season is under way")
+  App.from_saved(Saved { progress }, 0) else panic("it didn't resume")
 }
 
 test "a season is under way from my first pick until its final standings" {
   var app = App.new(12)
-  expect app.progress() is none
+  expect Progress.of(app.position) is none
   app.step(0)
-  while not app.season.is_over() {
-    expect app.progress() is not none
+  while not app.position.season.is_over() {
+    expect Progress.of(app.position) is not none
     app.step(0)
   }
 
-  expect app.progress() is none
+  expect Progress.of(app.position) is none
   app.go_on()
-  expect app.progress() is none
+  expect Progress.of(app.position) is none
 }
 
 test "stopping after every step of a season changes nothing" {
@@ -32,43 +33,51 @@ test "stopping after every step of a season changes nothing" {
     slot = Slot(rng.below(hand_size))
     steady.step(slot)
     stopping.step(slot)
-    if steady.season.is_over() { break }
+    if steady.position.season.is_over() { break }
 
     steady.skip_playback()
     stopping = stopping.resumed()
-    expect stopping.season == steady.season and stopping.stage == steady.stage
-    expect stopping.heat.race == steady.heat.race and stopping.last_turns == steady.last_turns
+    expect stopping.position.season == steady.position.season
+      and stopping.position.stage == steady.position.stage
+    expect stopping.position.heat.race == steady.position.heat.race
+      and stopping.position.last_turns == steady.position.last_turns
     expect stopping.playback is none and stopping.selected == 0
 
     // The hidden cards are compared as they come to be drawn and played.
-    if steady.heat.awaits_player() { expect stopping.heat.hand.cards == steady.heat.hand.cards }
+    if steady.position.heat.awaits_player() {
+      expect stopping.position.heat.hand.cards == steady.position.heat.hand.cards
+    }
   }
 
-  expect stopping.season == steady.season
+  expect stopping.position.season == steady.position.season
 }
 
 test "progress that no season could have made is refused" {
   season = Season.new(12)
-  expect App.resume(Progress { season, picks: [], stage: :racing }) is none
-  expect App.resume(Progress { season, picks: [0], stage: :standings }) is none
-  expect App.resume(Progress { season, picks: List.filled(41, Slot(0)), stage: :racing }) is none
+  expect Progress { season, picks: [], stage: :racing }.resume() is none
+  expect Progress { season, picks: [0], stage: :standings }.resume() is none
+  expect Progress { season, picks: List.filled(41, Slot(0)), stage: :racing }.resume() is none
 
   var app = App.new(12)
-  while not app.season.is_over() { app.step(0) }
-  expect App.resume(Progress { season: app.season, picks: [0], stage: :racing }) is none
+  while not app.position.season.is_over() { app.step(0) }
+  expect Progress { season: app.position.season, picks: [0], stage: :racing }.resume() is none
 
-  last_race = app.season.before_latest_race()
-  expect App.resume(Progress { season: last_race, picks: app.picks, stage: :standings }) is none
+  last_race = app.position.season.before_latest_race()
+  expect Progress { season: last_race, picks: app.position.picks, stage: :standings }.resume()
+    is none
 }
 
 // The hidden cards are compared by playing both races out.
 fn expect_same_game(take one: App, take other: App) {
-  expect one.season == other.season and one.stage == other.stage and one.picks == other.picks
+  expect one.position.season == other.position.season
+    and one.position.stage == other.position.stage
+    and one.position.picks == other.position.picks
   expect one.selected == other.selected and one.playback is none and other.playback is none
   loop {
-    expect one.heat.race == other.heat.race and one.heat.hand.cards == other.heat.hand.cards
-    expect one.last_turns == other.last_turns
-    if one.heat.race.is_over() { return }
+    expect one.position.heat.race == other.position.heat.race
+      and one.position.heat.hand.cards == other.position.heat.hand.cards
+    expect one.position.last_turns == other.position.last_turns
+    if one.position.heat.race.is_over() { return }
 
     one.play(0)
     other.play(0)
@@ -80,12 +89,12 @@ test "taking back every pick of a race goes through each place where I picked, l
   seed = each(3, 12)
   var app = App.new(seed), rng = random.new(seed)
   for _ in 0..each(0, 4) {
-    while app.stage is :racing { app.step(0) }
+    while app.position.stage is :racing { app.step(0) }
     app.go_on()
   }
 
   var places = List<App>()
-  while app.heat.awaits_player() {
+  while app.position.heat.awaits_player() {
     slot = Slot(rng.below(hand_size))
     places.push(App { ..app, selected: slot })
     app.play(slot)
@@ -97,7 +106,8 @@ test "taking back every pick of a race goes through each place where I picked, l
     expect_same_game(app, place)
   }
 
-  expect not app.can_take_back() and app.is_under_way() == not app.season.results.is_empty()
+  expect not app.can_take_back()
+    and app.position.is_under_way() == not app.position.season.results.is_empty()
 }
 
 test "a pick that took me over the line goes with any rounds that the rivals have raced since" {
@@ -107,10 +117,10 @@ test "a pick that took me over the line goes with any rounds that the rivals hav
   before = copy app
 
   app.play(0)
-  expect app.is_watching()
+  expect app.position.is_watching()
   match each(0..3) {
     0 => {}
-    1 => while app.is_watching() { app.advance_playback() }
+    1 => while app.position.is_watching() { app.advance_playback() }
     else => app.skip_playback()
   }
 
@@ -120,7 +130,7 @@ test "a pick that took me over the line goes with any rounds that the rivals hav
 
 test "no pick can be taken back from the standings, or in a saved season" {
   var practice = App.new(12, each(none, some(Trouble.in_use)))
-  while not practice.heat.race.is_over() { practice.step(0) }
+  while not practice.position.heat.race.is_over() { practice.step(0) }
   expect practice.can_take_back()
   practice.go_on()
   expect not practice.can_take_back()

@@ -56,7 +56,7 @@ fn kill(game: HostProcess) {
 
 // The heading of a season's first round.
 fn opening_of(seed: Int) -> Text {
-  "{App.new(seed).heat.race.street.name} · race 1 of 5 · round 1"
+  "{App.new(seed).position.heat.race.street.name} · race 1 of 5 · round 1"
 }
 
 fn line_of(name: Str, shown: Str) -> Text {
@@ -103,13 +103,18 @@ test "a game that's stopped as soon as the rivals' cards show carries on from th
 fn early_finish() -> (Int, Text) {
   for seed in 0..10 {
     var model = App.new(seed), keys = "", rng = random.new(0)
-    while model.heat.awaits_player() {
-      slot = rivals.Rival.otto.choose(model.heat.race, player, model.heat.hand.cards, edit rng)
+    while model.position.heat.awaits_player() {
+      slot = rivals.Rival.otto.choose(
+        model.position.heat.race,
+        player,
+        model.position.heat.hand.cards,
+        edit rng,
+      )
       model.play(slot)
       keys.add(" {slot + 1}")
     }
 
-    if not model.heat.race.is_over() { return (seed, keys) }
+    if not model.position.heat.race.is_over() { return (seed, keys) }
   }
 
   panic("I never finished ahead of two others")

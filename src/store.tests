@@ -22,13 +22,13 @@ fn saved_bytes() -> List<u8> { Fs.files.get(file) else panic("nothing is saved")
 test "a season under way carries on, whatever the fresh seed" {
   before = play_dams(2)
   after = play_dams(0, fresh_seed: 99)
-  expect after.season.seed == 12 and after.heat.race == before.heat.race
+  expect after.position.season.seed == 12 and after.position.heat.race == before.position.heat.race
   expect before.saving == :saved and after.saving == :saved
 }
 
 test "with no season under way, the game takes the fresh seed" {
-  expect play_dams(0).season.seed == 12
-  expect play_dams(0, fresh_seed: 99).season.seed == 99
+  expect play_dams(0).position.season.seed == 12
+  expect play_dams(0, fresh_seed: 99).position.season.seed == 99
 }
 
 test "it writes one file, under XDG_STATE_HOME" {
@@ -57,7 +57,7 @@ test "if XDG_STATE_HOME is relative, the folder is under HOME, and what's saved 
   Env.vars["XDG_STATE_HOME"] = each("rel", "~/st")
   _ = play_dams(1)
   expect Fs.files.keys() == ["/home/me/.local/state/paper-boats/seasons"]
-  expect play_dams(0).heat.race.rounds_played == 1 and io.list_names(".").is_empty()
+  expect play_dams(0).position.heat.race.rounds_played == 1 and io.list_names(".").is_empty()
 }
 
 test "if HOME is relative too, there's no folder to use, and none is made" {
@@ -139,7 +139,7 @@ test "a file that's cut short, added to or changed in any bit is damaged, and is
 }
 
 test "a file that reads well, but that no season could have made, is damaged" {
-  progress = app.Progress { season: App.new(1).season, picks: [0], stage: :standings }
+  progress = app.Progress { season: App.new(1).position.season, picks: [0], stage: :standings }
   Fs.files[file] = encode(Saved { progress })
   expect open(1) fails :damaged
 }
@@ -170,7 +170,7 @@ test "after a power cut during a save, the season is as it was before the pick o
   _ = take lock
   Disk.restart(each(0..5))
 
-  rounds = play_dams(0).heat.race.rounds_played
+  rounds = play_dams(0).position.heat.race.rounds_played
   expect rounds == 2 or (rounds == 1 and app.saving == :failed)
 }
 

@@ -41,7 +41,7 @@ fn current_screen(edit app: App) {
   if app.shows_record { return record_screen(edit app) }
   if app.shows_rules { return rules_screen(edit app) }
 
-  match app.stage {
+  match app.position.stage {
     :racing => race_screen(edit app)
     :standings => standings_screen(edit app)
   }
@@ -75,11 +75,11 @@ table practice_notice(trouble: Trouble?) -> Str {
 
 // Where the season stands once any playback is over.
 fn whereabouts(app: App) -> Text {
-  races_run = app.season.results.size
-  if app.stage is :standings {
+  races_run = app.position.season.results.size
+  if app.position.stage is :standings {
     "race {races_run}, the standings"
-  } else if app.heat.awaits_player() {
-    "race {races_run + 1}, round {app.heat.race.rounds_played + 1}"
+  } else if app.position.heat.awaits_player() {
+    "race {races_run + 1}, round {app.position.heat.race.rounds_played + 1}"
   } else {
     "race {races_run + 1}, the finish"
   }
@@ -155,7 +155,7 @@ fn race_screen(edit app: App) {
   // Only Space skips. A card of mine is played only by Enter or a number, with no playback running.
   claim before App.skip_playback(_) { ui.is_pressed(:char(' ')) returned true }
   claim before App.play(state, _) {
-    if state.heat.awaits_player() {
+    if state.position.heat.awaits_player() {
       (old app).playback is none
         and any ui.is_pressed(key) returned true { key is :enter | :char('1'..='4') }
     }
@@ -172,7 +172,7 @@ fn race_screen(edit app: App) {
 
     // Space has no other job, so it does no harm if it comes just after the playback has ended.
     if ui.is_pressed(:char(' ')) { app.skip_playback() }
-  } else if app.heat.awaits_player() {
+  } else if app.position.heat.awaits_player() {
     bottom_row(app, "1-4 play a card   ←→ look at a card   Enter play it{other_keys}")
     pick_card(edit app)
   } else {
@@ -190,22 +190,31 @@ fn take_back_hint(app: App) -> Str {
 
 fn standings_screen(edit app: App) {
   centered(standings.height, (edit frame) => {
-    standings.draw(edit frame, app.season, app.heat.race.street.name, app.can_show_seed())
+    standings.draw(
+      edit frame,
+      app.position.season,
+      app.position.heat.race.street.name,
+      app.can_show_seed(),
+    )
     if app.is_practice() { put_centered(edit frame, 0, "practice", practice_style) }
   })
 
-  next = if app.season.is_over() { "a new season" } else { "the next race" }
+  next = if app.position.season.is_over() { "a new season" } else { "the next race" }
   bottom_row(app, "Enter {next}{record_hint(app)}   ? rules   q quit")
   listen_for_record(edit app)
   if ui.is_pressed(:enter) { app.go_on() }
 }
 
 fn draw_race(app: App) {
-  race = app.heat.race
-  (scene, moves_made) = app.playback?.now() else (Scene.of(race), app.last_turns.size)
+  race = app.position.heat.race
+  (scene, moves_made) = app.playback?.now() else (Scene.of(race), app.position.last_turns.size)
   order = if app.playback is some(replay) { copy replay.order } else { race.placings() }
-  is_picking = app.playback is none and app.heat.awaits_player()
-  plan = if is_picking { race.forecast(player, app.heat.hand.cards[app.selected]).1 } else { none }
+  is_picking = app.playback is none and app.position.heat.awaits_player()
+  plan = if is_picking {
+    race.forecast(player, app.position.heat.hand.cards[app.selected]).1
+  } else {
+    none
+  }
 
   // The longest heading leaves just enough room for this.
   mark = if app.is_practice() { " · practice" } else { "" }
@@ -223,12 +232,12 @@ fn draw_race(app: App) {
   )
   centered(1, (edit frame) => panels.draw_water_count(edit frame, scene.gutter))
   centered(seat_count, (edit frame) => {
-    panels.draw_boats(edit frame, scene, order, app.last_turns, moves_made)
+    panels.draw_boats(edit frame, scene, order, app.position.last_turns, moves_made)
   })
 
   centered(panels.hand_height, (edit frame) => {
     if is_picking {
-      panels.draw_hand(edit frame, app.heat, app.selected)
+      panels.draw_hand(edit frame, app.position.heat, app.selected)
     } else if not scene.boats[player].is_racing() or (race.is_over() and app.playback is none) {
       panels.draw_banner(edit frame, result_of(race))
     }
@@ -247,10 +256,10 @@ fn result_of(race: Race) -> Text {
 }
 
 fn heading(app: App) -> Text {
-  race = app.heat.race
+  race = app.position.heat.race
   round = race.rounds_played + if race.is_over() or app.playback is not none { 0 } else { 1 }
   teatime = if round > max_rounds - 10 { " of {max_rounds}, and then it's teatime" } else { "" }
-  "{race.street.name} · race {app.season.results.size + 1} of {race_count} · round {round}{teatime}"
+  "{race.street.name} · race {app.position.season.results.size + 1} of {race_count} · round {round}{teatime}"
 }
 
 const slot_keys: [Char; hand_size] = ['1', '2', '3', '4']
