@@ -1,26 +1,12 @@
 // The state of the interface, and what the player can do to it. This knows nothing of the terminal.
-import bytes { Bytes }
 import ./cards { Slot, hand_size }
 import ./heat { player }
 import ./playback { Playback }
-import ./position { Position, Stage, is_latest_own_pick, opening_of, replayed, starts_with }
+import ./position { Position, is_latest_own_pick, opening_of, starts_with }
 import ./race { Seat }
 import ./record { Entry, Record }
-import ./season { Season, race_count }
-
-// All that it takes to carry on with a season. The streets, the shuffles and the rivals' choices
-// follow from the seed, so a race is brought back by playing its picks again.
-pub data Progress {
-  season: Season,  // as it stood before this race
-  picks: List<Slot>,
-  stage: Stage,
-}
-
-// All that's kept from one run of the game to the next. A season leaves `progress` and enters
-// `record` in one save, so it can't be in both, or be lost between them.
-pub data Saved { record: Record = Record {}, progress: Progress? = none }
-
-pub Saved is Bytes { is_saved = true }
+import ./save_format { Saved }
+import ./season { Season }
 
 // What can keep the game from saving when it starts.
 pub type Trouble = unusable_folder | damaged | in_use
@@ -76,33 +62,12 @@ pub fn App.new(seed: Int, trouble: Trouble? = none) -> App {
 // game can't have saved that.
 pub fn App.from_saved(saved: Saved, fresh_seed: Int) -> App? {
   claim if result is some(app) { app.record == saved.record and app.saving is :saved }
-  claim if saved.progress is some(progress) and progress.resume() is some(resumed) {
-    result is some(app) and identical(app.position, resumed)
-  }
+  claim identical(result?.position, saved.carry_on(fresh_seed))
 
-  position = if saved.progress is some(progress) {
-    try progress.resume()
-  } else {
-    Position.new(Season.new(fresh_seed))
-  }
-
-  App { saving: :saved, record: saved.record, position }
+  App { saving: :saved, record: saved.record, position: try saved.carry_on(fresh_seed) }
 }
 
-pub fn App.to_saved(self) -> Saved {
-  claim result.record == @record and result.progress == Progress.of(@position)
-
-  Saved { record: @record, progress: Progress.of(@position) }
-}
-
-// Whether carrying on from that save would bring back this game and its record. The save needn't
-// have the rounds that the rivals race without the player, since those are raced again.
-pub fn App.is_all_in(self, saved: Saved) -> Bool {
-  var skipped = copy self
-  skipped.skip_playback()
-  App.from_saved(saved, @position.season.seed) is some(back)
-    and back.to_saved() == skipped.to_saved()
-}
+pub fn App.to_saved(self) -> Saved { Saved.of(@record, @position) }
 
 pub fn App.is_practice(self) -> Bool { @saving is :practice(_) }
 
@@ -127,66 +92,6 @@ pub fn App.note_save(edit self, has_succeeded: Bool) {
   require not @is_practice()
 
   @saving = if has_succeeded { :saved } else { :failed }
-}
-
-// This is none unless a season is under way.
-fn Progress.of(position: Position) -> Progress? {
-  claim (result is not none) == position.is_under_way()
-
-  // Replaying it leads to this very heat, which `resume` is proved to bring back.
-  claim if result is some(progress) {
-    identical(replayed(opening_of(progress.season, :racing), progress.picks), some(position.heat))
-      and progress.stage == position.stage
-      and progress.season.seed == position.season.seed
-      and position.season.results
-        == if position.stage is :racing {
-          progress.season.results
-        } else {
-          progress.season.results + [position.heat.race.placings()]
-        }
-  }
-
-  if not position.is_under_way() { return none }
-
-  season = if position.stage is :standings {
-    position.season.before_latest_race()
-  } else {
-    copy position.season
-  }
-
-  Progress { season, picks: position.picks, stage: position.stage }
-}
-
-// Brings the season back, and plays any rounds that the rivals have left to race alone. This is
-// none if no season under way could have made this progress.
-fn Progress.resume(self) -> Position? {
-  // This leaves out a race in which the rivals still have to race on without the player.
-  claim if replayed(opening_of(@season, :racing), @picks) is some(heat) {
-    if @stage is :racing {
-      if (heat.awaits_player() or heat.race.is_over())
-          and heat.race.rounds_played + @season.results.size > 0 {
-        result is some(position)
-          and identical(position.heat, heat)
-          and position.stage is :racing
-          and position.season == @season
-      }
-    } else if heat.race.is_over() and @season.results.size < race_count - 1 {
-      result is some(position)
-        and identical(position.heat, heat)
-        and position.stage is :standings
-        and position.season.seed == @season.seed
-        and position.season.results == @season.results + [heat.race.placings()]
-    }
-  }
-
-  var position = try Position.after_picks(@season, @picks)
-  position.race_on()
-  if @stage is :standings {
-    if not position.heat.race.is_over() { return none }
-    position.enter_standings()
-  }
-
-  if position.is_under_way() { position } else { none }
 }
 
 // Goes from a race that's over to the standings, and from there to the next race or a new season.

@@ -7,22 +7,22 @@ fn App.step(edit self, slot: Slot) {
 }
 
 fn App.resumed(self) -> App {
-  progress = Progress.of(@position) else panic("no season is under way")
+  progress = @to_saved().progress else panic("no season is under way")
   App.from_saved(Saved { progress }, 0) else panic("it didn't resume")
 }
 
 test "a season is under way from my first pick until its final standings" {
   var app = App.new(12)
-  expect Progress.of(app.position) is none
+  expect app.to_saved().progress is none
   app.step(0)
   while not app.position.season.is_over() {
-    expect Progress.of(app.position) is not none
+    expect app.to_saved().progress is not none
     app.step(0)
   }
 
-  expect Progress.of(app.position) is none
+  expect app.to_saved().progress is none
   app.go_on()
-  expect Progress.of(app.position) is none
+  expect app.to_saved().progress is none
 }
 
 test "stopping after every step of a season changes nothing" {
@@ -50,21 +50,6 @@ test "stopping after every step of a season changes nothing" {
   }
 
   expect stopping.position.season == steady.position.season
-}
-
-test "progress that no season could have made is refused" {
-  season = Season.new(12)
-  expect Progress { season, picks: [], stage: :racing }.resume() is none
-  expect Progress { season, picks: [0], stage: :standings }.resume() is none
-  expect Progress { season, picks: List.filled(41, Slot(0)), stage: :racing }.resume() is none
-
-  var app = App.new(12)
-  while not app.position.season.is_over() { app.step(0) }
-  expect Progress { season: app.position.season, picks: [0], stage: :racing }.resume() is none
-
-  last_race = app.position.season.before_latest_race()
-  expect Progress { season: last_race, picks: app.position.picks, stage: :standings }.resume()
-    is none
 }
 
 // The hidden cards are compared by playing both races out.

@@ -1,11 +1,10 @@
 // Keeps what's saved in one file, which each save replaces whole. So however the game is stopped,
 // the file holds all of some save, and never a part of one.
-import bytes
-import crc
 import file_changes { Snapshot }
 import io
 import settings
-import ./app { App, Saved, Trouble }
+import ./app { App, Trouble }
+import ./save_format { Saved, decode, encode }
 
 // A game that has just been stopped may take a moment to let go of the folder.
 const time_to_let_go = 500ms
@@ -30,22 +29,6 @@ fn if_absolute(path: Path?) -> Path? {
 }
 
 fn file_in(folder: Path) -> Path { "{folder}/seasons" }
-
-const checksum_size = 4
-
-// A checksum comes first, since a damaged seed or pick would still read as some other season.
-fn encode(saved: Saved) -> List<u8> {
-  claim decode(result) == saved
-
-  body = bytes.encode(saved)
-  concat([crc.crc32c(0, body).be_bytes(), body])
-}
-
-fn decode(contents: [u8]) -> Saved? {
-  checksum = try contents.be32(0)
-  body = contents[checksum_size..]
-  if crc.crc32c(0, body) == checksum { bytes.try_decode<Saved>(body) } else { none }
-}
 
 // With no file, the game starts afresh.
 fn contents_of(found: Snapshot) -> List<u8> { found.bytes else encode(Saved {}) }
@@ -143,7 +126,7 @@ pub fn Store.catch_up(edit self, edit app: App) {
   // It counts as saved only if the file, as it was last read, brings this game back.
   claim if app.saving is :saved {
     last file_changes.snapshot returned found
-      and last App.is_all_in(_, saved) returned true
+      and last Saved.brings_back(saved, _, _) returned true
       and decode(contents_of(found)) == saved
   }
 
@@ -151,5 +134,7 @@ pub fn Store.catch_up(edit self, edit app: App) {
   if app.is_save_behind() { @save(edit app) }
 
   found = @read_file() catch _ { return app.note_save(false) }
-  app.note_save(decode(contents_of(found)) is some(saved) and app.is_all_in(saved))
+  app.note_save(
+    decode(contents_of(found)) is some(saved) and saved.brings_back(app.record, app.position)
+  )
 }

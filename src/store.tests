@@ -139,7 +139,12 @@ test "a file that's cut short, added to or changed in any bit is damaged, and is
 }
 
 test "a file that reads well, but that no season could have made, is damaged" {
-  progress = app.Progress { season: App.new(1).position.season, picks: [0], stage: :standings }
+  progress = save_format.Progress {
+    season: App.new(1).position.season,
+    picks: [0],
+    stage: :standings,
+  }
+
   Fs.files[file] = encode(Saved { progress })
   expect open(1) fails :damaged
 }

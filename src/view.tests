@@ -2,6 +2,7 @@
 import random
 import ./helpers
 import ./rivals
+import ./save_format
 import ./street
 
 const left = "\x1b[D"
@@ -376,7 +377,11 @@ test "a screen of any size can be drawn" (columns: u8, rows: u8) {
 
 // Starts with nothing saved yet, on the page of rules. The test has to make or fail each save.
 fn Player.saving(seed: Int) -> Player {
-  var me = Player { ..Player(), app: App.from_saved(app.Saved {}, seed) else panic("it's empty") }
+  var me = Player {
+    ..Player(),
+    app: App.from_saved(save_format.Saved {}, seed) else panic("it's empty"),
+  }
+
   me.app.shows_rules = true
   me
 }
@@ -442,7 +447,7 @@ test "in practice, r and g do nothing and have no hints" {
 }
 
 test "a full record fits the screen, with its hint" {
-  saved = app.Saved { record: helpers.twelve_seasons() }
+  saved = save_format.Saved { record: helpers.twelve_seasons() }
   var me = Player { ..Player(), app: App.from_saved(saved, 1) else panic("it's sound") }
   expect words_of(me.press("?r")).ends_with("103 1st 22 You Enter, Esc or r go back q quit")
 }
