@@ -17,16 +17,23 @@ pub type Saving =
   | due
   | failed
 
+// What fills the window.
+pub type Page =
+  | season  // the race, or the standings after it
+  | rules
+  | give_up_question  // over the page of rules
+  | record_from_rules
+  | record_from_standings
+
 pub type App {
   pub readonly saving: Saving = :practice(none),
   pub readonly record: Record = Record {},
   pub readonly position: Position,
   pub readonly selected: Slot = 0,
   pub readonly playback: Playback? = none,
-  pub shows_rules: Bool = false,
-  pub shows_record: Bool = false,
-  pub is_confirming_give_up: Bool = false,
-  pub is_confirming_quit: Bool = false,
+  pub readonly page: Page = :rules,
+  // q's question can be over any page, even the other question.
+  pub readonly is_asking_to_quit: Bool = false,
 }
   // Practice never turns into a game that saves, or the other way round.
   claim every pub method { (@saving is :practice(_)) == (old @saving is :practice(_)) }
@@ -155,9 +162,38 @@ fn App.enter_standings(edit self) {
   }
 }
 
-// The next season is then ready behind the page of rules.
+pub fn App.show_rules(edit self) {
+  require @page is :season
+
+  @page = :rules
+}
+
+pub fn App.show_record(edit self) {
+  require @page is :season | :rules and not @is_practice()
+
+  @page = if @page is :rules { :record_from_rules } else { :record_from_standings }
+}
+
+pub fn App.ask_to_give_up(edit self) {
+  require @page is :rules and @has_saved_season()
+
+  @page = :give_up_question
+}
+
+pub fn App.go_back(edit self) {
+  @page = match @page {
+    :give_up_question | :record_from_rules => :rules
+    :season | :rules | :record_from_standings => :season
+  }
+}
+
+pub fn App.ask_to_quit(edit self) { @is_asking_to_quit = true }
+
+pub fn App.keep_racing(edit self) { @is_asking_to_quit = false }
+
+// Closes the question. The next season is then ready behind the page of rules.
 pub fn App.give_up(edit self) {
-  require @has_saved_season()
+  require @page is :give_up_question and @has_saved_season()
 
   claim @record.entries
     == old @record.entries + [Entry { seed: old @position.season.seed, finish: none }]
@@ -166,7 +202,7 @@ pub fn App.give_up(edit self) {
 
   @record.entries.push(Entry.of(@position.season))
   @start_next_season()
-  @shows_rules = true
+  @page = :rules
   @ask_for_save()
 }
 
@@ -179,7 +215,9 @@ fn App.start_next_season(edit self) {
 fn App.start_race(edit self, take season: Season) {
   require not season.is_over()
 
-  self = App { saving: @saving, record: @record, position: Position.new(season) }
+  @position = Position.new(season)
+  @selected = 0
+  @playback = none
 }
 
 // The selection wraps around the ends of the hand.

@@ -74,7 +74,6 @@ fn start_game(practice_seed: Int?) -> (io.Lock?, Game) {
 fn main() -> u8 {
   options = cli.read<Options>("paper-boats") catch e { return cli.report(e) }
   var (_lock, game) = start_game(options.seed)
-  game.app.shows_rules = true
   ending = run_on_screen(edit game) catch e {
     return io.report(1, "paper-boats: can't use the terminal: {e}")
   }

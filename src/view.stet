@@ -31,22 +31,27 @@ pub fn show(edit app: App, catch_up: fn(edit App)) {
 
   if ui.is_pressed(:char('q')) {
     catch_up(edit app)
-    if app.has_unsaved_play() { app.is_confirming_quit = true } else { ui.quit() }
+    if app.has_unsaved_play() { app.ask_to_quit() } else { ui.quit() }
   }
 
-  if app.is_confirming_quit { quit_dialog(edit app, catch_up) }
+  if app.is_asking_to_quit { quit_dialog(edit app, catch_up) }
 }
 
 fn current_screen(edit app: App) {
-  if app.shows_record { return record_screen(edit app) }
-  if app.shows_rules { return rules_screen(edit app) }
+  match app.page {
+    :season => season_screen(edit app)
+    :rules | :give_up_question => rules_screen(edit app)
+    :record_from_rules | :record_from_standings => record_screen(edit app)
+  }
+}
 
+fn season_screen(edit app: App) {
   match app.position.stage {
     :racing => race_screen(edit app)
     :standings => standings_screen(edit app)
   }
 
-  if ui.is_pressed(:char('?')) { app.shows_rules = true }
+  if ui.is_pressed(:char('?')) { app.show_rules() }
 }
 
 fn rules_screen(edit app: App) {
@@ -58,12 +63,10 @@ fn rules_screen(edit app: App) {
   give_up = if app.has_saved_season() { "   g give up" } else { "" }
   bottom_row(app, "Enter {enter}{record_hint(app)}{give_up}   q quit")
   listen_for_record(edit app)
-  if app.has_saved_season() and ui.is_pressed(:char('g')) { app.is_confirming_give_up = true }
-  if ui.is_pressed(:enter) or ui.is_pressed(:escape) or ui.is_pressed(:char('?')) {
-    app.shows_rules = false
-  }
+  if app.has_saved_season() and ui.is_pressed(:char('g')) { app.ask_to_give_up() }
+  if ui.is_pressed(:enter) or ui.is_pressed(:escape) or ui.is_pressed(:char('?')) { app.go_back() }
 
-  if app.is_confirming_give_up { give_up_dialog(edit app) }
+  if app.page is :give_up_question { give_up_dialog(edit app) }
 }
 
 table practice_notice(trouble: Trouble?) -> Str {
@@ -90,15 +93,13 @@ fn record_hint(app: App) -> Str {
 }
 
 fn listen_for_record(edit app: App) {
-  if not app.is_practice() and ui.is_pressed(:char('r')) { app.shows_record = true }
+  if not app.is_practice() and ui.is_pressed(:char('r')) { app.show_record() }
 }
 
 fn record_screen(edit app: App) {
   centered(record_page.height, (edit frame) => record_page.draw(edit frame, app.record))
   bottom_row(app, "Enter, Esc or r go back   q quit")
-  if ui.is_pressed(:enter) or ui.is_pressed(:escape) or ui.is_pressed(:char('r')) {
-    app.shows_record = false
-  }
+  if ui.is_pressed(:enter) or ui.is_pressed(:escape) or ui.is_pressed(:char('r')) { app.go_back() }
 }
 
 fn give_up_dialog(edit app: App) {
@@ -106,7 +107,7 @@ fn give_up_dialog(edit app: App) {
     ui.label("It will go in your record as given up")
     hint("y give up   n keep it")
     if ui.is_pressed(:char('y')) { app.give_up() }
-    if ui.is_pressed(:char('n')) or ui.is_pressed(:escape) { app.is_confirming_give_up = false }
+    if ui.is_pressed(:char('n')) or ui.is_pressed(:escape) { app.go_back() }
   })
 }
 
@@ -122,7 +123,7 @@ fn quit_dialog(edit app: App, catch_up: fn(edit App)) {
       ui.quit()
     }
 
-    if ui.is_pressed(:char('n')) or ui.is_pressed(:escape) { app.is_confirming_quit = false }
+    if ui.is_pressed(:char('n')) or ui.is_pressed(:escape) { app.keep_racing() }
   })
 }
 
@@ -185,7 +186,7 @@ fn race_screen(edit app: App) {
 
 // A question takes all the keys, but the hint can still be seen behind it.
 fn take_back_hint(app: App) -> Str {
-  if app.can_take_back() and not app.is_confirming_quit { "   u undo" } else { "" }
+  if app.can_take_back() and not app.is_asking_to_quit { "   u undo" } else { "" }
 }
 
 fn standings_screen(edit app: App) {

@@ -10,8 +10,16 @@ const right = "\x1b[C"
 
 type Player { app: App, session: ui.Session }
 
-fn Player.new(size: (Int, Int) = (80, 24)) -> Player {
-  Player { app: App.new(1), session: ui.Session.new(size) }
+// Every game starts on the page of rules.
+fn Player.new(take app: App) -> Player { Player { app, session: ui.Session.new((80, 24)) } }
+
+fn practicing(seed: Int, trouble: Trouble? = none) -> Player { Player(App.new(seed, trouble)) }
+
+// Practice, just past the page of rules.
+fn racing(seed: Int) -> Player {
+  var me = practicing(seed)
+  _ = me.press("\r")
+  me
 }
 
 // There's no file here, so q goes by how the test ended the last save.
@@ -42,13 +50,6 @@ fn Player.my_last_card(self) -> cards.Card? {
   @app.position.last_turns.first_where(turn => turn.seat == player)?.move.card
 }
 
-// Starts as `--seed` does, on the page of rules.
-fn Player.with_seed(seed: Int) -> Player {
-  var me = Player { ..Player(), app: App.new(seed) }
-  me.app.shows_rules = true
-  me
-}
-
 // Waits for the playback to end by itself.
 fn Player.watch(edit self) -> Text {
   while @app.playback is not none { _ = @wait(1) }
@@ -62,7 +63,7 @@ fn line_of(name: Str, screen: Str) -> Text {
 }
 
 test "a race opens with the street, the hand and the keys, and none of the rivals' cards" {
-  var me = Player()
+  var me = racing(1)
   screen = me.look()
   expect screen.contains("Close · race 1 of 5 · round 1") and screen.contains("q quit")
   expect screen.contains("4 ▌ Dam") and screen.contains("▜Y▛")
@@ -70,7 +71,7 @@ test "a race opens with the street, the hand and the keys, and none of the rival
 }
 
 test "a number plays that card" {
-  var me = Player()
+  var me = racing(1)
   slot = each(0..4)
   card = me.app.position.heat.hand.cards[slot]
   _ = me.press("{slot + 1}")
@@ -79,7 +80,7 @@ test "a number plays that card" {
 }
 
 test "the arrows look at a card without playing it, and Enter plays it" {
-  var me = Player()
+  var me = racing(1)
   expect me.press(right + left + left).contains("┏━ 4 ▌ Dam")
   expect me.app.position.heat.race.rounds_played == 0
   _ = me.press("\r")
@@ -87,14 +88,14 @@ test "the arrows look at a card without playing it, and Enter plays it" {
 }
 
 test "the course on the water is the marked card's" {
-  var me = Player()
+  var me = racing(1)
   landing = me.look().lines().first_where(line => line.contains("[3]"))
   dam_landing = me.press(left).lines().first_where(line => line.contains("[3]"))
   expect landing is not none and dam_landing is not none and dam_landing != landing
 }
 
 test "I still pick every card once my paper has given out" {
-  var me = Player()
+  var me = racing(1)
   _ = me.press("4 ".repeat(6) + "4")
   screen = if each(true, false) { me.press(" ") } else { me.wait(100) }
   expect me.app.position.heat.race.boats[player].paper == 0 and screen.contains("round 8")
@@ -102,7 +103,7 @@ test "I still pick every card once my paper has given out" {
 }
 
 test "once my paper has given out, nothing promises me a pool" {
-  var me = Player()
+  var me = racing(1)
   screen = me.press("4 ".repeat(6))
   expect screen.contains("······ pulp") and screen.contains("pool 0")
   expect not screen.contains("build a pool")
@@ -110,7 +111,7 @@ test "once my paper has given out, nothing promises me a pool" {
 }
 
 test "a downspout over my pool adds to it, as the Dam's forecast says" {
-  var me = Player.with_seed(19)
+  var me = practicing(19)
   expect me.press("\r4 2 ").lines()[20].ends_with("│ next reach 11    │")
 
   screen = me.press("4 ")
@@ -120,7 +121,7 @@ test "a downspout over my pool adds to it, as the Dam's forecast says" {
 }
 
 test "the cards are shown, then the moves, and then it's my turn again" {
-  var me = Player()
+  var me = racing(1)
   shown = me.press("4")
   expect shown.contains("round 1") and shown.contains("▌ Dam") and not shown.contains("aground")
   expect me.wait(12).contains("2, runs aground")
@@ -128,7 +129,7 @@ test "the cards are shown, then the moves, and then it's my turn again" {
 }
 
 test "Space skips the playback, as its hint says, and plays nothing" {
-  var me = Player.with_seed(12)
+  var me = practicing(12)
   playing = me.press("\r4")
   expect playing.contains("Space skip ahead") and not playing.contains("Enter")
 
@@ -138,7 +139,7 @@ test "Space skips the playback, as its hint says, and plays nothing" {
 }
 
 test "a skip that comes too late plays no card" {
-  var me = Player.with_seed(12)
+  var me = practicing(12)
   _ = me.press("\r4")
   _ = me.watch()
   late = me.press("   ")
@@ -150,7 +151,7 @@ test "a skip that comes too late plays no card" {
 }
 
 test "Enter and the numbers do nothing during the playback, and aren't kept for later" {
-  var me = Player.with_seed(12), patient = Player.with_seed(12)
+  var me = practicing(12), patient = practicing(12)
   expect me.press("\r4" + each("\r1", "\r", "1", "2", "3", "4")) == patient.press("\r4")
   while patient.app.playback is not none { expect me.wait(1) == patient.wait(1) }
   expect me.wait(100).contains("round 2") and me.app.position.heat.awaits_player()
@@ -161,7 +162,7 @@ type Effect = skips | plays_my_card | takes_back | neither
 
 // Tries the event on a copy of the game.
 fn effect_of(event: tui.Event, app: App) -> Effect {
-  var me = Player { ..Player(), app }
+  var me = Player(app)
   _ = me.look()
   me.session.send_event(event)
   _ = me.look()
@@ -178,7 +179,7 @@ fn effect_of(event: tui.Event, app: App) -> Effect {
 
 test "no key that skips the playback ever plays a card of mine, however early or late it comes" {
   set_time_limit(120s)
-  var me = Player.with_seed(1)
+  var me = practicing(1)
   var skipping = List<tui.Event>(), playing = List<tui.Event>()
   _ = me.press("\r")
   while me.app.playback is not none or not me.app.position.heat.race.is_over() {
@@ -206,7 +207,7 @@ fn Player.finish_race(edit self) -> Text {
 }
 
 test "Space does nothing on the rules, at the end of a race or on the standings, and Enter goes on" {
-  var me = Player.with_seed(12)
+  var me = practicing(12)
   page = me.look()
   expect page.contains("P A P E R") and me.press(" ") == page
   expect me.press("\r").contains("race 1 of 5 · round 1")
@@ -220,7 +221,7 @@ test "Space does nothing on the rules, at the end of a race or on the standings,
 }
 
 test "five races make a season, and then a new one begins" {
-  var me = Player()
+  var me = racing(1)
   for number in 1..=5 {
     expect me.look().contains("race {number} of 5 · round 1")
     expect me.app.position.heat.race == me.app.position.season.next_heat().race
@@ -265,11 +266,11 @@ fn Player.play_well(edit self) {
 
 test "once I'm over the line, the others race on by themselves, to the same end if I skip it" {
   for seed in 0..10 {
-    var me = Player { ..Player(), app: App.new(seed) }
+    var me = racing(seed)
     while me.app.position.heat.awaits_player() { me.play_well() }
     if me.app.position.heat.race.is_over() { continue }
 
-    var impatient = Player { ..Player(), app: me.app }
+    var impatient = Player(me.app)
     while me.app.playback is not none { _ = me.wait(1) }
     expect me.app.position.heat.race.is_over() and me.look().contains("You cross the line")
     expect impatient.press("\r1234").contains("Space skip ahead")
@@ -281,7 +282,7 @@ test "once I'm over the line, the others race on by themselves, to the same end 
 }
 
 test "? shows the rules, which fit the screen and take no cards" {
-  var me = Player()
+  var me = racing(1)
   page = me.press("?1")
   expect page.contains("crisp 5/14, damp 4/10, soggy 3/6, pulp 2/0")
   expect page.contains("The places score 6, 4, 2, 1.") and page.contains("Enter play")
@@ -289,7 +290,7 @@ test "? shows the rules, which fit the screen and take no cards" {
 }
 
 test "q asks before it throws a season away" {
-  var me = Player()
+  var me = racing(1)
   expect me.press("1 q1").contains("won't be saved") and not me.session.has_quit()
   expect not me.press(each("n", "\x1b")).contains("won't be saved")
   expect me.app.position.heat.race.rounds_played == 1
@@ -298,7 +299,7 @@ test "q asks before it throws a season away" {
 }
 
 test "in a window of 30 by 4, I can see how to answer q, and each key does as it says" {
-  var me = Player()
+  var me = racing(1)
   _ = me.press("1 ")
   me.session.resize((30, 4))
   question = me.press("q")
@@ -310,7 +311,7 @@ test "in a window of 30 by 4, I can see how to answer q, and each key does as it
 
 test "every window of at least 30 by 4 shows how to quit, and all of the question that follows" {
   set_time_limit(120s)
-  var me = Player()
+  var me = racing(1)
   _ = me.press("1 ")
   for columns in 30..=82 {
     for rows in 4..=26 {
@@ -327,7 +328,7 @@ test "every window of at least 30 by 4 shows how to quit, and all of the questio
 }
 
 test "q asks at the start of a later race, and not once the season is over" {
-  var me = Player()
+  var me = racing(1)
   for number in 1..=5 {
     if number > 1 { expect me.press("\rq").contains("won't be saved") }
     _ = me.press("n")
@@ -351,7 +352,7 @@ type Choices = List<u8> where it.size <= 150
 
 test "no keys break the game, and the water always adds up" (seed: Int, choices: Choices) {
   set_time_limit(120s)
-  var me = Player { ..Player(), app: App.new(seed) }
+  var me = racing(seed)
   for choice in choices {
     _ = me.look()
     events = me.session.active_events()
@@ -363,7 +364,8 @@ test "no keys break the game, and the water always adds up" (seed: Int, choices:
 }
 
 test "a small window asks to be enlarged, and no card is played unseen" {
-  var me = Player(each((79, 24), (80, 23)))
+  var me = racing(1)
+  me.session.resize(each((79, 24), (80, 23)))
   expect me.press("1").contains("at least 80 by 24")
     and me.app.position.heat.race.rounds_played == 0
   _ = me.press("q")
@@ -371,19 +373,14 @@ test "a small window asks to be enlarged, and no card is played unseen" {
 }
 
 test "a screen of any size can be drawn" (columns: u8, rows: u8) {
-  var me = Player((Int(columns), Int(rows)))
+  var me = racing(1)
+  me.session.resize((Int(columns), Int(rows)))
   expect me.press("4").lines().size <= rows
 }
 
 // Starts with nothing saved yet, on the page of rules. The test has to make or fail each save.
-fn Player.saving(seed: Int) -> Player {
-  var me = Player {
-    ..Player(),
-    app: App.from_saved(save_format.Saved {}, seed) else panic("it's empty"),
-  }
-
-  me.app.shows_rules = true
-  me
+fn saving(seed: Int, saved: save_format.Saved = save_format.Saved {}) -> Player {
+  Player(App.from_saved(saved, seed) else panic("it's sound"))
 }
 
 // Presses one key, and gives any save that it asks for this outcome.
@@ -397,7 +394,7 @@ fn words_of(screen: Str) -> Text { screen.words().list().join(" ") }
 
 test "after a save has failed, every screen says so beside all of its hint, and q asks" {
   set_time_limit(120s)
-  var me = Player.saving(12)
+  var me = saving(12)
   _ = me.press("\r")
   while not me.app.position.season.is_over() {
     key = if me.app.playback is not none {
@@ -421,7 +418,7 @@ test "after a save has failed, every screen says so beside all of its hint, and 
 }
 
 test "r shows the record from the rules or the standings, and Enter, Esc or r goes back there" {
-  var me = Player.saving(12)
+  var me = saving(12)
   if each(false, true) {
     race_start = me.press("\r")
     expect not race_start.contains("r record") and me.press("r") == race_start
@@ -435,7 +432,7 @@ test "r shows the record from the rules or the standings, and Enter, Esc or r go
 }
 
 test "in practice, r and g do nothing and have no hints" {
-  var me = Player.with_seed(12)
+  var me = practicing(12)
   page = me.look()
   expect not page.contains("r record") and me.press("r") == page
 
@@ -448,14 +445,14 @@ test "in practice, r and g do nothing and have no hints" {
 
 test "a full record fits the screen, with its hint" {
   saved = save_format.Saved { record: helpers.twelve_seasons() }
-  var me = Player { ..Player(), app: App.from_saved(saved, 1) else panic("it's sound") }
-  expect words_of(me.press("?r")).ends_with("103 1st 22 You Enter, Esc or r go back q quit")
+  var me = saving(1, saved)
+  expect words_of(me.press("r")).ends_with("103 1st 22 You Enter, Esc or r go back q quit")
 }
 
 test "g works only on the rules, and its question takes only y, n or Esc" {
-  var me = Player.saving(12)
-  racing = me.press("\r1 ")
-  expect not racing.contains("give up") and me.press("gy") == racing
+  var me = saving(12)
+  picking = me.press("\r1 ")
+  expect not picking.contains("give up") and me.press("gy") == picking
 
   page = me.press("?")
   question = me.press("g")
@@ -465,7 +462,7 @@ test "g works only on the rules, and its question takes only y, n or Esc" {
 }
 
 test "a small window hides the question of giving up, so that q works and y gives nothing up" {
-  var me = Player.saving(12)
+  var me = saving(12)
   _ = me.press_and_save("\r1?g")
   me.session.resize((30, 4))
   expect words_of(me.press("y")).contains("q to quit") and me.app.record.entries.is_empty()
@@ -474,7 +471,7 @@ test "a small window hides the question of giving up, so that q works and y give
 }
 
 test "a season can be given up until its final standings appear, and not after" {
-  var me = Player.saving(12)
+  var me = saving(12)
   for _ in 0..4 { _ = me.press("\r{"1 ".repeat(40)}\r") }
   _ = me.press("\r{"1 ".repeat(40)}")
   has_seen_standings = each(false, true)
@@ -490,7 +487,7 @@ test "whatever I press, what's saved opens again, and has each season that's ove
 ) {
   set_time_limit(120s)
   seeds = [12] + deal_fresh_seeds(choices.size)
-  var me = Player.saving(12), on_disk = me.app.to_saved()
+  var me = saving(12), on_disk = me.app.to_saved()
   for choice in choices {
     _ = me.look()
     events = me.session.active_events()
@@ -513,7 +510,7 @@ test "whatever I press, what's saved opens again, and has each season that's ove
 
 // Starts `--seed 12`, goes past the rules, and presses these keys, skipping each playback.
 fn Player.after(keys: Str) -> Player {
-  var me = Player.with_seed(12)
+  var me = practicing(12)
   _ = me.press("\r")
   for key in keys.chars { _ = me.press("{key} ") }
   me
@@ -631,7 +628,7 @@ test "a season with a Dam taken back in every round ends as if I had only played
 }
 
 test "in a saved season, u does nothing on any screen and has no hint, even if saves fail" {
-  var me = Player.saving(12)
+  var me = saving(12)
   saves_succeed = each(true, false)
   for key in "r\r\r4 ?gn\r{"1 ".repeat(20)}\r".chars {
     screen = me.press_and_save("{key}", saves_succeed)
@@ -644,7 +641,7 @@ test "in a saved season, u does nothing on any screen and has no hint, even if s
 // The model is a list of the picks that I kept, which a second game plays with no u at all.
 test "whatever I press, the race is that of the picks that I kept" (seed: Int, choices: Choices) {
   set_time_limit(120s)
-  var me = Player { ..Player(), app: App.new(seed) }, kept = List<Slot>()
+  var me = racing(seed), kept = List<Slot>()
   for choice in choices {
     key = ["u", "1 ", "2 ", "3 ", "4 ", "1", "4", " "][choice % 8]
     if key == "u" {
@@ -666,7 +663,7 @@ test "whatever I press, the race is that of the picks that I kept" (seed: Int, c
 }
 
 test "as teatime nears, the word practice leaves room for all of the heading and the hint" {
-  var me = Player.with_seed(256)
+  var me = practicing(256)
   _ = me.press("\r{"1 ".repeat(40)}\r\r")
   for key in "312124142141112132112412231344".chars { _ = me.press("{key} ") }
 
@@ -690,13 +687,8 @@ test "whatever I press, the screen says practice just when it is" (
   choices: Choices,
 ) {
   set_time_limit(120s)
-  var me = if is_saved {
-    Player.saving(12)
-  } else {
-    Player { ..Player(), app: App.new(12, trouble) }
-  }
+  var me = if is_saved { saving(12) } else { practicing(12, trouble) }
 
-  me.app.shows_rules = true
   _ = me.press("\r{"1 ".repeat(40)}\r".repeat(races_run))
   for choice in choices {
     expect me.look().contains("practice") == not is_saved
@@ -706,8 +698,7 @@ test "whatever I press, the screen says practice just when it is" (
 }
 
 test "practice shows its seed on all of its standings, and goes on to the next seed" {
-  var me = Player { ..Player(), app: App.new(12, each(none, some(Trouble.in_use))) }
-  me.app.shows_rules = true
+  var me = practicing(12, each(none, some(Trouble.in_use)))
   next_standings = "\r{"1 ".repeat(40)}\r"
   for _ in 0..5 { expect me.press(next_standings).contains("--seed 12") }
   expect race.seats.map(seat => me.app.position.season.points(seat)) == [5, 24, 18, 18]
@@ -730,7 +721,7 @@ test "whatever I press, each saved season has a fresh seed, which shows only onc
   set_time_limit(120s)
   seeds = [831_374] + deal_fresh_seeds(choices.size)
   race_keys = "{"1 ".repeat(40)}\r"
-  var me = Player.saving(seeds[0])
+  var me = saving(seeds[0])
   _ = me.press("\r{race_keys}".repeat(races_run + 1))
   for choice in choices {
     screen = me.press(["\r", "1", " ", "?", "r", "g", "?gy", race_keys][choice % 8])
@@ -742,7 +733,7 @@ test "whatever I press, each saved season has a fresh seed, which shows only onc
 }
 
 test "at teatime, the boats that are left rank as they lie, and u brings back the last round" {
-  var me = Player.with_seed(256)
+  var me = practicing(256)
   _ = me.press("\r{"1 ".repeat(40)}\r\r")
   for key in "3121241421411121321124122313444444444444".chars { _ = me.press("{key} ") }
 
@@ -761,7 +752,7 @@ test "at teatime, the boats that are left rank as they lie, and u brings back th
 }
 
 test "the page of rules holds the playback up, and so does a small window" {
-  var me = Player.with_seed(12)
+  var me = practicing(12)
   _ = me.press("\r4")
   if each(true, false) {
     _ = me.press("?")
@@ -778,7 +769,7 @@ test "the page of rules holds the playback up, and so does a small window" {
 }
 
 test "the playback runs on under q's question" {
-  var me = Player.with_seed(12)
+  var me = practicing(12)
   expect me.press("\r4q").contains("Go indoors?")
   _ = me.wait(100)
   picking = me.press("n")
@@ -786,7 +777,7 @@ test "the playback runs on under q's question" {
 }
 
 test "a window of 192 columns shows the finishing line from the start, halfway down" {
-  var me = Player.with_seed(12)
+  var me = practicing(12)
   me.session.resize((192, 50))
   wide = me.press("\r")
   expect wide.contains("▀▄▀") and wide.lines()[13].contains("race 1 of 5 · round 1")
@@ -796,7 +787,7 @@ test "a window of 192 columns shows the finishing line from the start, halfway d
 }
 
 test "q can ask over the question of giving up, which is back once I answer n" {
-  var me = Player.saving(12)
+  var me = saving(12)
   _ = me.press_and_save("\r1", false)
   question = me.press("?g")
   me.session.resize((60, 20))
