@@ -1,68 +1,70 @@
 import random
+import ./game { Trouble }
+import ./save_format { Saved }
 
 // Picks this slot, or goes on if there's nothing to pick. The playback is left running.
 fn App.step(edit self, slot: Slot) {
   @skip_playback()
-  if @position.heat.awaits_player() { @play(slot) } else { @go_on() }
+  if @game.position.heat.awaits_player() { @play(slot) } else { @go_on() }
 }
 
 fn App.resumed(self) -> App {
-  progress = @to_saved().progress else panic("no season is under way")
-  App.from_saved(Saved { progress }, 0) else panic("it didn't resume")
+  progress = @game.to_saved().progress else panic("no season is under way")
+  App(Game.from_saved(Saved { progress }, 0) else panic("it didn't resume"))
 }
 
 test "a season is under way from my first pick until its final standings" {
-  var app = App.new(12)
-  expect app.to_saved().progress is none
+  var app = App(Game.practice(12))
+  expect app.game.to_saved().progress is none
   app.step(0)
-  while not app.position.season.is_over() {
-    expect app.to_saved().progress is not none
+  while not app.game.position.season.is_over() {
+    expect app.game.to_saved().progress is not none
     app.step(0)
   }
 
-  expect app.to_saved().progress is none
+  expect app.game.to_saved().progress is none
   app.go_on()
-  expect app.to_saved().progress is none
+  expect app.game.to_saved().progress is none
 }
 
 test "stopping after every step of a season changes nothing" {
   set_time_limit(120s)
   seed = each(3, 12)
-  var rng = random.new(seed), steady = App.new(seed), stopping = App.new(seed)
+  var rng = random.new(seed), steady = App(Game.practice(seed)), stopping = App(Game.practice(seed))
   loop {
     slot = Slot(rng.below(hand_size))
     steady.step(slot)
     stopping.step(slot)
-    if steady.position.season.is_over() { break }
+    if steady.game.position.season.is_over() { break }
 
     steady.skip_playback()
     stopping = stopping.resumed()
-    expect stopping.position.season == steady.position.season
-      and stopping.position.stage == steady.position.stage
-    expect stopping.position.heat.race == steady.position.heat.race
-      and stopping.position.last_turns == steady.position.last_turns
+    expect stopping.game.position.season == steady.game.position.season
+      and stopping.game.position.stage == steady.game.position.stage
+    expect stopping.game.position.heat.race == steady.game.position.heat.race
+      and stopping.game.position.last_turns == steady.game.position.last_turns
     expect stopping.playback is none and stopping.selected == 0
 
     // The hidden cards are compared as they come to be drawn and played.
-    if steady.position.heat.awaits_player() {
-      expect stopping.position.heat.hand.cards == steady.position.heat.hand.cards
+    if steady.game.position.heat.awaits_player() {
+      expect stopping.game.position.heat.hand.cards == steady.game.position.heat.hand.cards
     }
   }
 
-  expect stopping.position.season == steady.position.season
+  expect stopping.game.position.season == steady.game.position.season
 }
 
 // The hidden cards are compared by playing both races out.
 fn expect_same_game(take one: App, take other: App) {
-  expect one.position.season == other.position.season
-    and one.position.stage == other.position.stage
-    and one.position.picks == other.position.picks
+  expect one.game.position.season == other.game.position.season
+    and one.game.position.stage == other.game.position.stage
+    and one.game.position.picks == other.game.position.picks
   expect one.selected == other.selected and one.playback is none and other.playback is none
   loop {
-    expect one.position.heat.race == other.position.heat.race
-      and one.position.heat.hand.cards == other.position.heat.hand.cards
-    expect one.position.last_turns == other.position.last_turns
-    if one.position.heat.race.is_over() { return }
+    expect one.game.position.heat.race == other.game.position.heat.race
+      and one.game.position.heat.hand.cards == other.game.position.heat.hand.cards
+    expect one.game.position.last_turns == other.game.position.last_turns
+    if one.game.position.heat.race.is_over() { return }
 
     one.play(0)
     other.play(0)
@@ -72,14 +74,14 @@ fn expect_same_game(take one: App, take other: App) {
 test "taking back every pick of a race goes through each place where I picked, latest first" {
   set_time_limit(120s)
   seed = each(3, 12)
-  var app = App.new(seed), rng = random.new(seed)
+  var app = App(Game.practice(seed)), rng = random.new(seed)
   for _ in 0..each(0, 4) {
-    while app.position.stage is :racing { app.step(0) }
+    while app.game.position.stage is :racing { app.step(0) }
     app.go_on()
   }
 
   var places = List<App>()
-  while app.position.heat.awaits_player() {
+  while app.game.position.heat.awaits_player() {
     slot = Slot(rng.below(hand_size))
     places.push(App { ..app, selected: slot })
     app.play(slot)
@@ -91,21 +93,21 @@ test "taking back every pick of a race goes through each place where I picked, l
     expect_same_game(app, place)
   }
 
-  expect not app.can_take_back()
-    and app.position.is_under_way() == not app.position.season.results.is_empty()
+  expect not app.game.can_take_back()
+    and app.game.position.is_under_way() == not app.game.position.season.results.is_empty()
 }
 
 test "a pick that took me over the line goes with any rounds that the rivals have raced since" {
-  var app = App.new(12)
+  var app = App(Game.practice(12))
   for key in [1, 1, 1, 1, 1, 1, 2, 2, 2, 1, 1, 4, 1, 4, 1] { app.step(key - 1) }
   app.skip_playback()
   before = copy app
 
   app.play(0)
-  expect app.position.is_watching()
+  expect app.game.position.is_watching()
   match each(0..3) {
     0 => {}
-    1 => while app.position.is_watching() { app.advance_playback() }
+    1 => while app.game.position.is_watching() { app.advance_playback() }
     else => app.skip_playback()
   }
 
@@ -114,15 +116,15 @@ test "a pick that took me over the line goes with any rounds that the rivals hav
 }
 
 test "no pick can be taken back from the standings, or in a saved season" {
-  var practice = App.new(12, each(none, some(Trouble.in_use)))
-  while not practice.position.heat.race.is_over() { practice.step(0) }
-  expect practice.can_take_back()
+  var practice = App(Game.practice(12, each(none, some(Trouble.in_use))))
+  while not practice.game.position.heat.race.is_over() { practice.step(0) }
+  expect practice.game.can_take_back()
   practice.go_on()
-  expect not practice.can_take_back()
+  expect not practice.game.can_take_back()
 
-  var saved = App.from_saved(Saved {}, 12) else panic("it's empty")
+  var saved = App(Game.from_saved(Saved {}, 12) else panic("it's empty"))
   saved.play(0)
-  expect not saved.can_take_back()
+  expect not saved.game.can_take_back()
   saved.note_save(each(true, false))
-  expect not saved.can_take_back()
+  expect not saved.game.can_take_back()
 }

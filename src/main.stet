@@ -6,7 +6,8 @@ import io
 import screen_io { ScreenIo }
 import terminal
 import extra/term_ui as ui
-import ./app { App, draw_fresh_seed }
+import ./app { App }
+import ./game as games { Game, draw_fresh_seed }
 import ./flow
 import ./gutter { Gutter }
 import ./store { Store }
@@ -33,10 +34,10 @@ Options is cli.Cli { seed as "--seed N" }
 const time_to_stop = 5s
 
 // The interface copies this at each event, so it can't hold the lock. Practice has no store.
-data Game { saves: Store?, app: App }
+data Sitting { saves: Store?, app: App }
 
 // Takes over the terminal, runs the view until it ends, and then puts the terminal back.
-fn run_on_screen(edit game: Game) -> ui.Ending {
+fn run_on_screen(edit game: Sitting) -> ui.Ending {
   (ending, received) = terminal.full_screen(time_to_stop, screen => with ScreenIo = screen.io() {
     ui.run(
       edit game,
@@ -57,18 +58,20 @@ fn run_on_screen(edit game: Game) -> ui.Ending {
   ending
 }
 
-fn start_game(practice_seed: Int?) -> (io.Lock?, Game) {
+fn start_game(practice_seed: Int?) -> (io.Lock?, Sitting) {
   claim if practice_seed is not none { store.open never called and result.1.saves is none }
-  claim (result.1.saves is none) == result.1.app.is_practice()
+  claim (result.1.saves is none) == result.1.app.game.is_practice()
 
-  if practice_seed is some(seed) { return (none, Game { saves: none, app: App.new(seed) }) }
+  if practice_seed is some(seed) {
+    return (none, Sitting { saves: none, app: App(Game.practice(seed)) })
+  }
 
   fresh_seed = draw_fresh_seed()
   (lock, saves, app) = store.open(fresh_seed) catch trouble {
-    return (none, Game { saves: none, app: App.new(fresh_seed, trouble) })
+    return (none, Sitting { saves: none, app: App(Game.practice(fresh_seed, trouble)) })
   }
 
-  (lock, Game { saves, app })
+  (lock, Sitting { saves, app })
 }
 
 fn main() -> u8 {

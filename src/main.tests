@@ -26,7 +26,7 @@ test "the seed chooses the street" {
   Env.arguments = ["--seed", "{seed}"]
   Stdin.after(1s, "\r")
   Stdin.after(2s, "q")
-  expect main() == 0 and Stdout.out.contains(App.new(seed).position.heat.race.street.name)
+  expect main() == 0 and Stdout.out.contains(Game.practice(seed).position.heat.race.street.name)
 }
 
 test "without a seed, it draws a fresh one" {
@@ -35,7 +35,7 @@ test "without a seed, it draws a fresh one" {
   Random.below.answer_next(2)
   Stdin.after(1s, "\r")
   Stdin.after(2s, "q")
-  expect main() == 0 and Stdout.out.contains(App.new(2).position.heat.race.street.name)
+  expect main() == 0 and Stdout.out.contains(Game.practice(2).position.heat.race.street.name)
 }
 
 test "a seed that isn't a number is refused" {

@@ -7,6 +7,7 @@ import server/scenarios {
   HostProcess, main_host, read_file_bytes, set_disk_fault, start_command, wait, write_file,
 }
 import ./app { App }
+import ./game { Game }
 import ./heat { player }
 import ./main
 import ./rivals
@@ -56,7 +57,7 @@ fn kill(game: HostProcess) {
 
 // The heading of a season's first round.
 fn opening_of(seed: Int) -> Text {
-  "{App.new(seed).position.heat.race.street.name} · race 1 of 5 · round 1"
+  "{Game.practice(seed).position.heat.race.street.name} · race 1 of 5 · round 1"
 }
 
 fn line_of(name: Str, shown: Str) -> Text {
@@ -102,19 +103,19 @@ test "a game that's stopped as soon as the rivals' cards show carries on from th
 // Returns a seed, and the keys that take me over the line there while two rivals are still racing.
 fn early_finish() -> (Int, Text) {
   for seed in 0..10 {
-    var model = App.new(seed), keys = "", rng = random.new(0)
-    while model.position.heat.awaits_player() {
+    var model = App(Game.practice(seed)), keys = "", rng = random.new(0)
+    while model.game.position.heat.awaits_player() {
       slot = rivals.Rival.otto.choose(
-        model.position.heat.race,
+        model.game.position.heat.race,
         player,
-        model.position.heat.hand.cards,
+        model.game.position.heat.hand.cards,
         edit rng,
       )
       model.play(slot)
       keys.add(" {slot + 1}")
     }
 
-    if not model.position.heat.race.is_over() { return (seed, keys) }
+    if not model.game.position.heat.race.is_over() { return (seed, keys) }
   }
 
   panic("I never finished ahead of two others")

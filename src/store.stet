@@ -3,7 +3,8 @@
 import file_changes { Snapshot }
 import io
 import settings
-import ./app { App, Trouble }
+import ./app { App }
+import ./game { Game, Trouble }
 import ./save_format { Saved, decode, encode }
 
 // A game that has just been stopped may take a moment to let go of the folder.
@@ -44,7 +45,7 @@ pub fn open(fresh_seed: Int) -> (io.Lock, Store, App) fails Trouble {
 fn lock_and_load(fresh_seed: Int) -> (io.Lock, Store, App) {
   // Nothing is written unless this game has the lock, and has found what's saved to be sound.
   claim before Snapshot.replace_if_unchanged(_, _, _) {
-    io.lock returned _ and App.from_saved returned some(_)
+    io.lock returned _ and Game.from_saved returned some(_)
   }
 
   folder = find_folder()
@@ -57,12 +58,12 @@ fn lock_and_load(fresh_seed: Int) -> (io.Lock, Store, App) {
   found = file_changes.snapshot(file_in(folder))
   contents = contents_of(found)
   saved = decode(contents) else fail Trouble.damaged
-  app = App.from_saved(saved, fresh_seed) else fail Trouble.damaged
+  game = Game.from_saved(saved, fresh_seed) else fail Trouble.damaged
 
   // Writing the same bytes back finds out now whether the folder takes saves.
   var store = Store { folder, locked_folder, own_contents: [found.bytes] }
   store.write(contents)
-  (lock, store, app)
+  (lock, store, App(game))
 }
 
 fn Store.read_file(self) -> Snapshot {
@@ -101,40 +102,41 @@ fn Store.write(edit self, contents: [u8]) {
 
 // Every save has everything in it, so one that succeeds makes up for any that failed.
 pub fn Store.save_if_due(edit self, edit app: App) {
-  claim if (old app).is_practice() { Snapshot.replace_if_unchanged never called }
+  claim if (old app).game.is_practice() { Snapshot.replace_if_unchanged never called }
 
   // It counts as saved only once all of it has been written.
-  claim if old app.saving is :due and app.saving is :saved {
+  claim if old app.game.saving is :due and app.game.saving is :saved {
     any Snapshot.replace_if_unchanged(_, _, contents) returned _ {
-      decode(contents) == app.to_saved()
+      decode(contents) == app.game.to_saved()
     }
   }
 
-  if app.saving is :due { @save(edit app) }
+  if app.game.saving is :due { @save(edit app) }
 }
 
 fn Store.save(edit self, edit app: App) {
-  @write(encode(app.to_saved())) catch _ { return app.note_save(false) }
+  @write(encode(app.game.to_saved())) catch _ { return app.note_save(false) }
   app.note_save(true)
 }
 
 // Tries any save that's behind, and then goes by what the file holds. How the last save ended can't
 // tell: the file may have gone since, or a save that failed may have had nothing new in it.
 pub fn Store.catch_up(edit self, edit app: App) {
-  claim if (old app).is_practice() { Snapshot.replace_if_unchanged never called }
+  claim if (old app).game.is_practice() { Snapshot.replace_if_unchanged never called }
 
   // It counts as saved only if the file, as it was last read, brings this game back.
-  claim if app.saving is :saved {
+  claim if app.game.saving is :saved {
     last file_changes.snapshot returned found
       and last Saved.brings_back(saved, _, _) returned true
       and decode(contents_of(found)) == saved
   }
 
-  if app.is_practice() { return }
-  if app.is_save_behind() { @save(edit app) }
+  if app.game.is_practice() { return }
+  if app.game.is_save_behind() { @save(edit app) }
 
   found = @read_file() catch _ { return app.note_save(false) }
   app.note_save(
-    decode(contents_of(found)) is some(saved) and saved.brings_back(app.record, app.position)
+    decode(contents_of(found)) is some(saved)
+      and saved.brings_back(app.game.record, app.game.position)
   )
 }

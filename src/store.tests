@@ -22,13 +22,14 @@ fn saved_bytes() -> List<u8> { Fs.files.get(file) else panic("nothing is saved")
 test "a season under way carries on, whatever the fresh seed" {
   before = play_dams(2)
   after = play_dams(0, fresh_seed: 99)
-  expect after.position.season.seed == 12 and after.position.heat.race == before.position.heat.race
-  expect before.saving == :saved and after.saving == :saved
+  expect after.game.position.season.seed == 12
+    and after.game.position.heat.race == before.game.position.heat.race
+  expect before.game.saving == :saved and after.game.saving == :saved
 }
 
 test "with no season under way, the game takes the fresh seed" {
-  expect play_dams(0).position.season.seed == 12
-  expect play_dams(0, fresh_seed: 99).position.season.seed == 99
+  expect play_dams(0).game.position.season.seed == 12
+  expect play_dams(0, fresh_seed: 99).game.position.season.seed == 99
 }
 
 test "it writes one file, under XDG_STATE_HOME" {
@@ -57,7 +58,7 @@ test "if XDG_STATE_HOME is relative, the folder is under HOME, and what's saved 
   Env.vars["XDG_STATE_HOME"] = each("rel", "~/st")
   _ = play_dams(1)
   expect Fs.files.keys() == ["/home/me/.local/state/paper-boats/seasons"]
-  expect play_dams(0).position.heat.race.rounds_played == 1 and io.list_names(".").is_empty()
+  expect play_dams(0).game.position.heat.race.rounds_played == 1 and io.list_names(".").is_empty()
 }
 
 test "if HOME is relative too, there's no folder to use, and none is made" {
@@ -140,7 +141,7 @@ test "a file that's cut short, added to or changed in any bit is damaged, and is
 
 test "a file that reads well, but that no season could have made, is damaged" {
   progress = save_format.Progress {
-    season: App.new(1).position.season,
+    season: Game.practice(1).position.season,
     picks: [0],
     stage: :standings,
   }
@@ -153,7 +154,7 @@ test "only one game has the folder at a time" {
   first = open(1)
   expect open(2) fails :in_use
   _ = take first
-  expect play_dams(1).saving == :saved
+  expect play_dams(1).game.saving == :saved
 }
 
 test "a game whose folder was removed doesn't write over the game that has the new one" {
@@ -163,7 +164,7 @@ test "a game whose folder was removed doesn't write over the game that has the n
   theirs = saved_bytes()
   app.play(0)
   store.save_if_due(edit app)
-  expect app.saving == :failed and saved_bytes() == theirs
+  expect app.game.saving == :failed and saved_bytes() == theirs
 }
 
 test "after a power cut during a save, the season is as it was before the pick or after it" {
@@ -175,8 +176,8 @@ test "after a power cut during a save, the season is as it was before the pick o
   _ = take lock
   Disk.restart(each(0..5))
 
-  rounds = play_dams(0).position.heat.race.rounds_played
-  expect rounds == 2 or (rounds == 1 and app.saving == :failed)
+  rounds = play_dams(0).game.position.heat.race.rounds_played
+  expect rounds == 2 or (rounds == 1 and app.game.saving == :failed)
 }
 
 // What can happen to the saved file while a game is open.
@@ -205,11 +206,11 @@ test "a save goes ahead just when the file holds what this game last put there" 
         Fs.failing_calls = []
 
         if before.get(file) == own_saves.last() {
-          if step is :pick { expect app.saving == :saved }
-          if app.saving is :saved { expect decode(saved_bytes()) == app.to_saved() }
+          if step is :pick { expect app.game.saving == :saved }
+          if app.game.saving is :saved { expect decode(saved_bytes()) == app.game.to_saved() }
           own_saves.push_unique(saved_bytes())
         } else {
-          expect Fs.files.get(file) == before.get(file) and app.saving == :failed
+          expect Fs.files.get(file) == before.get(file) and app.game.saving == :failed
         }
       }
     }
@@ -227,5 +228,5 @@ test "however far a save gets before the disk stops answering, the next one catc
   Fs.failing_calls = []
   app.play(3)
   store.save_if_due(edit app)
-  expect app.saving == :saved and decode(saved_bytes()) == app.to_saved()
+  expect app.game.saving == :saved and decode(saved_bytes()) == app.game.to_saved()
 }

@@ -1,7 +1,8 @@
 // What the screen shows, and what each key does.
 import extra/term_ui as ui
 import extra/tui { Run, Style }
-import ./app { App, Trouble }
+import ./app { App }
+import ./game { Trouble }
 import ./board { Scene }
 import ./cards { Slot, hand_size }
 import ./heat { player }
@@ -31,7 +32,7 @@ pub fn show(edit app: App, catch_up: fn(edit App)) {
 
   if ui.is_pressed(:char('q')) {
     catch_up(edit app)
-    if app.has_unsaved_play() { app.ask_to_quit() } else { ui.quit() }
+    if app.game.has_unsaved_play() { app.ask_to_quit() } else { ui.quit() }
   }
 
   if app.is_asking_to_quit { quit_dialog(edit app, catch_up) }
@@ -46,7 +47,7 @@ fn current_screen(edit app: App) {
 }
 
 fn season_screen(edit app: App) {
-  match app.position.stage {
+  match app.game.position.stage {
     :racing => race_screen(edit app)
     :standings => standings_screen(edit app)
   }
@@ -56,14 +57,14 @@ fn season_screen(edit app: App) {
 
 fn rules_screen(edit app: App) {
   centered(rules.height, (edit frame) => rules.draw(edit frame))
-  notice = if app.saving is :practice(trouble) { practice_notice(trouble) } else { "" }
+  notice = if app.game.saving is :practice(trouble) { practice_notice(trouble) } else { "" }
   ui.label(notice, style: practice_style, align: :center)
 
-  enter = if app.has_saved_season() { "carry on: {whereabouts(app)}" } else { "play" }
-  give_up = if app.has_saved_season() { "   g give up" } else { "" }
+  enter = if app.game.has_saved_season() { "carry on: {whereabouts(app)}" } else { "play" }
+  give_up = if app.game.has_saved_season() { "   g give up" } else { "" }
   bottom_row(app, "Enter {enter}{record_hint(app)}{give_up}   q quit")
   listen_for_record(edit app)
-  if app.has_saved_season() and ui.is_pressed(:char('g')) { app.ask_to_give_up() }
+  if app.game.has_saved_season() and ui.is_pressed(:char('g')) { app.ask_to_give_up() }
   if ui.is_pressed(:enter) or ui.is_pressed(:escape) or ui.is_pressed(:char('?')) { app.go_back() }
 
   if app.page is :give_up_question { give_up_dialog(edit app) }
@@ -78,26 +79,26 @@ table practice_notice(trouble: Trouble?) -> Str {
 
 // Where the season stands once any playback is over.
 fn whereabouts(app: App) -> Text {
-  races_run = app.position.season.results.size
-  if app.position.stage is :standings {
+  races_run = app.game.position.season.results.size
+  if app.game.position.stage is :standings {
     "race {races_run}, the standings"
-  } else if app.position.heat.awaits_player() {
-    "race {races_run + 1}, round {app.position.heat.race.rounds_played + 1}"
+  } else if app.game.position.heat.awaits_player() {
+    "race {races_run + 1}, round {app.game.position.heat.race.rounds_played + 1}"
   } else {
     "race {races_run + 1}, the finish"
   }
 }
 
 fn record_hint(app: App) -> Str {
-  if app.is_practice() { "" } else { "   r record" }
+  if app.game.is_practice() { "" } else { "   r record" }
 }
 
 fn listen_for_record(edit app: App) {
-  if not app.is_practice() and ui.is_pressed(:char('r')) { app.show_record() }
+  if not app.game.is_practice() and ui.is_pressed(:char('r')) { app.show_record() }
 }
 
 fn record_screen(edit app: App) {
-  centered(record_page.height, (edit frame) => record_page.draw(edit frame, app.record))
+  centered(record_page.height, (edit frame) => record_page.draw(edit frame, app.game.record))
   bottom_row(app, "Enter, Esc or r go back   q quit")
   if ui.is_pressed(:enter) or ui.is_pressed(:escape) or ui.is_pressed(:char('r')) { app.go_back() }
 }
@@ -115,7 +116,7 @@ fn quit_dialog(edit app: App, catch_up: fn(edit App)) {
   ui.dialog("quit", "Go indoors?", () => {
     // A window of 30 by 4 leaves two rows of 26 columns, so this mustn't wrap onto the keys' row.
     ui.label(
-      if app.is_practice() { "This season won't be saved" } else { "Latest play is not saved" }
+      if app.game.is_practice() { "This season won't be saved" } else { "Latest play is not saved" }
     )
     hint("y quit   n keep racing")
     if ui.is_pressed(:char('y')) {
@@ -147,7 +148,7 @@ fn bottom_row(app: App, keys: Str) {
 }
 
 fn save_warning(app: App) {
-  if app.is_save_behind() {
+  if app.game.is_save_behind() {
     ui.label("not saved", style: Style { color: :red, bold: true })
   }
 }
@@ -156,7 +157,7 @@ fn race_screen(edit app: App) {
   // Only Space skips. A card of mine is played only by Enter or a number, with no playback running.
   claim before App.skip_playback(_) { ui.is_pressed(:char(' ')) returned true }
   claim before App.play(state, _) {
-    if state.position.heat.awaits_player() {
+    if state.game.position.heat.awaits_player() {
       (old app).playback is none
         and any ui.is_pressed(key) returned true { key is :enter | :char('1'..='4') }
     }
@@ -173,7 +174,7 @@ fn race_screen(edit app: App) {
 
     // Space has no other job, so it does no harm if it comes just after the playback has ended.
     if ui.is_pressed(:char(' ')) { app.skip_playback() }
-  } else if app.position.heat.awaits_player() {
+  } else if app.game.position.heat.awaits_player() {
     bottom_row(app, "1-4 play a card   ←→ look at a card   Enter play it{other_keys}")
     pick_card(edit app)
   } else {
@@ -181,44 +182,44 @@ fn race_screen(edit app: App) {
     if ui.is_pressed(:enter) { app.go_on() }
   }
 
-  if app.can_take_back() and ui.is_pressed(:char('u')) { app.take_back() }
+  if app.game.can_take_back() and ui.is_pressed(:char('u')) { app.take_back() }
 }
 
 // A question takes all the keys, but the hint can still be seen behind it.
 fn take_back_hint(app: App) -> Str {
-  if app.can_take_back() and not app.is_asking_to_quit { "   u undo" } else { "" }
+  if app.game.can_take_back() and not app.is_asking_to_quit { "   u undo" } else { "" }
 }
 
 fn standings_screen(edit app: App) {
   centered(standings.height, (edit frame) => {
     standings.draw(
       edit frame,
-      app.position.season,
-      app.position.heat.race.street.name,
-      app.can_show_seed(),
+      app.game.position.season,
+      app.game.position.heat.race.street.name,
+      app.game.can_show_seed(),
     )
-    if app.is_practice() { put_centered(edit frame, 0, "practice", practice_style) }
+    if app.game.is_practice() { put_centered(edit frame, 0, "practice", practice_style) }
   })
 
-  next = if app.position.season.is_over() { "a new season" } else { "the next race" }
+  next = if app.game.position.season.is_over() { "a new season" } else { "the next race" }
   bottom_row(app, "Enter {next}{record_hint(app)}   ? rules   q quit")
   listen_for_record(edit app)
   if ui.is_pressed(:enter) { app.go_on() }
 }
 
 fn draw_race(app: App) {
-  race = app.position.heat.race
-  (scene, moves_made) = app.playback?.now() else (Scene.of(race), app.position.last_turns.size)
+  race = app.game.position.heat.race
+  (scene, moves_made) = app.playback?.now() else (Scene.of(race), app.game.position.last_turns.size)
   order = if app.playback is some(replay) { copy replay.order } else { race.placings() }
-  is_picking = app.playback is none and app.position.heat.awaits_player()
+  is_picking = app.playback is none and app.game.position.heat.awaits_player()
   plan = if is_picking {
-    race.forecast(player, app.position.heat.hand.cards[app.selected]).1
+    race.forecast(player, app.game.position.heat.hand.cards[app.selected]).1
   } else {
     none
   }
 
   // The longest heading leaves just enough room for this.
-  mark = if app.is_practice() { " · practice" } else { "" }
+  mark = if app.game.is_practice() { " · practice" } else { "" }
   ui.styled_text(
     [
       Run { text: heading(app), style: Style { bold: true } },
@@ -233,12 +234,12 @@ fn draw_race(app: App) {
   )
   centered(1, (edit frame) => panels.draw_water_count(edit frame, scene.gutter))
   centered(seat_count, (edit frame) => {
-    panels.draw_boats(edit frame, scene, order, app.position.last_turns, moves_made)
+    panels.draw_boats(edit frame, scene, order, app.game.position.last_turns, moves_made)
   })
 
   centered(panels.hand_height, (edit frame) => {
     if is_picking {
-      panels.draw_hand(edit frame, app.position.heat, app.selected)
+      panels.draw_hand(edit frame, app.game.position.heat, app.selected)
     } else if not scene.boats[player].is_racing() or (race.is_over() and app.playback is none) {
       panels.draw_banner(edit frame, result_of(race))
     }
@@ -257,10 +258,10 @@ fn result_of(race: Race) -> Text {
 }
 
 fn heading(app: App) -> Text {
-  race = app.position.heat.race
+  race = app.game.position.heat.race
   round = race.rounds_played + if race.is_over() or app.playback is not none { 0 } else { 1 }
   teatime = if round > max_rounds - 10 { " of {max_rounds}, and then it's teatime" } else { "" }
-  "{race.street.name} · race {app.position.season.results.size + 1} of {race_count} · round {round}{teatime}"
+  "{race.street.name} · race {app.game.position.season.results.size + 1} of {race_count} · round {round}{teatime}"
 }
 
 const slot_keys: [Char; hand_size] = ['1', '2', '3', '4']

@@ -1,5 +1,6 @@
 // A Session runs the view with no terminal.
 import random
+import ./game { Game }
 import ./helpers
 import ./rivals
 import ./save_format
@@ -13,7 +14,9 @@ type Player { app: App, session: ui.Session }
 // Every game starts on the page of rules.
 fn Player.new(take app: App) -> Player { Player { app, session: ui.Session.new((80, 24)) } }
 
-fn practicing(seed: Int, trouble: Trouble? = none) -> Player { Player(App.new(seed, trouble)) }
+fn practicing(seed: Int, trouble: Trouble? = none) -> Player {
+  Player(App(Game.practice(seed, trouble)))
+}
 
 // Practice, just past the page of rules.
 fn racing(seed: Int) -> Player {
@@ -47,7 +50,7 @@ fn Player.wait(edit self, beats: Int) -> Text {
 }
 
 fn Player.my_last_card(self) -> cards.Card? {
-  @app.position.last_turns.first_where(turn => turn.seat == player)?.move.card
+  @app.game.position.last_turns.first_where(turn => turn.seat == player)?.move.card
 }
 
 // Waits for the playback to end by itself.
@@ -73,16 +76,16 @@ test "a race opens with the street, the hand and the keys, and none of the rival
 test "a number plays that card" {
   var me = racing(1)
   slot = each(0..4)
-  card = me.app.position.heat.hand.cards[slot]
+  card = me.app.game.position.heat.hand.cards[slot]
   _ = me.press("{slot + 1}")
-  expect me.my_last_card() == card and me.app.position.heat.race.rounds_played == 1
+  expect me.my_last_card() == card and me.app.game.position.heat.race.rounds_played == 1
   expect me.press(" ").contains("┏━ {slot + 1} ")
 }
 
 test "the arrows look at a card without playing it, and Enter plays it" {
   var me = racing(1)
   expect me.press(right + left + left).contains("┏━ 4 ▌ Dam")
-  expect me.app.position.heat.race.rounds_played == 0
+  expect me.app.game.position.heat.race.rounds_played == 0
   _ = me.press("\r")
   expect me.my_last_card() == :dam
 }
@@ -98,7 +101,7 @@ test "I still pick every card once my paper has given out" {
   var me = racing(1)
   _ = me.press("4 ".repeat(6) + "4")
   screen = if each(true, false) { me.press(" ") } else { me.wait(100) }
-  expect me.app.position.heat.race.boats[player].paper == 0 and screen.contains("round 8")
+  expect me.app.game.position.heat.race.boats[player].paper == 0 and screen.contains("round 8")
   expect me.app.playback is none
 }
 
@@ -135,7 +138,7 @@ test "Space skips the playback, as its hint says, and plays nothing" {
 
   picking = me.press(" ")
   expect picking.contains("round 2") and picking.contains("Enter play it")
-  expect me.app.position.heat.race.rounds_played == 1
+  expect me.app.game.position.heat.race.rounds_played == 1
 }
 
 test "a skip that comes too late plays no card" {
@@ -154,8 +157,8 @@ test "Enter and the numbers do nothing during the playback, and aren't kept for 
   var me = practicing(12), patient = practicing(12)
   expect me.press("\r4" + each("\r1", "\r", "1", "2", "3", "4")) == patient.press("\r4")
   while patient.app.playback is not none { expect me.wait(1) == patient.wait(1) }
-  expect me.wait(100).contains("round 2") and me.app.position.heat.awaits_player()
-  expect me.app.position.heat.race.rounds_played == 1
+  expect me.wait(100).contains("round 2") and me.app.game.position.heat.awaits_player()
+  expect me.app.game.position.heat.race.rounds_played == 1
 }
 
 type Effect = skips | plays_my_card | takes_back | neither
@@ -166,11 +169,12 @@ fn effect_of(event: tui.Event, app: App) -> Effect {
   _ = me.look()
   me.session.send_event(event)
   _ = me.look()
-  if me.app.position.heat.race.rounds_played < app.position.heat.race.rounds_played {
+  if me.app.game.position.heat.race.rounds_played < app.game.position.heat.race.rounds_played {
     return :takes_back
   }
 
-  if app.position.heat.awaits_player() and me.app.position.heat.race != app.position.heat.race {
+  if app.game.position.heat.awaits_player()
+      and me.app.game.position.heat.race != app.game.position.heat.race {
     return :plays_my_card
   }
 
@@ -182,7 +186,7 @@ test "no key that skips the playback ever plays a card of mine, however early or
   var me = practicing(1)
   var skipping = List<tui.Event>(), playing = List<tui.Event>()
   _ = me.press("\r")
-  while me.app.playback is not none or not me.app.position.heat.race.is_over() {
+  while me.app.playback is not none or not me.app.game.position.heat.race.is_over() {
     for event in me.session.active_events() {
       match effect_of(event, me.app) {
         :skips => skipping.push_unique(event)
@@ -202,7 +206,7 @@ test "no key that skips the playback ever plays a card of mine, however early or
 
 // Plays the first card in every round, without waiting for the playback.
 fn Player.finish_race(edit self) -> Text {
-  while @app.position.heat.awaits_player() { _ = @press("1 ") }
+  while @app.game.position.heat.awaits_player() { _ = @press("1 ") }
   @look()
 }
 
@@ -224,14 +228,14 @@ test "five races make a season, and then a new one begins" {
   var me = racing(1)
   for number in 1..=5 {
     expect me.look().contains("race {number} of 5 · round 1")
-    expect me.app.position.heat.race == me.app.position.season.next_heat().race
+    expect me.app.game.position.heat.race == me.app.game.position.season.next_heat().race
     banner = me.finish_race()
     expect banner.contains("see the standings")
 
-    placings = me.app.position.heat.race.placings()
+    placings = me.app.game.position.heat.race.placings()
     place = placings.find(player) else panic("I have no place")
     expect banner.contains(
-      if me.app.position.heat.race.finishers.has(player) {
+      if me.app.game.position.heat.race.finishers.has(player) {
         "You cross the line {ordinal(place)}!"
       } else {
         "The others are home, and you come 4th."
@@ -239,25 +243,25 @@ test "five races make a season, and then a new one begins" {
     )
 
     table_shown = me.press("\r")
-    expect me.app.position.season.results.size == number
-      and me.app.position.season.results.last() == placings
+    expect me.app.game.position.season.results.size == number
+      and me.app.game.position.season.results.last() == placings
     expect table_shown.contains(
-      "You came {ordinal(place)} on {me.app.position.heat.race.street.name}"
+      "You came {ordinal(place)} on {me.app.game.position.heat.race.street.name}"
     )
     expect table_shown.contains("★") == (number == 5)
     _ = me.press("\r")
   }
 
-  expect me.look().contains("race 1 of 5") and me.app.position.season.seed == 2
+  expect me.look().contains("race 1 of 5") and me.app.game.position.season.seed == 2
 }
 
 // Plays the card that Otto would.
 fn Player.play_well(edit self) {
   var rng = random.new(0)
   slot = rivals.Rival.otto.choose(
-    @app.position.heat.race,
+    @app.game.position.heat.race,
     player,
-    @app.position.heat.hand.cards,
+    @app.game.position.heat.hand.cards,
     edit rng,
   )
   @app.skip_playback()
@@ -267,12 +271,12 @@ fn Player.play_well(edit self) {
 test "once I'm over the line, the others race on by themselves, to the same end if I skip it" {
   for seed in 0..10 {
     var me = racing(seed)
-    while me.app.position.heat.awaits_player() { me.play_well() }
-    if me.app.position.heat.race.is_over() { continue }
+    while me.app.game.position.heat.awaits_player() { me.play_well() }
+    if me.app.game.position.heat.race.is_over() { continue }
 
     var impatient = Player(me.app)
     while me.app.playback is not none { _ = me.wait(1) }
-    expect me.app.position.heat.race.is_over() and me.look().contains("You cross the line")
+    expect me.app.game.position.heat.race.is_over() and me.look().contains("You cross the line")
     expect impatient.press("\r1234").contains("Space skip ahead")
     expect impatient.press(" ") == me.look()
     return
@@ -293,7 +297,7 @@ test "q asks before it throws a season away" {
   var me = racing(1)
   expect me.press("1 q1").contains("won't be saved") and not me.session.has_quit()
   expect not me.press(each("n", "\x1b")).contains("won't be saved")
-  expect me.app.position.heat.race.rounds_played == 1
+  expect me.app.game.position.heat.race.rounds_played == 1
   _ = me.press("qy")
   expect me.session.has_quit()
 }
@@ -358,7 +362,7 @@ test "no keys break the game, and the water always adds up" (seed: Int, choices:
     events = me.session.active_events()
     me.session.send_event(events[choice % events.size])
     _ = me.wait(1)
-    gutter = me.app.position.heat.race.gutter
+    gutter = me.app.game.position.heat.race.gutter
     expect gutter.total() + gutter.drained + gutter.left_the_end == gutter.arrived
   }
 }
@@ -367,7 +371,7 @@ test "a small window asks to be enlarged, and no card is played unseen" {
   var me = racing(1)
   me.session.resize(each((79, 24), (80, 23)))
   expect me.press("1").contains("at least 80 by 24")
-    and me.app.position.heat.race.rounds_played == 0
+    and me.app.game.position.heat.race.rounds_played == 0
   _ = me.press("q")
   expect me.session.has_quit()
 }
@@ -380,13 +384,13 @@ test "a screen of any size can be drawn" (columns: u8, rows: u8) {
 
 // Starts with nothing saved yet, on the page of rules. The test has to make or fail each save.
 fn saving(seed: Int, saved: save_format.Saved = save_format.Saved {}) -> Player {
-  Player(App.from_saved(saved, seed) else panic("it's sound"))
+  Player(App(Game.from_saved(saved, seed) else panic("it's sound")))
 }
 
 // Presses one key, and gives any save that it asks for this outcome.
 fn Player.press_and_save(edit self, key: Str, has_succeeded: Bool = true) -> Text {
   _ = @press(key)
-  if @app.saving is :due { @app.note_save(has_succeeded) }
+  if @app.game.saving is :due { @app.note_save(has_succeeded) }
   @look()
 }
 
@@ -396,10 +400,10 @@ test "after a save has failed, every screen says so beside all of its hint, and 
   set_time_limit(120s)
   var me = saving(12)
   _ = me.press("\r")
-  while not me.app.position.season.is_over() {
+  while not me.app.game.position.season.is_over() {
     key = if me.app.playback is not none {
       " "
-    } else if me.app.position.heat.awaits_player() {
+    } else if me.app.game.position.heat.awaits_player() {
       "1"
     } else {
       "\r"
@@ -440,7 +444,7 @@ test "in practice, r and g do nothing and have no hints" {
   _ = me.finish_race()
   table_shown = me.press("\r")
   expect not table_shown.contains("r record") and me.press("r") == table_shown
-  expect me.press("?") == page and me.press("gy") == page and me.app.position.season.seed == 12
+  expect me.press("?") == page and me.press("gy") == page and me.app.game.position.season.seed == 12
 }
 
 test "a full record fits the screen, with its hint" {
@@ -458,14 +462,14 @@ test "g works only on the rules, and its question takes only y, n or Esc" {
   question = me.press("g")
   expect page.contains("g give up") and question.contains("y give up   n keep it")
   expect me.press("\rr?1 ") == question
-  expect me.press(each("n", "\x1b")) == page and me.app.record.entries.is_empty()
+  expect me.press(each("n", "\x1b")) == page and me.app.game.record.entries.is_empty()
 }
 
 test "a small window hides the question of giving up, so that q works and y gives nothing up" {
   var me = saving(12)
   _ = me.press_and_save("\r1?g")
   me.session.resize((30, 4))
-  expect words_of(me.press("y")).contains("q to quit") and me.app.record.entries.is_empty()
+  expect words_of(me.press("y")).contains("q to quit") and me.app.game.record.entries.is_empty()
   _ = me.press("q")
   expect me.session.has_quit()
 }
@@ -479,7 +483,7 @@ test "a season can be given up until its final standings appear, and not after" 
 
   page = me.press("?gygy")
   expect page.contains("Enter play") and not page.contains("give up")
-  expect me.app.record.entries.map(entry => entry.finish is not none) == [has_seen_standings]
+  expect me.app.game.record.entries.map(entry => entry.finish is not none) == [has_seen_standings]
 }
 
 test "whatever I press, what's saved opens again, and has each season that's over once" (
@@ -487,25 +491,27 @@ test "whatever I press, what's saved opens again, and has each season that's ove
 ) {
   set_time_limit(120s)
   seeds = [12] + deal_fresh_seeds(choices.size)
-  var me = saving(12), on_disk = me.app.to_saved()
+  var me = saving(12), on_disk = me.app.game.to_saved()
   for choice in choices {
     _ = me.look()
     events = me.session.active_events()
     me.session.send_event(events[choice % events.size])
     _ = me.look()
-    if me.app.saving is :due {
-      on_disk = me.app.to_saved()
+    if me.app.game.saving is :due {
+      on_disk = me.app.game.to_saved()
       me.app.note_save(true)
     }
   }
 
-  back = App.from_saved(on_disk, me.app.position.season.seed) else panic("it didn't open")
-  earlier = seeds.find(me.app.position.season.seed) else panic("that seed wasn't dealt")
-  over = earlier + if me.app.position.season.is_over() { 1 } else { 0 }
-  expect back.record.entries.map(entry => entry.seed) == seeds[..over]
+  back =
+    App(Game.from_saved(on_disk, me.app.game.position.season.seed) else panic("it didn't open"))
+  earlier = seeds.find(me.app.game.position.season.seed) else panic("that seed wasn't dealt")
+  over = earlier + if me.app.game.position.season.is_over() { 1 } else { 0 }
+  expect back.game.record.entries.map(entry => entry.seed) == seeds[..over]
 
   me.app.skip_playback()
-  expect me.app.position.season.is_over() or back.position.heat.race == me.app.position.heat.race
+  expect me.app.game.position.season.is_over()
+    or back.game.position.heat.race == me.app.game.position.heat.race
 }
 
 // Starts `--seed 12`, goes past the rules, and presses these keys, skipping each playback.
@@ -578,20 +584,21 @@ test "u takes back the pick that crossed the line, and the round that the rivals
   expect me.look().contains("You cross the line 1st!") and me.look().contains("round 17")
 
   back = me.press("u")
-  expect back.contains("round 16") and me.app.position.heat.race.finishers.is_empty()
+  expect back.contains("round 16") and me.app.game.position.heat.race.finishers.is_empty()
   expect line_of("You", back).contains("reach 5")
   expect back.contains("5856 ran in = 945 in the gutter + 1605 drained + 3306 out the end")
-  expect me.press("1 \r").contains("for 6 points") and me.app.position.season.points(player) == 6
+  expect me.press("1 \r").contains("for 6 points")
+    and me.app.game.position.season.points(player) == 6
 }
 
 test "u works at the end of a race, but not on its standings or at the start of the next" {
   var me = Player.after("1".repeat(16))
   expect me.look().contains("The others are home, and you come 4th.")
-  expect me.press("u").contains("round 16") and me.app.position.heat.race.finishers.is_empty()
+  expect me.press("u").contains("round 16") and me.app.game.position.heat.race.finishers.is_empty()
 
   table_shown = me.press("1 \r")
   expect not table_shown.contains("u undo") and me.press("u") == table_shown
-  expect race.seats.map(seat => me.app.position.season.points(seat)) == [1, 4, 2, 6]
+  expect race.seats.map(seat => me.app.game.position.season.points(seat)) == [1, 4, 2, 6]
 
   start = me.press("\r")
   expect start.contains("race 2 of 5 · round 1") and not start.contains("u undo")
@@ -616,15 +623,15 @@ test "u does nothing on the rules, under a question or in a small window, and ha
 test "a season with a Dam taken back in every round ends as if I had only played card 1" {
   set_time_limit(120s)
   var me = Player.after(""), steady = Player.after("")
-  while not me.app.position.season.is_over() {
-    if me.app.position.heat.awaits_player() {
+  while not me.app.game.position.season.is_over() {
+    if me.app.game.position.heat.awaits_player() {
       expect me.press("4 u1 ") == steady.press("1 ")
     } else {
       expect me.press("\r") == steady.press("\r")
     }
   }
 
-  expect race.seats.map(seat => me.app.position.season.points(seat)) == [5, 24, 18, 18]
+  expect race.seats.map(seat => me.app.game.position.season.points(seat)) == [5, 24, 18, 18]
 }
 
 test "in a saved season, u does nothing on any screen and has no hint, even if saves fail" {
@@ -635,7 +642,7 @@ test "in a saved season, u does nothing on any screen and has no hint, even if s
     expect not screen.contains("u undo") and me.press("u") == screen
   }
 
-  expect me.app.position.stage is :standings
+  expect me.app.game.position.stage is :standings
 }
 
 // The model is a list of the picks that I kept, which a second game plays with no u at all.
@@ -647,19 +654,21 @@ test "whatever I press, the race is that of the picks that I kept" (seed: Int, c
     if key == "u" {
       _ = kept.pop()
     } else if key.trim().to_int() is some(number) {
-      if me.app.playback is none and me.app.position.heat.awaits_player() { kept.push(number - 1) }
+      if me.app.playback is none and me.app.game.position.heat.awaits_player() {
+        kept.push(number - 1)
+      }
     }
 
     _ = me.press(key)
   }
 
-  var steady = App.new(seed)
+  var steady = App(Game.practice(seed))
   for slot in kept { steady.play(slot) }
   steady.skip_playback()
   me.app.skip_playback()
-  expect me.app.position.heat.race == steady.position.heat.race
-    and me.app.position.last_turns == steady.position.last_turns
-  expect me.app.position.heat.hand.cards == steady.position.heat.hand.cards
+  expect me.app.game.position.heat.race == steady.game.position.heat.race
+    and me.app.game.position.last_turns == steady.game.position.last_turns
+  expect me.app.game.position.heat.hand.cards == steady.game.position.heat.hand.cards
 }
 
 test "as teatime nears, the word practice leaves room for all of the heading and the hint" {
@@ -701,7 +710,7 @@ test "practice shows its seed on all of its standings, and goes on to the next s
   var me = practicing(12, each(none, some(Trouble.in_use)))
   next_standings = "\r{"1 ".repeat(40)}\r"
   for _ in 0..5 { expect me.press(next_standings).contains("--seed 12") }
-  expect race.seats.map(seat => me.app.position.season.points(seat)) == [5, 24, 18, 18]
+  expect race.seats.map(seat => me.app.game.position.season.points(seat)) == [5, 24, 18, 18]
   expect me.press(next_standings).contains("--seed 13")
 }
 
@@ -725,9 +734,9 @@ test "whatever I press, each saved season has a fresh seed, which shows only onc
   _ = me.press("\r{race_keys}".repeat(races_run + 1))
   for choice in choices {
     screen = me.press(["\r", "1", " ", "?", "r", "g", "?gy", race_keys][choice % 8])
-    over = me.app.record.entries.size
-    expect me.app.position.season.seed
-      == seeds[if me.app.position.season.is_over() { over - 1 } else { over }]
+    over = me.app.game.record.entries.size
+    expect me.app.game.position.season.seed
+      == seeds[if me.app.game.position.season.is_over() { over - 1 } else { over }]
     expect seeds[over..].all(seed => not screen.contains("{seed}"))
   }
 }
@@ -747,8 +756,8 @@ test "at teatime, the boats that are left rank as they lie, and u brings back th
   expect me.press("4 ") == teatime
 
   _ = me.press("\r")
-  expect me.app.position.season.standings() == [1, 3, 2, 0]
-  expect race.seats.map(seat => me.app.position.season.points(seat)) == [2, 12, 4, 8]
+  expect me.app.game.position.season.standings() == [1, 3, 2, 0]
+  expect race.seats.map(seat => me.app.game.position.season.points(seat)) == [2, 12, 4, 8]
 }
 
 test "the page of rules holds the playback up, and so does a small window" {
