@@ -54,7 +54,7 @@ pub fn App.ask_to_quit(edit self) { @is_asking_to_quit = true }
 
 pub fn App.keep_racing(edit self) { @is_asking_to_quit = false }
 
-pub fn App.note_save(edit self, has_succeeded: Bool) { @game.note_save(has_succeeded) }
+pub fn App.catch_up(edit self) { @game.catch_up() }
 
 // Closes the question. The next season is then ready behind the page of rules.
 pub fn App.give_up(edit self) {

@@ -1,6 +1,9 @@
 import random
-import ./game { Trouble }
-import ./save_format { Saved }
+import system { FakeDisk, FakeEnv }
+import ./store { Trouble }
+
+with Env = FakeEnv { vars: Map.of_pairs([("XDG_STATE_HOME", "/state")]) },
+  Fs, Disk, FileInfo, FileControl = FakeDisk.new()
 
 // Picks this slot, or goes on if there's nothing to pick. The playback is left running.
 fn App.step(edit self, slot: Slot) {
@@ -8,10 +11,8 @@ fn App.step(edit self, slot: Slot) {
   if @game.position.heat.awaits_player() { @play(slot) } else { @go_on() }
 }
 
-fn App.resumed(self) -> App {
-  progress = @game.to_saved().progress else panic("no season is under way")
-  App(Game.from_saved(Saved { progress }, 0) else panic("it didn't resume"))
-}
+// What the next start would bring back.
+fn reopened(fresh_seed: Int) -> App { App(Game.open(fresh_seed).1) }
 
 test "a season is under way from my first pick until its final standings" {
   var app = App(Game.practice(12))
@@ -30,7 +31,7 @@ test "a season is under way from my first pick until its final standings" {
 test "stopping after every step of a season changes nothing" {
   set_time_limit(120s)
   seed = each(3, 12)
-  var rng = random.new(seed), steady = App(Game.practice(seed)), stopping = App(Game.practice(seed))
+  var rng = random.new(seed), steady = App(Game.practice(seed)), stopping = reopened(seed)
   loop {
     slot = Slot(rng.below(hand_size))
     steady.step(slot)
@@ -38,7 +39,7 @@ test "stopping after every step of a season changes nothing" {
     if steady.game.position.season.is_over() { break }
 
     steady.skip_playback()
-    stopping = stopping.resumed()
+    stopping = reopened(0)
     expect stopping.game.position.season == steady.game.position.season
       and stopping.game.position.stage == steady.game.position.stage
     expect stopping.game.position.heat.race == steady.game.position.heat.race
@@ -122,9 +123,8 @@ test "no pick can be taken back from the standings, or in a saved season" {
   practice.go_on()
   expect not practice.game.can_take_back()
 
-  var saved = App(Game.from_saved(Saved {}, 12) else panic("it's empty"))
+  var saved = reopened(12)
+  if each(false, true) { Fs.free_bytes = 0 }
   saved.play(0)
-  expect not saved.game.can_take_back()
-  saved.note_save(each(true, false))
   expect not saved.game.can_take_back()
 }

@@ -1,39 +1,47 @@
-// A game, whether it's practice or saved: where the player stands, their record, and what they may
-// do next.
+// A game, which is either practice or saved. A saved one keeps a record. It saves itself at the end
+// of each method that changes it, so a pick is on the disk before its round can be shown.
+import file_changes { Snapshot }
+import io
 import ./cards { Slot }
 import ./position { Position, starts_with }
 import ./race { Round, Seat }
 import ./record { Entry, Record }
-import ./save_format { Saved }
+import ./save_format { Saved, decode }
 import ./season { Season }
+import ./store as stores { Store, Trouble }
 
-// What can keep the game from saving when it starts.
-pub type Trouble = unusable_folder | damaged | in_use
-
-pub type Saving =
+pub type Mode =
   | practice(Trouble?)  // There's no trouble if the player asked for practice.
-  | saved
-  | due
-  | failed
+  | saving(Store)
 
 pub type Game {
-  pub readonly saving: Saving = :practice(none),
+  pub readonly mode: Mode,
   pub readonly record: Record = Record {},
   pub readonly position: Position,
 }
   // Practice never turns into a game that saves, or the other way round.
-  claim every pub method { (@saving is :practice(_)) == (old @saving is :practice(_)) }
+  claim every pub method { @is_practice() == (old self).is_practice() }
 
-  // Whatever changes the game also asks for a save.
-  claim every pub method except [note_save] {
-    if @saving is :saved | :failed {
-      @saving == old @saving and @record == old @record and identical(@position, old @position)
+  // Whatever changes a saved game also tries to save it.
+  claim every pub method {
+    @is_practice()
+      or (@record == old @record and identical(@position, old @position))
+      or (last Store.save(_, saved) returned _ and saved == @to_saved())
+  }
+
+  // It then counts as saved only if all of it has been written.
+  claim every pub method except [catch_up] {
+    if not @is_practice() and not @is_save_behind() {
+      (not (old self).is_save_behind() and Store.save never called)
+        or any Snapshot.replace_if_unchanged(_, _, contents) returned _ {
+          decode(contents) == @to_saved()
+        }
     }
   }
 
   // Until its race is left behind, a round of a saved season is never played again.
   claim every pub method except [go_on, give_up] {
-    if @saving is not :practice(_) { starts_with(@position.picks, old @position.picks) }
+    if not @is_practice() { starts_with(@position.picks, old @position.picks) }
   }
 
   // Nothing else touches the record, or ends a season.
@@ -44,24 +52,32 @@ pub type Game {
 // A fresh seed is short enough to jot down.
 const fresh_seeds = 1_000_000
 
-pub fn draw_fresh_seed() -> Int { Random.below(fresh_seeds) }
+pub fn draw_fresh_seed() -> Int {
+  claim last Random.below returned number and result == number
 
-pub fn Game.practice(seed: Int, trouble: Trouble? = none) -> Game {
-  Game { saving: :practice(trouble), position: Position.new(Season.new(seed)) }
+  Random.below(fresh_seeds)
 }
 
-// Carries on with the season under way, or else starts one with the fresh seed. This is none if the
-// game can't have saved that.
-pub fn Game.from_saved(saved: Saved, fresh_seed: Int) -> Game? {
-  claim if result is some(game) { game.record == saved.record and game.saving is :saved }
-  claim identical(result?.position, saved.carry_on(fresh_seed))
+pub fn Game.practice(seed: Int, trouble: Trouble? = none) -> Game {
+  Game { mode: :practice(trouble), position: Position.new(Season.new(seed)) }
+}
 
-  Game { saving: :saved, record: saved.record, position: try saved.carry_on(fresh_seed) }
+// Carries on with what's saved. Keep the lock for as long as the game.
+pub fn Game.open(fresh_seed: Int) -> (io.Lock, Game) fails Trouble {
+  claim if succeeds {
+    not result.1.is_practice()
+      and any Saved.carry_on(saved, _) returned position {
+        result.1.record == saved.record and identical(some(result.1.position), position)
+      }
+  }
+
+  (lock, store, record, position) = stores.open(fresh_seed)
+  (lock, Game { mode: :saving(store), record, position })
 }
 
 pub fn Game.to_saved(self) -> Saved { Saved.of(@record, @position) }
 
-pub fn Game.is_practice(self) -> Bool { @saving is :practice(_) }
+pub fn Game.is_practice(self) -> Bool { @mode is :practice(_) }
 
 // Whether a season is under way that isn't practice.
 pub fn Game.has_saved_season(self) -> Bool { @position.is_under_way() and not @is_practice() }
@@ -69,21 +85,31 @@ pub fn Game.has_saved_season(self) -> Bool { @position.is_under_way() and not @i
 // Practice on a season's seed would give away the rivals' cards in the races that are left.
 pub fn Game.can_show_seed(self) -> Bool { @is_practice() or @position.season.is_over() }
 
-pub fn Game.is_save_behind(self) -> Bool { @saving is :due | :failed }
+pub fn Game.is_save_behind(self) -> Bool { @mode is :saving(store) and store.is_behind }
 
 // Whether quitting now would lose anything.
 pub fn Game.has_unsaved_play(self) -> Bool {
   if @is_practice() { @position.is_under_way() } else { @is_save_behind() }
 }
 
-fn Game.ask_for_save(edit self) {
-  if not @is_practice() { @saving = :due }
+fn Game.save(edit self) {
+  claim if (old self).is_practice() { Snapshot.replace_if_unchanged never called }
+
+  if edit @mode is :saving(store) { store.save(Saved.of(@record, @position)) }
 }
 
-pub fn Game.note_save(edit self, has_succeeded: Bool) {
-  require not @is_practice()
+// Tries any save that's behind, and then goes by what the file holds. How the last save ended can't
+// tell: the file may have gone since, or a save that failed may have had nothing new in it.
+pub fn Game.catch_up(edit self) {
+  claim if (old self).is_practice() { Snapshot.replace_if_unchanged never called }
 
-  @saving = if has_succeeded { :saved } else { :failed }
+  // It counts as saved only if the file, as it was last read, brings this game back.
+  claim if not @is_practice() and not @is_save_behind() {
+    stores.was_found_to_hold(@record, @position)
+  }
+
+  if @is_save_behind() { @save() }
+  if edit @mode is :saving(store) { store.compare_file_with(@record, @position) }
 }
 
 // Goes from a race that's over to the standings, and from there to the next race or a new season.
@@ -121,7 +147,7 @@ pub fn Game.go_on(edit self) {
   } else if @is_practice() {
     @position.season.seed == old @position.season.seed +% 1
   } else {
-    last Random.below returned seed and @position.season.seed == seed
+    last draw_fresh_seed returned seed and @position.season.seed == seed
   }
 
   // Everyone starts each race one lane farther over.
@@ -137,7 +163,7 @@ pub fn Game.go_on(edit self) {
     :standings => @position = Position.new(@position.season)
   }
 
-  @ask_for_save()
+  @save()
 }
 
 fn Game.enter_standings(edit self) {
@@ -153,11 +179,11 @@ pub fn Game.give_up(edit self) {
   claim @record.entries
     == old @record.entries + [Entry { seed: old @position.season.seed, finish: none }]
   claim @to_saved().progress is none
-  claim last Random.below returned seed and @position.season == Season.new(seed)
+  claim last draw_fresh_seed returned seed and @position.season == Season.new(seed)
 
   @record.entries.push(Entry.of(@position.season))
   @start_next_season()
-  @ask_for_save()
+  @save()
 }
 
 fn Game.start_next_season(edit self) {
@@ -169,7 +195,7 @@ pub fn Game.play(edit self, slot: Slot) -> Round {
   require not @position.heat.race.is_over()
 
   round = @position.play(slot)
-  @ask_for_save()
+  @save()
   round
 }
 
@@ -177,7 +203,7 @@ pub fn Game.race_on(edit self) {
   if not @position.is_watching() { return }
 
   @position.race_on()
-  @ask_for_save()
+  @save()
 }
 
 // Only in practice, since a saved season never has a second pick in a round whose cards were seen.

@@ -7,10 +7,10 @@ import screen_io { ScreenIo }
 import terminal
 import extra/term_ui as ui
 import ./app { App }
-import ./game as games { Game, draw_fresh_seed }
 import ./flow
+import ./game as games { Game, draw_fresh_seed }
 import ./gutter { Gutter }
-import ./store { Store }
+import ./store
 import ./view
 
 // Nothing but a tick moves any water, so its claims cover the whole game.
@@ -20,7 +20,7 @@ claim never uses Gutter.send_down_drain except [flow.tick]
 claim never uses Gutter.send_off_end except [flow.tick]
 
 // Nothing else reaches the disk, so what these claim of practice covers the whole game.
-claim never uses files except [store.open, Store.save_if_due, Store.catch_up]
+claim never uses files except [store.open, Game.save, Game.catch_up]
 claim never uses store.open except [start_game]
 
 // Race paper boats down a gutter against three rivals.
@@ -33,23 +33,13 @@ Options is cli.Cli { seed as "--seed N" }
 // How long the program has to finish after a signal such as SIGTERM.
 const time_to_stop = 5s
 
-// The interface copies this at each event, so it can't hold the lock. Practice has no store.
-data Sitting { saves: Store?, app: App }
-
 // Takes over the terminal, runs the view until it ends, and then puts the terminal back.
-fn run_on_screen(edit game: Sitting) -> ui.Ending {
+fn run_on_screen(edit app: App) -> ui.Ending {
   (ending, received) = terminal.full_screen(time_to_stop, screen => with ScreenIo = screen.io() {
     ui.run(
-      edit game,
+      edit app,
       ui.Options { uses_mouse: false },
-      (edit draft, edit provider) => with ui.View = edit provider {
-        view.show(edit draft.app, (edit app) => if edit draft.saves is some(saves) {
-          saves.catch_up(edit app)
-        })
-
-        // The pass that takes a key is never painted, so a pick is saved before its round is shown.
-        if edit draft.saves is some(saves) { saves.save_if_due(edit draft.app) }
-      },
+      (edit draft, edit provider) => with ui.View = edit provider { view.show(edit draft) },
     )
   })
 
@@ -58,26 +48,25 @@ fn run_on_screen(edit game: Sitting) -> ui.Ending {
   ending
 }
 
-fn start_game(practice_seed: Int?) -> (io.Lock?, Sitting) {
-  claim if practice_seed is not none { store.open never called and result.1.saves is none }
-  claim (result.1.saves is none) == result.1.app.game.is_practice()
+// The interface copies the game at each event, so the game can't hold the lock.
+fn start_game(practice_seed: Int?) -> (io.Lock?, Game) {
+  claim if practice_seed is not none { store.open never called and result.1.is_practice() }
 
-  if practice_seed is some(seed) {
-    return (none, Sitting { saves: none, app: App(Game.practice(seed)) })
-  }
+  if practice_seed is some(seed) { return (none, Game.practice(seed)) }
 
   fresh_seed = draw_fresh_seed()
-  (lock, saves, app) = store.open(fresh_seed) catch trouble {
-    return (none, Sitting { saves: none, app: App(Game.practice(fresh_seed, trouble)) })
+  (lock, game) = Game.open(fresh_seed) catch trouble {
+    return (none, Game.practice(fresh_seed, trouble))
   }
 
-  (lock, Sitting { saves, app })
+  (lock, game)
 }
 
 fn main() -> u8 {
   options = cli.read<Options>("paper-boats") catch e { return cli.report(e) }
-  var (_lock, game) = start_game(options.seed)
-  ending = run_on_screen(edit game) catch e {
+  (_lock, game) = start_game(options.seed)
+  var app = App(game)
+  ending = run_on_screen(edit app) catch e {
     return io.report(1, "paper-boats: can't use the terminal: {e}")
   }
 

@@ -3,9 +3,12 @@
 import file_changes { Snapshot }
 import io
 import settings
-import ./app { App }
-import ./game { Game, Trouble }
+import ./position { Position }
+import ./record { Record }
 import ./save_format { Saved, decode, encode }
+
+// What can keep the game from saving when it starts.
+pub type Trouble = unusable_folder | damaged | in_use
 
 // A game that has just been stopped may take a moment to let go of the folder.
 const time_to_let_go = 500ms
@@ -16,6 +19,8 @@ pub type Store {
   // What this game last put in the file. There are two if a save failed and the file couldn't be
   // read back, since that save may have taken effect or not.
   own_contents: List<List<u8>?>,
+  // Whether the file lacks some of the game, going by the latest save or look at it.
+  pub readonly is_behind: Bool = false,
 }
 
 fn find_folder() -> Path {
@@ -36,16 +41,16 @@ fn contents_of(found: Snapshot) -> List<u8> { found.bytes else encode(Saved {}) 
 
 // Takes the folder for this game alone, and returns the game that's saved there. Keep the lock for
 // as long as the store. It ends with the process, so a kill never leaves the folder locked.
-pub fn open(fresh_seed: Int) -> (io.Lock, Store, App) fails Trouble {
+pub fn open(fresh_seed: Int) -> (io.Lock, Store, Record, Position) fails Trouble {
   lock_and_load(fresh_seed) catch e {
     fail if e is Trouble(trouble) { trouble } else { Trouble.unusable_folder }
   }
 }
 
-fn lock_and_load(fresh_seed: Int) -> (io.Lock, Store, App) {
+fn lock_and_load(fresh_seed: Int) -> (io.Lock, Store, Record, Position) {
   // Nothing is written unless this game has the lock, and has found what's saved to be sound.
   claim before Snapshot.replace_if_unchanged(_, _, _) {
-    io.lock returned _ and Game.from_saved returned some(_)
+    io.lock returned _ and Saved.carry_on returned some(_)
   }
 
   folder = find_folder()
@@ -58,12 +63,12 @@ fn lock_and_load(fresh_seed: Int) -> (io.Lock, Store, App) {
   found = file_changes.snapshot(file_in(folder))
   contents = contents_of(found)
   saved = decode(contents) else fail Trouble.damaged
-  game = Game.from_saved(saved, fresh_seed) else fail Trouble.damaged
+  position = saved.carry_on(fresh_seed) else fail Trouble.damaged
 
   // Writing the same bytes back finds out now whether the folder takes saves.
   var store = Store { folder, locked_folder, own_contents: [found.bytes] }
   store.write(contents)
-  (lock, store, App(game))
+  (lock, store, saved.record, position)
 }
 
 fn Store.read_file(self) -> Snapshot {
@@ -101,42 +106,24 @@ fn Store.write(edit self, contents: [u8]) {
 }
 
 // Every save has everything in it, so one that succeeds makes up for any that failed.
-pub fn Store.save_if_due(edit self, edit app: App) {
-  claim if (old app).game.is_practice() { Snapshot.replace_if_unchanged never called }
-
-  // It counts as saved only once all of it has been written.
-  claim if old app.game.saving is :due and app.game.saving is :saved {
-    any Snapshot.replace_if_unchanged(_, _, contents) returned _ {
-      decode(contents) == app.game.to_saved()
-    }
-  }
-
-  if app.game.saving is :due { @save(edit app) }
+pub fn Store.save(edit self, saved: Saved) {
+  @is_behind = true
+  @write(encode(saved)) catch _ { return }
+  @is_behind = false
 }
 
-fn Store.save(edit self, edit app: App) {
-  @write(encode(app.game.to_saved())) catch _ { return app.note_save(false) }
-  app.note_save(true)
+pub fn Store.compare_file_with(edit self, record: Record, position: Position) {
+  @is_behind = true
+  found = @read_file() catch _ { return }
+  @is_behind =
+    not (decode(contents_of(found)) is some(saved) and saved.brings_back(record, position))
 }
 
-// Tries any save that's behind, and then goes by what the file holds. How the last save ended can't
-// tell: the file may have gone since, or a save that failed may have had nothing new in it.
-pub fn Store.catch_up(edit self, edit app: App) {
-  claim if (old app).game.is_practice() { Snapshot.replace_if_unchanged never called }
-
-  // It counts as saved only if the file, as it was last read, brings this game back.
-  claim if app.game.saving is :saved {
-    last file_changes.snapshot returned found
-      and last Saved.brings_back(saved, _, _) returned true
-      and decode(contents_of(found)) == saved
-  }
-
-  if app.game.is_practice() { return }
-  if app.game.is_save_behind() { @save(edit app) }
-
-  found = @read_file() catch _ { return app.note_save(false) }
-  app.note_save(
-    decode(contents_of(found)) is some(saved)
-      and saved.brings_back(app.game.record, app.game.position)
-  )
+// For the claims: the file, as it was last read, was judged to bring this game back.
+pub spec fn was_found_to_hold(record: Record, position: Position) -> Bool {
+  last file_changes.snapshot returned found
+    and last Saved.brings_back(saved, judged_record, judged_position) returned true
+    and decode(contents_of(found)) == saved
+    and judged_record == record
+    and identical(judged_position, position)
 }

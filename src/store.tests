@@ -1,4 +1,5 @@
 import system { FakeDisk, FakeEnv }
+import ./game { Game }
 
 const folder = "/state/paper-boats"
 const file = "/state/paper-boats/seasons"
@@ -7,14 +8,11 @@ with Env = FakeEnv { vars: Map.of_pairs([("XDG_STATE_HOME", "/state"), ("HOME", 
   Fs, Disk, FileInfo, FileControl = FakeDisk.new()
 
 // Starts a game, plays the Dam this many times, and stops. Returns the game as it was left.
-fn play_dams(count: Int, fresh_seed: Int = 12) -> App {
-  var (_lock, store, app) = open(fresh_seed)
-  for _ in 0..count {
-    app.play(3)
-    store.save_if_due(edit app)
-  }
+fn play_dams(count: Int, fresh_seed: Int = 12) -> Game {
+  var (_lock, game) = Game.open(fresh_seed)
+  for _ in 0..count { _ = game.play(3) }
 
-  app
+  game
 }
 
 fn saved_bytes() -> List<u8> { Fs.files.get(file) else panic("nothing is saved") }
@@ -22,14 +20,13 @@ fn saved_bytes() -> List<u8> { Fs.files.get(file) else panic("nothing is saved")
 test "a season under way carries on, whatever the fresh seed" {
   before = play_dams(2)
   after = play_dams(0, fresh_seed: 99)
-  expect after.game.position.season.seed == 12
-    and after.game.position.heat.race == before.game.position.heat.race
-  expect before.game.saving == :saved and after.game.saving == :saved
+  expect after.position.season.seed == 12 and after.position.heat.race == before.position.heat.race
+  expect not before.is_save_behind() and not after.is_save_behind()
 }
 
 test "with no season under way, the game takes the fresh seed" {
-  expect play_dams(0).game.position.season.seed == 12
-  expect play_dams(0, fresh_seed: 99).game.position.season.seed == 99
+  expect play_dams(0).position.season.seed == 12
+  expect play_dams(0, fresh_seed: 99).position.season.seed == 99
 }
 
 test "it writes one file, under XDG_STATE_HOME" {
@@ -58,7 +55,7 @@ test "if XDG_STATE_HOME is relative, the folder is under HOME, and what's saved 
   Env.vars["XDG_STATE_HOME"] = each("rel", "~/st")
   _ = play_dams(1)
   expect Fs.files.keys() == ["/home/me/.local/state/paper-boats/seasons"]
-  expect play_dams(0).game.position.heat.race.rounds_played == 1 and io.list_names(".").is_empty()
+  expect play_dams(0).position.heat.race.rounds_played == 1 and io.list_names(".").is_empty()
 }
 
 test "if HOME is relative too, there's no folder to use, and none is made" {
@@ -154,30 +151,28 @@ test "only one game has the folder at a time" {
   first = open(1)
   expect open(2) fails :in_use
   _ = take first
-  expect play_dams(1).game.saving == :saved
+  expect not play_dams(1).is_save_behind()
 }
 
 test "a game whose folder was removed doesn't write over the game that has the new one" {
-  var (_lock, store, app) = open(1)
+  var (_lock, game) = Game.open(1)
   io.remove_tree("/state/paper-boats")
   _ = play_dams(2)
   theirs = saved_bytes()
-  app.play(0)
-  store.save_if_due(edit app)
-  expect app.game.saving == :failed and saved_bytes() == theirs
+  _ = game.play(0)
+  expect game.is_save_behind() and saved_bytes() == theirs
 }
 
 test "after a power cut during a save, the season is as it was before the pick or after it" {
   _ = play_dams(1)
-  var (lock, store, app) = open(1)
-  app.play(3)
+  var (lock, game) = Game.open(1)
   Disk.power_loss_after = each(0..10)
-  store.save_if_due(edit app)
+  _ = game.play(3)
   _ = take lock
   Disk.restart(each(0..5))
 
-  rounds = play_dams(0).game.position.heat.race.rounds_played
-  expect rounds == 2 or (rounds == 1 and app.game.saving == :failed)
+  rounds = play_dams(0).position.heat.race.rounds_played
+  expect rounds == 2 or (rounds == 1 and game.is_save_behind())
 }
 
 // What can happen to the saved file while a game is open.
@@ -191,7 +186,7 @@ type Step =
 type Steps = List<Step> where it.size <= 12
 
 test "a save goes ahead just when the file holds what this game last put there" (steps: Steps) {
-  var (_lock, store, app) = open(12)
+  var (_lock, game) = Game.open(12)
   var own_saves: List<List<u8>> = [saved_bytes()]
   for step in steps {
     match step {
@@ -201,16 +196,15 @@ test "a save goes ahead just when the file holds what this game last put there" 
       :pick | :pick_with_fault(_) => {
         before = copy Fs.files
         if step is :pick_with_fault(calls_before) { Fs.failing_calls = [calls_before % 40] }
-        app.play(3)
-        store.save_if_due(edit app)
+        _ = game.play(3)
         Fs.failing_calls = []
 
         if before.get(file) == own_saves.last() {
-          if step is :pick { expect app.game.saving == :saved }
-          if app.game.saving is :saved { expect decode(saved_bytes()) == app.game.to_saved() }
+          if step is :pick { expect not game.is_save_behind() }
+          if not game.is_save_behind() { expect decode(saved_bytes()) == game.to_saved() }
           own_saves.push_unique(saved_bytes())
         } else {
-          expect Fs.files.get(file) == before.get(file) and app.game.saving == :failed
+          expect Fs.files.get(file) == before.get(file) and game.is_save_behind()
         }
       }
     }
@@ -218,15 +212,13 @@ test "a save goes ahead just when the file holds what this game last put there" 
 }
 
 test "however far a save gets before the disk stops answering, the next one catches up" {
-  var (_lock, store, app) = open(12)
+  var (_lock, game) = Game.open(12)
   for _ in 0..2 {
     Fs.failing_calls = [each(0..40)] + List.filled(100, 0)
-    app.play(3)
-    store.save_if_due(edit app)
+    _ = game.play(3)
   }
 
   Fs.failing_calls = []
-  app.play(3)
-  store.save_if_due(edit app)
-  expect app.game.saving == :saved and decode(saved_bytes()) == app.game.to_saved()
+  _ = game.play(3)
+  expect not game.is_save_behind() and decode(saved_bytes()) == game.to_saved()
 }

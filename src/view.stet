@@ -2,7 +2,6 @@
 import extra/term_ui as ui
 import extra/tui { Run, Style }
 import ./app { App }
-import ./game { Trouble }
 import ./board { Scene }
 import ./cards { Slot, hand_size }
 import ./heat { player }
@@ -13,14 +12,14 @@ import ./record_page
 import ./rules
 import ./season { race_count }
 import ./standings { ordinal, put_centered }
+import ./store { Trouble }
 
 const min_columns = 80
 const min_rows = 24
 const practice_style = Style { color: :yellow, bold: true }
 
 // This runs again after every key or timer, so the state changes only inside a handler.
-// `catch_up` tries any save that's behind, and notes whether the saved file holds the game.
-pub fn show(edit app: App, catch_up: fn(edit App)) {
+pub fn show(edit app: App) {
   ui.with_size((columns, rows) => {
     if columns < min_columns or rows < min_rows {
       ui.text("Please make this window at least {min_columns} by {min_rows}, or press q to quit.")
@@ -31,11 +30,11 @@ pub fn show(edit app: App, catch_up: fn(edit App)) {
   })
 
   if ui.is_pressed(:char('q')) {
-    catch_up(edit app)
+    app.catch_up()
     if app.game.has_unsaved_play() { app.ask_to_quit() } else { ui.quit() }
   }
 
-  if app.is_asking_to_quit { quit_dialog(edit app, catch_up) }
+  if app.is_asking_to_quit { quit_dialog(edit app) }
 }
 
 fn current_screen(edit app: App) {
@@ -57,7 +56,7 @@ fn season_screen(edit app: App) {
 
 fn rules_screen(edit app: App) {
   centered(rules.height, (edit frame) => rules.draw(edit frame))
-  notice = if app.game.saving is :practice(trouble) { practice_notice(trouble) } else { "" }
+  notice = if app.game.mode is :practice(trouble) { practice_notice(trouble) } else { "" }
   ui.label(notice, style: practice_style, align: :center)
 
   enter = if app.game.has_saved_season() { "carry on: {whereabouts(app)}" } else { "play" }
@@ -112,7 +111,7 @@ fn give_up_dialog(edit app: App) {
   })
 }
 
-fn quit_dialog(edit app: App, catch_up: fn(edit App)) {
+fn quit_dialog(edit app: App) {
   ui.dialog("quit", "Go indoors?", () => {
     // A window of 30 by 4 leaves two rows of 26 columns, so this mustn't wrap onto the keys' row.
     ui.label(
@@ -120,7 +119,7 @@ fn quit_dialog(edit app: App, catch_up: fn(edit App)) {
     )
     hint("y quit   n keep racing")
     if ui.is_pressed(:char('y')) {
-      catch_up(edit app)
+      app.catch_up()
       ui.quit()
     }
 

@@ -1,10 +1,14 @@
 // A Session runs the view with no terminal.
 import random
+import system { FakeDisk, FakeEnv }
 import ./game { Game }
 import ./helpers
 import ./rivals
 import ./save_format
 import ./street
+
+with Env = FakeEnv { vars: Map.of_pairs([("XDG_STATE_HOME", "/state")]) },
+  Fs, Disk, FileInfo, FileControl = FakeDisk.new()
 
 const left = "\x1b[D"
 const right = "\x1b[C"
@@ -25,13 +29,8 @@ fn racing(seed: Int) -> Player {
   me
 }
 
-// There's no file here, so q goes by how the test ended the last save.
 fn Player.look(edit self) -> Text {
-  @session
-    .render((edit provider) => with ui.View = edit provider {
-      show(edit @app, (edit _app) => {})
-    })
-    .text()
+  @session.render((edit provider) => with ui.View = edit provider { show(edit @app) }).text()
 }
 
 fn Player.press(edit self, keys: Str) -> Text {
@@ -382,23 +381,19 @@ test "a screen of any size can be drawn" (columns: u8, rows: u8) {
   expect me.press("4").lines().size <= rows
 }
 
-// Starts with nothing saved yet, on the page of rules. The test has to make or fail each save.
-fn saving(seed: Int, saved: save_format.Saved = save_format.Saved {}) -> Player {
-  Player(App(Game.from_saved(saved, seed) else panic("it's sound")))
-}
+// This lets go of the lock, so that a test can open the folder again to see what's saved.
+fn open_game(fresh_seed: Int) -> Game { Game.open(fresh_seed).1 }
 
-// Presses one key, and gives any save that it asks for this outcome.
-fn Player.press_and_save(edit self, key: Str, has_succeeded: Bool = true) -> Text {
-  _ = @press(key)
-  if @app.game.saving is :due { @app.note_save(has_succeeded) }
-  @look()
-}
+fn saving(seed: Int) -> Player { Player(App(open_game(seed))) }
+
+fn fill_disk() { Fs.free_bytes = 0 }
 
 fn words_of(screen: Str) -> Text { screen.words().list().join(" ") }
 
 test "after a save has failed, every screen says so beside all of its hint, and q asks" {
   set_time_limit(120s)
   var me = saving(12)
+  fill_disk()
   _ = me.press("\r")
   while not me.app.game.position.season.is_over() {
     key = if me.app.playback is not none {
@@ -409,7 +404,7 @@ test "after a save has failed, every screen says so beside all of its hint, and 
       "\r"
     }
 
-    expect words_of(me.press_and_save(key, false)).ends_with("q quit not saved")
+    expect words_of(me.press(key)).ends_with("q quit not saved")
   }
 
   expect words_of(me.press("?")).ends_with("q quit not saved")
@@ -427,7 +422,7 @@ test "r shows the record from the rules or the standings, and Enter, Esc or r go
     race_start = me.press("\r")
     expect not race_start.contains("r record") and me.press("r") == race_start
     _ = me.finish_race()
-    _ = me.press_and_save("\r")
+    _ = me.press("\r")
   }
 
   before = me.look()
@@ -449,7 +444,8 @@ test "in practice, r and g do nothing and have no hints" {
 
 test "a full record fits the screen, with its hint" {
   saved = save_format.Saved { record: helpers.twelve_seasons() }
-  var me = saving(1, saved)
+  Fs.files["/state/paper-boats/seasons"] = save_format.encode(saved)
+  var me = saving(1)
   expect words_of(me.press("r")).ends_with("103 1st 22 You Enter, Esc or r go back q quit")
 }
 
@@ -467,7 +463,7 @@ test "g works only on the rules, and its question takes only y, n or Esc" {
 
 test "a small window hides the question of giving up, so that q works and y gives nothing up" {
   var me = saving(12)
-  _ = me.press_and_save("\r1?g")
+  _ = me.press("\r1?g")
   me.session.resize((30, 4))
   expect words_of(me.press("y")).contains("q to quit") and me.app.game.record.entries.is_empty()
   _ = me.press("q")
@@ -491,27 +487,22 @@ test "whatever I press, what's saved opens again, and has each season that's ove
 ) {
   set_time_limit(120s)
   seeds = [12] + deal_fresh_seeds(choices.size)
-  var me = saving(12), on_disk = me.app.game.to_saved()
+  var me = saving(12)
   for choice in choices {
     _ = me.look()
     events = me.session.active_events()
     me.session.send_event(events[choice % events.size])
     _ = me.look()
-    if me.app.game.saving is :due {
-      on_disk = me.app.game.to_saved()
-      me.app.note_save(true)
-    }
   }
 
-  back =
-    App(Game.from_saved(on_disk, me.app.game.position.season.seed) else panic("it didn't open"))
+  back = open_game(me.app.game.position.season.seed)
   earlier = seeds.find(me.app.game.position.season.seed) else panic("that seed wasn't dealt")
   over = earlier + if me.app.game.position.season.is_over() { 1 } else { 0 }
-  expect back.game.record.entries.map(entry => entry.seed) == seeds[..over]
+  expect back.record.entries.map(entry => entry.seed) == seeds[..over]
 
   me.app.skip_playback()
   expect me.app.game.position.season.is_over()
-    or back.game.position.heat.race == me.app.game.position.heat.race
+    or back.position.heat.race == me.app.game.position.heat.race
 }
 
 // Starts `--seed 12`, goes past the rules, and presses these keys, skipping each playback.
@@ -636,9 +627,9 @@ test "a season with a Dam taken back in every round ends as if I had only played
 
 test "in a saved season, u does nothing on any screen and has no hint, even if saves fail" {
   var me = saving(12)
-  saves_succeed = each(true, false)
+  if each(false, true) { fill_disk() }
   for key in "r\r\r4 ?gn\r{"1 ".repeat(20)}\r".chars {
-    screen = me.press_and_save("{key}", saves_succeed)
+    screen = me.press("{key}")
     expect not screen.contains("u undo") and me.press("u") == screen
   }
 
@@ -797,7 +788,8 @@ test "a window of 192 columns shows the finishing line from the start, halfway d
 
 test "q can ask over the question of giving up, which is back once I answer n" {
   var me = saving(12)
-  _ = me.press_and_save("\r1", false)
+  fill_disk()
+  _ = me.press("\r1")
   question = me.press("?g")
   me.session.resize((60, 20))
   _ = me.press("q")
