@@ -16,9 +16,10 @@ const time_to_let_go = 500ms
 pub type Store {
   folder: Path,
   locked_folder: io.Stat,
-  // What this game last put in the file. There are two if a save failed and the file couldn't be
-  // read back, since that save may have taken effect or not.
-  own_contents: List<List<u8>?>,
+  // What this game last put in the file.
+  last_save: List<u8>,
+  // A later save that failed, but may have taken effect, until the file shows whether it did.
+  doubtful_save: List<u8>? = none,
   // Whether the file lacks some of the game, going by the latest save or look at it.
   pub readonly is_behind: Bool = false,
 }
@@ -66,9 +67,49 @@ fn lock_and_load(fresh_seed: Int) -> (io.Lock, Store, Record, Position) {
   position = saved.carry_on(fresh_seed) else fail Trouble.damaged
 
   // Writing the same bytes back finds out now whether the folder takes saves.
-  var store = Store { folder, locked_folder, own_contents: [found.bytes] }
-  store.write(contents)
-  (lock, store, saved.record, position)
+  check_folder(folder, locked_folder)
+  found.replace_if_unchanged(file_in(folder), contents)
+  (lock, Store { folder, locked_folder, last_save: contents }, saved.record, position)
+}
+
+// Every save has everything in it, so one that succeeds makes up for any that failed.
+pub fn Store.save(edit self, saved: Saved) {
+  @write(encode(saved)) catch _ {
+    @is_behind = true
+    return
+  }
+
+  @is_behind = false
+}
+
+// Fails if something else has changed the file, or removed it.
+fn Store.write(edit self, contents: [u8]) {
+  check_folder(@folder, @locked_folder)
+  found = @read_file()
+  @settle_doubtful_save(found)
+  if found.bytes != @last_save { fail io.error(file_in(@folder), :changed) }
+
+  found.replace_if_unchanged(file_in(@folder), contents) catch e {
+    // It may have failed after the new file took the old one's place.
+    @doubtful_save = copy contents
+    @settle_doubtful_save(@read_file())
+    fail e
+  }
+
+  @last_save = copy contents
+}
+
+// The doubt stays if the file holds neither save, since either may yet be put back.
+fn Store.settle_doubtful_save(edit self, found: Snapshot) {
+  if @doubtful_save is some(doubtful) and found.bytes == doubtful { @last_save = doubtful }
+  if found.bytes == @last_save { @doubtful_save = none }
+}
+
+// If the folder has been removed, a new one of the same name may be another game's.
+fn check_folder(folder: Path, locked_folder: io.Stat) {
+  if not (io.stat(folder) is some(now) and now.is_same_file(locked_folder)) {
+    fail io.error(folder, :changed)
+  }
 }
 
 fn Store.read_file(self) -> Snapshot {
@@ -79,44 +120,10 @@ fn Store.read_file(self) -> Snapshot {
   file_changes.snapshot(file)
 }
 
-// Fails if something else has changed the file, or removed it.
-fn Store.read_own_file(edit self) -> Snapshot {
-  found = @read_file()
-  if not @own_contents.has(found.bytes) { fail io.error(file_in(@folder), :changed) }
-
-  @own_contents = [found.bytes]
-  found
-}
-
-fn Store.write(edit self, contents: [u8]) {
-  // If the folder has been removed, a new one of the same name may be another game's.
-  if not (io.stat(@folder) is some(now) and now.is_same_file(@locked_folder)) {
-    fail io.error(@folder, :changed)
-  }
-
-  found = @read_own_file()
-  found.replace_if_unchanged(file_in(@folder), contents) catch e {
-    // It may have failed after the new file took the old one's place.
-    @own_contents.push(copy contents)
-    _ = @read_own_file()
-    fail e
-  }
-
-  @own_contents = [copy contents]
-}
-
-// Every save has everything in it, so one that succeeds makes up for any that failed.
-pub fn Store.save(edit self, saved: Saved) {
-  @is_behind = true
-  @write(encode(saved)) catch _ { return }
-  @is_behind = false
-}
-
+// The store is behind unless the file, whoever wrote it, would bring this game back.
 pub fn Store.compare_file_with(edit self, record: Record, position: Position) {
-  @is_behind = true
-  found = @read_file() catch _ { return }
-  @is_behind =
-    not (decode(contents_of(found)) is some(saved) and saved.brings_back(record, position))
+  saved = decode(contents_of(@read_file())) catch _ { none }
+  @is_behind = not (saved is some(sound) and sound.brings_back(record, position))
 }
 
 // For the claims: the file, as it was last read, was judged to bring this game back.
