@@ -109,7 +109,7 @@ pub fn Position.race_on(edit self) {
 pub fn Position.enter_standings(edit self) {
   require @stage is :racing and @heat.race.is_over()
 
-  @season.record(@heat.race)
+  @season.add_result(@heat.race)
   @stage = :standings
 }
 

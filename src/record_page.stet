@@ -3,7 +3,7 @@ import extra/tui { Frame, Style }
 import ./board { text_color_of }
 import ./heat { name_of }
 import ./record { Entry, Record }
-import ./standings { ordinal, put_centered }
+import ./standings_page { ordinal, put_centered }
 
 const seasons_listed = 10
 const table_row = 7

@@ -39,7 +39,7 @@ pub fn Season.next_heat(self) -> Heat {
   Heat.new(Race.new(layout, number % street.lane_count), edit rng)
 }
 
-pub fn Season.record(edit self, race: Race) {
+pub fn Season.add_result(edit self, race: Race) {
   require race.is_over() and not @is_over()
 
   claim @results == old @results + [race.placings()]

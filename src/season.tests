@@ -29,7 +29,7 @@ test "a season is five different streets, and shares out 13 points on each" {
   while not season.is_over() {
     race = play_out(season.next_heat(), 0)
     names.add(race.street.name)
-    season.record(race)
+    season.add_result(race)
   }
 
   expect names.size == 5 and seats.sum(seat => season.points(seat)) == 65

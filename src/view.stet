@@ -9,9 +9,9 @@ import ./panels
 import ./playback
 import ./race { Race, max_rounds, seat_count }
 import ./record_page
-import ./rules
+import ./rules_page
 import ./season { race_count }
-import ./standings { ordinal, put_centered }
+import ./standings_page { ordinal, put_centered }
 import ./store { Trouble }
 
 const min_columns = 80
@@ -55,7 +55,7 @@ fn season_screen(edit app: App) {
 }
 
 fn rules_screen(edit app: App) {
-  centered(rules.height, (edit frame) => rules.draw(edit frame))
+  centered(rules_page.height, (edit frame) => rules_page.draw(edit frame))
   notice = if app.game.mode is :practice(trouble) { practice_notice(trouble) } else { "" }
   ui.label(notice, style: practice_style, align: :center)
 
@@ -190,8 +190,8 @@ fn take_back_hint(app: App) -> Str {
 }
 
 fn standings_screen(edit app: App) {
-  centered(standings.height, (edit frame) => {
-    standings.draw(
+  centered(standings_page.height, (edit frame) => {
+    standings_page.draw(
       edit frame,
       app.game.position.season,
       app.game.position.heat.race.street.name,

@@ -8,7 +8,7 @@ fn lost_season(races: Int) -> Season {
   for _ in 0..races {
     var heat = season.next_heat()
     while not heat.race.is_over() { _ = heat.play(cards.dam_slot) }
-    season.record(heat.race)
+    season.add_result(heat.race)
   }
 
   season
@@ -52,7 +52,7 @@ fn race_won_by(winner: Seat) -> Race {
 
 test "each race has its own column, and a tie is said to rest on the last race" {
   var season = Season.new(7)
-  for winner in [1, 0] { season.record(race_won_by(winner)) }
+  for winner in [1, 0] { season.add_result(race_won_by(winner)) }
   lines = words_shown(season)
   expect lines[3] == "You lead the season on this last race."
   expect lines[6] == "1 You 2nd 1st 10 █████" and lines[8] == "2 Mina 1st 2nd 10 █████"
