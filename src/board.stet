@@ -1,6 +1,7 @@
 // Draws the gutter from above, with the water running from left to right.
-import extra/tui { Color, Frame, Style }
+import extra/tui { Frame, Style }
 import ./boat { Boat }
+import ./drawing { color_of, dim }
 import ./flow
 import ./gutter { Gutter }
 import ./heat { name_of, player }
@@ -25,21 +26,6 @@ const pavement_row = 1
 const first_lane_row = 2
 const road_row = first_lane_row + lane_count * cell_height
 pub const height = road_row + 1
-
-pub table color_of(seat: Seat) -> Color {
-  0 => :numbered(226)
-  1 => :numbered(213)
-  2 => :numbered(120)
-  3 => :numbered(209)
-}
-
-// For text on the terminal's own background, which may be light or dark.
-pub table text_color_of(seat: Seat) -> Color {
-  0 => :yellow
-  1 => :magenta
-  2 => :green
-  3 => :red
-}
 
 // The color of the water, and of the number that's written on it.
 table water_colors(depth: Size) -> (u8, u8) {
@@ -193,7 +179,7 @@ fn draw_overview(edit frame: Frame, window: Window, scene: Scene) {
   left = (frame.columns - length) / 2
   for along in 0..length {
     mark = if along == finish { "▚" } else if window.shows(along) { "━" } else { "┄" }
-    frame.put(left + along, overview_row, mark, Style { dim: true })
+    frame.put(left + along, overview_row, mark, dim)
   }
 
   // The player is drawn last, to be on top of anyone who is level.

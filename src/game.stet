@@ -82,9 +82,6 @@ pub fn Game.is_practice(self) -> Bool { @mode is :practice(_) }
 // Whether a season is under way that isn't practice.
 pub fn Game.has_saved_season(self) -> Bool { @position.is_under_way() and not @is_practice() }
 
-// Practice on a season's seed would give away the rivals' cards in the races that are left.
-pub fn Game.can_show_seed(self) -> Bool { @is_practice() or @position.season.is_over() }
-
 pub fn Game.is_save_behind(self) -> Bool { @mode is :saving(store) and store.is_behind }
 
 // Whether quitting now would lose anything.

@@ -1,14 +1,13 @@
 // Draws what goes below the gutter: the count of the water, a line for each boat, and the hand.
 import extra/tui { Frame, Style }
-import ./board { Scene, color_of, text_color_of }
+import ./board { Scene }
 import ./boat { Boat, new_paper }
 import ./cards { Card, Slot }
+import ./drawing { bold, color_of, dim, text_color_of }
 import ./gutter { Gutter }
 import ./heat { Heat, name_of, player }
 import ./race { Seat, Turn }
 import ./sailing { Move }
-
-const dim = Style { dim: true }
 
 pub fn draw_water_count(edit frame: Frame, gutter: Gutter) {
   text = "Water: {gutter.arrived} ran in = {gutter.total()} in the gutter"
@@ -102,7 +101,7 @@ pub fn draw_hand(edit frame: Frame, heat: Heat, selected: Slot) {
     aim = if card is :dam and ends_as_pulp(move) { "too wet to dam" } else { purpose(card) }
     lines = [
       (copy aim, dim),
-      (describe(move), Style { bold: true }),
+      (describe(move), bold),
       (outlook, Style {}),
       (if soak > 0 { "soaks {soak} paper" } else { "" }, Style { color: :red }),
     ]

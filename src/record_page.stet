@@ -1,22 +1,20 @@
 // Draws the record: the totals over all seasons, and a line for each of the latest.
 import extra/tui { Frame, Style }
-import ./board { text_color_of }
+import ./drawing { bold, dim, ordinal, put_centered, text_color_of }
 import ./heat { name_of }
 import ./record { Entry, Record }
-import ./standings_page { ordinal, put_centered }
 
 const seasons_listed = 10
 const table_row = 7
 pub const height = table_row + seasons_listed + 1
 
-const dim = Style { dim: true }
 const seed_column = 21
 const place_column = 33
 const points_column = 43
 const winner_column = 53
 
 pub fn draw(edit frame: Frame, record: Record) {
-  put_centered(edit frame, 1, "Your record", Style { bold: true })
+  put_centered(edit frame, 1, "Your record", bold)
   if record.entries.is_empty() {
     put_centered(edit frame, 3, "It's empty, since you haven't finished a season yet.", Style {})
     return

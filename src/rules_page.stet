@@ -1,7 +1,7 @@
 // Draws the page of rules, which is also the title screen.
 import extra/tui { Frame, Style }
-import ./board { text_color_of }
 import ./boat { Condition, units_per_cell }
+import ./drawing { text_color_of }
 import ./flow
 import ./heat { player }
 import ./season { points_for_place, race_count }

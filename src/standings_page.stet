@@ -1,32 +1,21 @@
 // Draws the season's table, between races and at the end.
 import extra/tui { Frame, Style }
-import ./board { text_color_of }
+import ./drawing { bold, dim, ordinal, practice_style, put_centered, text_color_of }
 import ./heat { name_of, player, rival_in }
 import ./race { Seat }
 import ./season { Season, place_of, points_for_place, race_count }
 
 pub const height = 18
 
-pub table ordinal(place: Seat) -> Str {
-  0 => "1st"
-  1 => "2nd"
-  2 => "3rd"
-  3 => "4th"
-}
-
-const bold = Style { bold: true }
-const dim = Style { dim: true }
 const table_row = 6
 const results_column = 16
 const result_width = 8
 const points_column = results_column + race_count * result_width + 1
 
-pub fn put_centered(edit frame: Frame, row: Int, text: Str, style: Style) {
-  frame.put((frame.columns - text.char_count()) / 2, row, text, style)
-}
-
 // `street_name` is where the latest race was.
-pub fn draw(edit frame: Frame, season: Season, street_name: Str, shows_seed: Bool) {
+pub fn draw(edit frame: Frame, season: Season, street_name: Str, is_practice: Bool) {
+  if is_practice { put_centered(edit frame, 0, "practice", practice_style) }
+
   latest = season.results.last() else panic("the standings are shown only after a race")
   place = place_of(player, latest)
   points = points_for_place[place].with_noun("point", "points")
@@ -43,7 +32,8 @@ pub fn draw(edit frame: Frame, season: Season, street_name: Str, shows_seed: Boo
   frame.put(points_column, table_row - 1, "Points", dim)
   for rank, seat in season.standings() { draw_row(edit frame, season, seat, rank) }
 
-  if shows_seed {
+  // Practice on a saved season's seed would give away the rivals' cards in the races that are left.
+  if is_practice or season.is_over() {
     put_centered(edit frame, height - 2, "These are the streets of --seed {season.seed}", dim)
   }
 }

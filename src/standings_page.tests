@@ -16,7 +16,7 @@ fn lost_season(races: Int) -> Season {
 
 fn words_shown(season: Season) -> List<Text> {
   var frame = Frame.new((80, height))
-  draw(edit frame, season, "Elm Close", shows_seed: true)
+  draw(edit frame, season, "Elm Close", is_practice: true)
   frame.text().lines().map(line => line.words().list().join(" "))
 }
 

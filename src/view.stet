@@ -1,22 +1,16 @@
-// What the screen shows, and what each key does.
+// Which page is drawn, the hint below it, and what each key does.
 import extra/term_ui as ui
-import extra/tui { Run, Style }
+import extra/tui { Style }
 import ./app { App }
-import ./board { Scene }
 import ./cards { Slot, hand_size }
-import ./heat { player }
-import ./panels
+import ./drawing { centered, dim, min_columns, min_rows, practice_style }
 import ./playback
-import ./race { Race, max_rounds, seat_count }
+import ./position { Position }
+import ./race_page
 import ./record_page
 import ./rules_page
-import ./season { race_count }
-import ./standings_page { ordinal, put_centered }
+import ./standings_page
 import ./store { Trouble }
-
-const min_columns = 80
-const min_rows = 24
-const practice_style = Style { color: :yellow, bold: true }
 
 // This runs again after every key or timer, so the state changes only inside a handler.
 pub fn show(edit app: App) {
@@ -59,11 +53,12 @@ fn rules_screen(edit app: App) {
   notice = if app.game.mode is :practice(trouble) { practice_notice(trouble) } else { "" }
   ui.label(notice, style: practice_style, align: :center)
 
-  enter = if app.game.has_saved_season() { "carry on: {whereabouts(app)}" } else { "play" }
-  give_up = if app.game.has_saved_season() { "   g give up" } else { "" }
+  has_season = app.game.has_saved_season()
+  enter = if has_season { "carry on: {whereabouts(app.game.position)}" } else { "play" }
+  give_up = if has_season { "   g give up" } else { "" }
   bottom_row(app, "Enter {enter}{record_hint(app)}{give_up}   q quit")
   listen_for_record(edit app)
-  if app.game.has_saved_season() and ui.is_pressed(:char('g')) { app.ask_to_give_up() }
+  if has_season and ui.is_pressed(:char('g')) { app.ask_to_give_up() }
   if ui.is_pressed(:enter) or ui.is_pressed(:escape) or ui.is_pressed(:char('?')) { app.go_back() }
 
   if app.page is :give_up_question { give_up_dialog(edit app) }
@@ -77,12 +72,12 @@ table practice_notice(trouble: Trouble?) -> Str {
 }
 
 // Where the season stands once any playback is over.
-fn whereabouts(app: App) -> Text {
-  races_run = app.game.position.season.results.size
-  if app.game.position.stage is :standings {
+fn whereabouts(position: Position) -> Text {
+  races_run = position.season.results.size
+  if position.stage is :standings {
     "race {races_run}, the standings"
-  } else if app.game.position.heat.awaits_player() {
-    "race {races_run + 1}, round {app.game.position.heat.race.rounds_played + 1}"
+  } else if position.heat.awaits_player() {
+    "race {races_run + 1}, round {position.heat.race.rounds_played + 1}"
   } else {
     "race {races_run + 1}, the finish"
   }
@@ -127,16 +122,7 @@ fn quit_dialog(edit app: App) {
   })
 }
 
-// Draws on 80 columns in the middle of the screen.
-fn centered(rows: Size, draw: fn(edit tui.Frame)) {
-  ui.canvas(height: :fixed(rows), (edit frame) => {
-    var inner = tui.Frame.new((min_columns, rows))
-    draw(edit inner)
-    frame.put_frame(max(frame.columns - min_columns, 0) / 2, 0, inner)
-  })
-}
-
-fn hint(text: Str) { ui.label(text, style: Style { dim: true }, align: :center) }
+fn hint(text: Str) { ui.label(text, style: dim, align: :center) }
 
 // Every screen ends with this. Outside practice, the longest hint just leaves room for the warning.
 fn bottom_row(app: App, keys: Str) {
@@ -165,7 +151,7 @@ fn race_screen(edit app: App) {
   // Only u takes a pick back.
   claim before App.take_back(_) { ui.is_pressed(:char('u')) returned true }
 
-  draw_race(app)
+  race_page.draw(app)
   other_keys = "{take_back_hint(app)}   ? rules   q quit"
   if app.playback is not none {
     bottom_row(app, "Space skip ahead{other_keys}")
@@ -190,77 +176,16 @@ fn take_back_hint(app: App) -> Str {
 }
 
 fn standings_screen(edit app: App) {
+  season = app.game.position.season
+  street_name = app.game.position.heat.race.street.name
   centered(standings_page.height, (edit frame) => {
-    standings_page.draw(
-      edit frame,
-      app.game.position.season,
-      app.game.position.heat.race.street.name,
-      app.game.can_show_seed(),
-    )
-    if app.game.is_practice() { put_centered(edit frame, 0, "practice", practice_style) }
+    standings_page.draw(edit frame, season, street_name, app.game.is_practice())
   })
 
-  next = if app.game.position.season.is_over() { "a new season" } else { "the next race" }
+  next = if season.is_over() { "a new season" } else { "the next race" }
   bottom_row(app, "Enter {next}{record_hint(app)}   ? rules   q quit")
   listen_for_record(edit app)
   if ui.is_pressed(:enter) { app.go_on() }
-}
-
-fn draw_race(app: App) {
-  race = app.game.position.heat.race
-  (scene, moves_made) = app.playback?.now() else (Scene.of(race), app.game.position.last_turns.size)
-  order = if app.playback is some(replay) { copy replay.order } else { race.placings() }
-  is_picking = app.playback is none and app.game.position.heat.awaits_player()
-  plan = if is_picking {
-    race.forecast(player, app.game.position.heat.hand.cards[app.selected]).1
-  } else {
-    none
-  }
-
-  // The longest heading leaves just enough room for this.
-  mark = if app.game.is_practice() { " · practice" } else { "" }
-  ui.styled_text(
-    [
-      Run { text: heading(app), style: Style { bold: true } },
-      Run { text: mark, style: practice_style },
-    ],
-    wraps: false,
-    align: :center,
-  )
-  ui.canvas(
-    height: :fixed(board.height),
-    (edit frame) => board.draw(edit frame, race.street, scene, plan),
-  )
-  centered(1, (edit frame) => panels.draw_water_count(edit frame, scene.gutter))
-  centered(seat_count, (edit frame) => {
-    panels.draw_boats(edit frame, scene, order, app.game.position.last_turns, moves_made)
-  })
-
-  centered(panels.hand_height, (edit frame) => {
-    if is_picking {
-      panels.draw_hand(edit frame, app.game.position.heat, app.selected)
-    } else if not scene.boats[player].is_racing() or (race.is_over() and app.playback is none) {
-      panels.draw_banner(edit frame, result_of(race))
-    }
-  })
-}
-
-fn result_of(race: Race) -> Text {
-  place = ordinal(race.placings().find(player) else panic("everyone has a place"))
-  if not race.boats[player].is_racing() {
-    "You cross the line {place}!"
-  } else if race.rounds_played == max_rounds {
-    "Teatime! Your boat lies {place}."
-  } else {
-    "The others are home, and you come {place}."
-  }
-}
-
-fn heading(app: App) -> Text {
-  race = app.game.position.heat.race
-  round = race.rounds_played + if race.is_over() or app.playback is not none { 0 } else { 1 }
-  teatime = if round > max_rounds - 10 { " of {max_rounds}, and then it's teatime" } else { "" }
-  "{race.street.name} · race {app.game.position.season.results.size + 1} of {race_count} · round {round}{teatime}"
 }
 
 const slot_keys: [Char; hand_size] = ['1', '2', '3', '4']

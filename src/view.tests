@@ -1,8 +1,11 @@
 // A Session runs the view with no terminal.
 import random
 import system { FakeDisk, FakeEnv }
+import ./drawing { ordinal }
 import ./game { Game }
+import ./heat { player }
 import ./helpers
+import ./race
 import ./rivals
 import ./save_format
 import ./street
@@ -342,13 +345,6 @@ test "q asks at the start of a later race, and not once the season is over" {
   expect not me.session.has_quit()
   _ = me.press("q")
   expect me.session.has_quit()
-}
-
-test "at teatime, the banner says where my boat lies" {
-  var race = Race.new(helpers.street_with([]))
-  _ = race.play([:dam, :puff, :dam, :dam])
-  while not race.is_over() { _ = race.play([:dam; 4]) }
-  expect result_of(race) == "Teatime! Your boat lies 2nd."
 }
 
 type Choices = List<u8> where it.size <= 150
