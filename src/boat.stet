@@ -51,11 +51,6 @@ pub fn Boat.pool(self, gutter: Gutter) -> Size {
 // The cells that the water can carry this boat: one for each unit under it, up to its top speed, or
 // what its pool is worth if that's more.
 pub fn Boat.reach(self, gutter: Gutter) -> Size {
-  // Without water it goes nowhere, and with some it always goes somewhere.
-  claim result <= gutter.depth(@spot) or result * 6 <= gutter.depth(@behind())
-  claim if @footing is :afloat { result <= gutter.depth(@spot) }
-  claim if gutter.depth(@spot) > 0 { result > 0 }
-
   // It gets no more than its paper can stand, whether it sails or surges.
   claim result <= min(gutter.depth(@spot), @condition().top_speed)
     or (@footing is :aground and result * 6 <= min(gutter.depth(@behind()), @condition().capacity))

@@ -113,20 +113,16 @@ pub fn sail(boat: Boat, card: Card, street: Street, gutter: Gutter, others: [Spo
     result.after.spot.along >= landing or any other in others { other.along == landing }
   }
 
-  // The Dam or leaves strand a boat, and that's what costs paper, for as long as there's any.
-  claim if card is :dam { result.after.footing is not :afloat }
+  // The Dam or leaves strand a boat, and nothing else does.
   claim (result.after.footing is :aground)
     == (result.after.is_racing() and (card is :dam or street.ground(result.after.spot) is :leaves))
-  claim if result.after.footing is :aground {
-    result.after.paper < boat.paper or result.after.paper == boat.paper == 0
-  } else {
-    result.after.paper == boat.paper
-  }
 
-  // It costs one unit, or two in leaves, and never more.
+  // Only that costs paper: one unit, or two in leaves, for as long as there's any.
   claim if result.after.footing is :aground {
     boat.paper - result.after.paper
       == min(boat.paper, if street.ground(result.after.spot) is :leaves { 2 } else { 1 })
+  } else {
+    result.after.paper == boat.paper
   }
 
   // The outcome that's shown is true to the move.
