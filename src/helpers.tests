@@ -1,7 +1,10 @@
-// Streets and seasons for the tests to share.
+// Streets, seasons, keys and ways to read a screen, for the tests to share.
 import random
+import ./heat { player }
 import ./race
 import ./record { Entry, Finish, Record }
+import ./rivals { Rival }
+import ./season { Season }
 import ./street { Ground, Kind, Spot, Street }
 
 pub fn at(along: street.Along, lane: street.Lane) -> Spot { Spot { along, lane } }
@@ -39,4 +42,42 @@ pub fn twelve_seasons() -> Record {
 
 fn came(place: race.Seat, points: Int) -> Finish {
   Finish { place, points, winner: if place == 0 { 0 } else { 2 } }
+}
+
+// Card 1 in every round, with its playback skipped. These keys do nothing once a race is over, and
+// no race has more rounds.
+pub const finish_race = "1 ".repeat(40)
+
+// From the page of rules or the standings, through a race, to its standings.
+pub const whole_race = "\r{finish_race}\r"
+
+// Presses Space after each of these keys.
+pub fn with_skips(keys: Str) -> Text { keys.char_list().map(key => "{key} ").join("") }
+
+// Returns a seed, and the keys that take me over the line there while two rivals are still racing.
+// They leave the last playback running.
+pub fn early_finish() -> (Int, Text) {
+  for seed in 0..10 {
+    var heat = Season.new(seed).next_heat(), keys = "", rng = random.new(0)
+    while heat.awaits_player() {
+      slot = Rival.otto.choose(heat.race, player, heat.hand.cards, edit rng)
+      _ = heat.play(slot)
+      keys.add(" {slot + 1}")
+    }
+
+    if not heat.race.is_over() { return (seed, keys) }
+  }
+
+  panic("I never finished ahead of two others")
+}
+
+// The words, with a single space between them.
+pub fn squeezed(text: Str) -> Text { text.words().list().join(" ") }
+
+pub fn squeezed_lines(screen: Str) -> List<Text> { screen.lines().map(line => squeezed(line)) }
+
+// This child's line below the gutter.
+pub fn line_of(name: Str, screen: Str) -> Text {
+  screen.lines().first_where(line => line.words().get(1) == name and line.contains("■"))
+    else panic("{name} has no line")
 }

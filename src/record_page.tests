@@ -1,13 +1,10 @@
-import ./helpers { twelve_seasons }
+import ./helpers { squeezed_lines, twelve_seasons }
 
 // The lines that aren't blank, with a single space between their words.
 fn words_shown(record: Record) -> List<Text> {
   var frame = Frame.new((80, height))
   draw(edit frame, record)
-  frame.text()
-    .lines()
-    .filter(line => not line.is_blank())
-    .map(line => line.words().list().join(" "))
+  squeezed_lines(frame.text()).filter(line => not line.is_empty())
 }
 
 test "the totals cover all twelve seasons, and the latest ten are listed from the newest" {

@@ -1,16 +1,13 @@
 // These tests start and stop the real main on a simulated machine, with one disk for all its runs.
 import codec
 import io
-import random
 import extra/tui
 import server/scenarios {
   HostProcess, main_host, read_file_bytes, set_disk_fault, start_command, wait, write_file,
 }
-import ./app { App }
 import ./game { Game }
-import ./heat { player }
+import ./helpers { early_finish, finish_race, line_of, squeezed_lines, whole_race }
 import ./main
-import ./rivals
 
 const folder = "/state/paper-boats"
 const file = "/state/paper-boats/seasons"
@@ -34,7 +31,7 @@ fn start_with_fresh_seed(seed: Int) -> HostProcess {
 fn screen(game: HostProcess) -> Text {
   var pane = tui.Pane.new(80, 24, 0)
   _ = pane.push(game.terminal_output().bytes)
-  pane.frame(0).text().lines().map(line => line.words().list().join(" ")).join("\n")
+  squeezed_lines(pane.frame(0).text()).join("\n")
 }
 
 // Keys that come together are drawn once, after all of their saves, and each save takes time.
@@ -58,11 +55,6 @@ fn kill(game: HostProcess) {
 // The heading of a season's first round.
 fn opening_of(seed: Int) -> Text {
   "{Game.practice(seed).position.heat.race.street.name} · race 1 of 5 · round 1"
-}
-
-fn line_of(name: Str, shown: Str) -> Text {
-  shown.lines().first_where(line => line.words().get(1) == name and line.contains("■"))
-    else panic("{name} has no line")
 }
 
 test "a game that's stopped as soon as the rivals' cards show carries on from there"
@@ -98,27 +90,6 @@ test "a game that's stopped as soon as the rivals' cards show carries on from th
     expect line_of("You", next).contains("reach 12, pool 75")
     quit(game)
   })
-}
-
-// Returns a seed, and the keys that take me over the line there while two rivals are still racing.
-fn early_finish() -> (Int, Text) {
-  for seed in 0..10 {
-    var model = App(Game.practice(seed)), keys = "", rng = random.new(0)
-    while model.game.position.heat.awaits_player() {
-      slot = rivals.Rival.otto.choose(
-        model.game.position.heat.race,
-        player,
-        model.game.position.heat.hand.cards,
-        edit rng,
-      )
-      model.play(slot)
-      keys.add(" {slot + 1}")
-    }
-
-    if not model.game.position.heat.race.is_over() { return (seed, keys) }
-  }
-
-  panic("I never finished ahead of two others")
 }
 
 test "after Ctrl-C as I cross the line, I carry on at the end of that race" with scenarios {
@@ -260,15 +231,12 @@ test "while saving fails, the screen says so and q asks, and the next save catch
   })
 }
 
-// Card 1 in every round, and then Enter. This many picks will finish any race.
-const whole_race = "1 ".repeat(40) + "\r"
-
 test "a season that's quit after every pick ends as in practice, and is recorded once"
     with scenarios {
   set_time_limit(120s)
   on_machine(() => {
     practice = start_game("--seed 12")
-    expected = press(practice, "\r{whole_race}".repeat(5)).lines().first_items(17).join("\n")
+    expected = press(practice, whole_race.repeat(5)).lines().first_items(17).join("\n")
     expect expected.contains("Mina wins the season")
     quit(practice)
 
@@ -309,7 +277,7 @@ test "I can give up a season once I've picked in it, and then a fresh seed is re
   set_time_limit(120s)
   on_machine(() => {
     game = start_with_fresh_seed(12)
-    expect press(game, "\r{whole_race}".repeat(5)).contains("Enter a new season")
+    expect press(game, whole_race.repeat(5)).contains("Enter a new season")
     Random.below.answer_next(70)
     expect press(game, "\r").contains(opening_of(70))
 
@@ -342,8 +310,9 @@ const before_last_pick =
 const first_two = "105 2nd 19 Otto\n104 gave up"
 
 // `keys` lead to this from the milestone before, and the screen then `shows` that. If the game is
-// started again from there, it has this `hint`, and these `seasons` in its record.
-data Milestone { keys: Text, shows: Text, hint: Text, seasons: Text }
+// started again from there, it has this `hint`, and these `seasons` in its record. A `fresh_seed`
+// is dealt to the season that the keys start.
+data Milestone { keys: Text, shows: Text, hint: Text, seasons: Text, fresh_seed: Int? = none }
 
 const milestones: List<Milestone> = [
   Milestone { keys: "\r", shows: "round 14", hint: "race 5, round 14", seasons: first_two },
@@ -359,6 +328,7 @@ const milestones: List<Milestone> = [
     shows: "Space skip",
     hint: "race 1, round 2",
     seasons: "12 4th 5 Mina\n{first_two}",
+    fresh_seed: 70,
   },
   Milestone {
     keys: "?gy",
@@ -375,7 +345,7 @@ fn play_through_milestones() -> Int {
   for at, milestone in milestones {
     if game.exit_code() is not none or screen(game).contains("practice") { break }
 
-    if milestone.keys == "\r1" { Random.below.answer_next(70) }  // the new season's seed
+    if milestone.fresh_seed is some(seed) { Random.below.answer_next(seed) }
     shown = press(game, milestone.keys)
     if not shown.contains(milestone.shows) { break }
     if not shown.contains("not saved") { promised = at }
@@ -421,7 +391,7 @@ test "a second game says that it is practice all through its season, and the fir
       for (keys, expected) in [
         ("\r", "Enter play it"),
         ("1", "Space skip ahead"),
-        (" 1".repeat(40) + " ", "see the standings"),
+        (" {finish_race}", "see the standings"),
         ("\r", "You came"),
       ] {
         saved = press(first, keys)
@@ -449,7 +419,7 @@ test "a backup that I copy over the save of a running game is left as it is" wit
   set_time_limit(120s)
   on_machine(() => {
     first = start_with_fresh_seed(12)
-    _ = press(first, "\r{whole_race}".repeat(5))
+    _ = press(first, whole_race.repeat(5))
     quit(first)
     backup = read_file_bytes(file) else panic("nothing is saved")
     remove_folder()
@@ -631,7 +601,7 @@ test "a saved season shows its seed only once it's over" with scenarios {
   on_machine(() => {
     var game = start_with_fresh_seed(831374)
     for _ in 1..=4 {
-      standings = press(game, "\r{whole_race}")
+      standings = press(game, whole_race)
       expect standings.contains("the next race")
       expect not standings.contains("seed") and not standings.contains("831374")
       quit(game)
@@ -639,7 +609,7 @@ test "a saved season shows its seed only once it's over" with scenarios {
       expect press(game, "\r") == standings
     }
 
-    expect press(game, "\r{whole_race}").contains("--seed 831374")
+    expect press(game, whole_race).contains("--seed 831374")
     expect seeds_in(press(game, "r")) == [831374]
   })
 }
@@ -660,9 +630,9 @@ test "practice goes on from the largest seed to the smallest, and a larger one i
   set_time_limit(120s)
   on_machine(() => {
     game = start_game("--seed 9223372036854775807")
-    final = press(game, "\r{whole_race}".repeat(5))
+    final = press(game, whole_race.repeat(5))
     expect ["Priya", "Mina", "Otto", "You"].map(name => points_of(name, final)) == [26, 18, 16, 5]
-    expect press(game, "\r{whole_race}").contains("--seed -9223372036854775808")
+    expect press(game, whole_race).contains("--seed -9223372036854775808")
     expect start_game("--seed 9223372036854775808").exit_code() == 2
   })
 }

@@ -2,22 +2,20 @@ import ./cards
 
 pub fn season_of(seed: Int, results: List<Placings>) -> Season { Season { seed, results } }
 
-fn season_after(results: List<Placings>) -> Season { Season { seed: 0, results } }
-
 fn play_out(take heat: Heat, slot: cards.Slot) -> Race {
   while not heat.race.is_over() { _ = heat.play(slot) }
   heat.race
 }
 
 test "places are worth 6, 4, 2 and 1" {
-  season = season_after([[2, 0, 3, 1], [2, 3, 1, 0]])
+  season = season_of(0, [[2, 0, 3, 1], [2, 3, 1, 0]])
   expect seats.map(seat => season.points(seat)) == [5, 3, 12, 6]
   expect season.standings() == [2, 3, 0, 1]
 }
 
 test "the latest race settles a tie" {
-  expect season_after([[0, 1, 2, 3], [1, 0, 3, 2]]).standings() == [1, 0, 3, 2]
-  expect season_after([]).standings() == [0, 1, 2, 3]
+  expect season_of(0, [[0, 1, 2, 3], [1, 0, 3, 2]]).standings() == [1, 0, 3, 2]
+  expect season_of(0, []).standings() == [0, 1, 2, 3]
 }
 
 test "a race can't be recorded with someone missing" {
@@ -36,15 +34,15 @@ test "a season is five different streets, and shares out 13 points on each" {
 }
 
 test "the next street and hand don't depend on how the last race went" {
-  one = season_after([[0, 1, 2, 3]]).next_heat()
-  other = season_after([[3, 2, 1, 0]]).next_heat()
+  one = season_of(0, [[0, 1, 2, 3]]).next_heat()
+  other = season_of(0, [[3, 2, 1, 0]]).next_heat()
   expect one.race.street == other.race.street and one.hand.cards == other.hand.cards
 }
 
 fn heats_of(seed: Int) -> List<Heat> {
   List.filled_by(
     5,
-    races_run => Season { seed, results: List.filled(races_run, Placings(seats)) }.next_heat(),
+    races_run => season_of(seed, List.filled(races_run, Placings(seats))).next_heat(),
   )
 }
 

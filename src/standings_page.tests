@@ -1,5 +1,5 @@
 import ./cards
-import ./helpers { street_with }
+import ./helpers { squeezed_lines, street_with }
 import ./race { Race }
 
 // A season in which the player dams for ever, and so comes last.
@@ -17,7 +17,7 @@ fn lost_season(races: Int) -> Season {
 fn words_shown(season: Season) -> List<Text> {
   var frame = Frame.new((80, height))
   draw(edit frame, season, "Elm Close", is_practice: true)
-  frame.text().lines().map(line => line.words().list().join(" "))
+  squeezed_lines(frame.text())
 }
 
 test "the table has each child's places and points, from the leader down" {

@@ -1,7 +1,4 @@
-fn street_for(seed: Int, kind: Kind) -> Street {
-  var rng = random.new(seed)
-  generate(edit rng, kind)
-}
+import ./helpers { generated_street }
 
 fn features_at(street: Street, along: Along) -> Int {
   var features = 0
@@ -13,22 +10,22 @@ fn features_at(street: Street, along: Along) -> Int {
 }
 
 test "a seed gives the same street each time, and another seed gives another" {
-  expect street_for(7, :mixed) == street_for(7, :mixed)
-  expect street_for(7, :mixed).cells != street_for(8, :mixed).cells
+  expect generated_street(7, :mixed) == generated_street(7, :mixed)
+  expect generated_street(7, :mixed).cells != generated_street(8, :mixed).cells
 }
 
 test "the start and the finish are clear, and features never wall off the gutter" (
   seed: Int,
   kind: Kind,
 ) {
-  street = street_for(seed, kind)
+  street = generated_street(seed, kind)
   for along in 0..length {
     expect features_at(street, along) <= if 6 <= along <= 60 { 1 } else { 0 }
   }
 }
 
 test "downspouts are only at the edges" (seed: Int, kind: Kind) {
-  street = street_for(seed, kind)
+  street = generated_street(seed, kind)
   lane: Lane = each(1, 2)
   for along in 0..length { expect street.ground(Spot { along, lane }) is not :downspout }
 }
@@ -36,8 +33,8 @@ test "downspouts are only at the edges" (seed: Int, kind: Kind) {
 test "a grove has more leaves than a close" {
   var in_groves = 0, in_closes = 0
   for seed in 0..20 {
-    in_groves += street_for(seed, :leafy).cells.count(ground => ground is :leaves)
-    in_closes += street_for(seed, :quiet).cells.count(ground => ground is :leaves)
+    in_groves += generated_street(seed, :leafy).cells.count(ground => ground is :leaves)
+    in_closes += generated_street(seed, :quiet).cells.count(ground => ground is :leaves)
   }
 
   expect in_groves > in_closes > 0
@@ -53,7 +50,7 @@ test "at most three drains wait for a downspout, and each downspout waits for tw
   kind: Kind,
 ) {
   var unfed = 0
-  for ground in street_for(seed, kind).cells {
+  for ground in generated_street(seed, kind).cells {
     if ground is :drain { unfed += 1 }
     if ground is :downspout { unfed -= 2 }
     expect 0 <= unfed <= 3
@@ -63,7 +60,7 @@ test "at most three drains wait for a downspout, and each downspout waits for tw
 test "no lane is spared leaves or drains, and both edges get downspouts" {
   var seen = Set<(Int, Ground)>()
   for seed in 0..20 {
-    for index, ground in street_for(seed, :mixed).cells { seen.add((index % 4, ground)) }
+    for index, ground in generated_street(seed, :mixed).cells { seen.add((index % 4, ground)) }
   }
 
   lane = each(0..4)

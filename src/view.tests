@@ -1,12 +1,10 @@
 // A Session runs the view with no terminal.
-import random
 import system { FakeDisk, FakeEnv }
 import ./drawing { ordinal }
 import ./game { Game }
 import ./heat { player }
-import ./helpers
+import ./helpers { early_finish, finish_race, line_of, squeezed, whole_race, with_skips }
 import ./race
-import ./rivals
 import ./save_format
 import ./street
 
@@ -59,12 +57,6 @@ fn Player.my_last_card(self) -> cards.Card? {
 fn Player.watch(edit self) -> Text {
   while @app.playback is not none { _ = @wait(1) }
   @look()
-}
-
-// This child's line below the gutter.
-fn line_of(name: Str, screen: Str) -> Text {
-  screen.lines().first_where(line => line.words().get(1) == name and line.contains("■"))
-    else panic("{name} has no line")
 }
 
 test "a race opens with the street, the hand and the keys, and none of the rivals' cards" {
@@ -206,19 +198,13 @@ test "no key that skips the playback ever plays a card of mine, however early or
   expect not playing.has(:key(:char('u'), :plain))
 }
 
-// Plays the first card in every round, without waiting for the playback.
-fn Player.finish_race(edit self) -> Text {
-  while @app.game.position.heat.awaits_player() { _ = @press("1 ") }
-  @look()
-}
-
 test "Space does nothing on the rules, at the end of a race or on the standings, and Enter goes on" {
   var me = practicing(12)
   page = me.look()
   expect page.contains("P A P E R") and me.press(" ") == page
   expect me.press("\r").contains("race 1 of 5 · round 1")
 
-  banner = me.finish_race()
+  banner = me.press(finish_race)
   expect banner.contains("Enter see the standings") and me.press(" ") == banner
 
   table_shown = me.press("\r")
@@ -231,7 +217,7 @@ test "five races make a season, and then a new one begins" {
   for number in 1..=5 {
     expect me.look().contains("race {number} of 5 · round 1")
     expect me.app.game.position.heat.race == me.app.game.position.season.next_heat().race
-    banner = me.finish_race()
+    banner = me.press(finish_race)
     expect banner.contains("see the standings")
 
     placings = me.app.game.position.heat.race.placings()
@@ -257,34 +243,13 @@ test "five races make a season, and then a new one begins" {
   expect me.look().contains("race 1 of 5") and me.app.game.position.season.seed == 2
 }
 
-// Plays the card that Otto would.
-fn Player.play_well(edit self) {
-  var rng = random.new(0)
-  slot = rivals.Rival.otto.choose(
-    @app.game.position.heat.race,
-    player,
-    @app.game.position.heat.hand.cards,
-    edit rng,
-  )
-  @app.skip_playback()
-  _ = @press("{slot + 1}")
-}
-
 test "once I'm over the line, the others race on by themselves, to the same end if I skip it" {
-  for seed in 0..10 {
-    var me = racing(seed)
-    while me.app.game.position.heat.awaits_player() { me.play_well() }
-    if me.app.game.position.heat.race.is_over() { continue }
-
-    var impatient = Player(me.app)
-    while me.app.playback is not none { _ = me.wait(1) }
-    expect me.app.game.position.heat.race.is_over() and me.look().contains("You cross the line")
-    expect impatient.press("\r1234").contains("Space skip ahead")
-    expect impatient.press(" ") == me.look()
-    return
-  }
-
-  panic("I never finished ahead of two others")
+  (seed, keys) = early_finish()
+  var me = racing(seed), impatient = racing(seed)
+  expect me.press(keys) == impatient.press(keys) and me.app.game.position.is_watching()
+  expect me.watch().contains("You cross the line") and me.app.game.position.heat.race.is_over()
+  expect impatient.press("\r1234").contains("Space skip ahead")
+  expect impatient.press(" ") == me.look()
 }
 
 test "? shows the rules, which fit the screen and take no cards" {
@@ -322,7 +287,7 @@ test "every window of at least 30 by 4 shows how to quit, and all of the questio
   for columns in 30..=82 {
     for rows in 4..=26 {
       me.session.resize((columns, rows))
-      words = me.look().words().list().join(" ")
+      words = squeezed(me.look())
       expect words.contains("q to quit") or words.contains("q quit")
 
       question = me.press("q")
@@ -338,7 +303,7 @@ test "q asks at the start of a later race, and not once the season is over" {
   for number in 1..=5 {
     if number > 1 { expect me.press("\rq").contains("won't be saved") }
     _ = me.press("n")
-    _ = me.finish_race()
+    _ = me.press(finish_race)
     _ = me.press("\r")
   }
 
@@ -384,8 +349,6 @@ fn saving(seed: Int) -> Player { Player(App(open_game(seed))) }
 
 fn fill_disk() { Fs.free_bytes = 0 }
 
-fn words_of(screen: Str) -> Text { screen.words().list().join(" ") }
-
 test "after a save has failed, every screen says so beside all of its hint, and q asks" {
   set_time_limit(120s)
   var me = saving(12)
@@ -400,12 +363,12 @@ test "after a save has failed, every screen says so beside all of its hint, and 
       "\r"
     }
 
-    expect words_of(me.press(key)).ends_with("q quit not saved")
+    expect squeezed(me.press(key)).ends_with("q quit not saved")
   }
 
-  expect words_of(me.press("?")).ends_with("q quit not saved")
+  expect squeezed(me.press("?")).ends_with("q quit not saved")
   me.session.resize((30, 4))
-  expect me.look().contains("not saved") and words_of(me.look()).contains("q to quit")
+  expect me.look().contains("not saved") and squeezed(me.look()).contains("q to quit")
 
   question = me.press("q")
   expect question.contains("Latest play is not saved") and question.contains("y quit")
@@ -417,7 +380,7 @@ test "r shows the record from the rules or the standings, and Enter, Esc or r go
   if each(false, true) {
     race_start = me.press("\r")
     expect not race_start.contains("r record") and me.press("r") == race_start
-    _ = me.finish_race()
+    _ = me.press(finish_race)
     _ = me.press("\r")
   }
 
@@ -432,7 +395,7 @@ test "in practice, r and g do nothing and have no hints" {
   expect not page.contains("r record") and me.press("r") == page
 
   _ = me.press("\r")
-  _ = me.finish_race()
+  _ = me.press(finish_race)
   table_shown = me.press("\r")
   expect not table_shown.contains("r record") and me.press("r") == table_shown
   expect me.press("?") == page and me.press("gy") == page and me.app.game.position.season.seed == 12
@@ -442,7 +405,7 @@ test "a full record fits the screen, with its hint" {
   saved = save_format.Saved { record: helpers.twelve_seasons() }
   Fs.files["/state/paper-boats/seasons"] = save_format.encode(saved)
   var me = saving(1)
-  expect words_of(me.press("r")).ends_with("103 1st 22 You Enter, Esc or r go back q quit")
+  expect squeezed(me.press("r")).ends_with("103 1st 22 You Enter, Esc or r go back q quit")
 }
 
 test "g works only on the rules, and its question takes only y, n or Esc" {
@@ -461,15 +424,15 @@ test "a small window hides the question of giving up, so that q works and y give
   var me = saving(12)
   _ = me.press("\r1?g")
   me.session.resize((30, 4))
-  expect words_of(me.press("y")).contains("q to quit") and me.app.game.record.entries.is_empty()
+  expect squeezed(me.press("y")).contains("q to quit") and me.app.game.record.entries.is_empty()
   _ = me.press("q")
   expect me.session.has_quit()
 }
 
 test "a season can be given up until its final standings appear, and not after" {
   var me = saving(12)
-  for _ in 0..4 { _ = me.press("\r{"1 ".repeat(40)}\r") }
-  _ = me.press("\r{"1 ".repeat(40)}")
+  for _ in 0..4 { _ = me.press(whole_race) }
+  _ = me.press("\r{finish_race}")
   has_seen_standings = each(false, true)
   if has_seen_standings { _ = me.press("\r") }
 
@@ -505,7 +468,7 @@ test "whatever I press, what's saved opens again, and has each season that's ove
 fn Player.after(keys: Str) -> Player {
   var me = practicing(12)
   _ = me.press("\r")
-  for key in keys.chars { _ = me.press("{key} ") }
+  _ = me.press(with_skips(keys))
   me
 }
 
@@ -524,7 +487,7 @@ test "the hint shows u once I have a pick to take back, beside all of its other 
   expect hint_of(me.press("4")) == "Space skip ahead   u undo   ? rules   q quit"
   expect hint_of(me.press(" "))
     == "1-4 play a card   ←→ look at a card   Enter play it   u undo   ? rules   q quit"
-  expect hint_of(me.finish_race()) == "Enter see the standings   u undo   ? rules   q quit"
+  expect hint_of(me.press(finish_race)) == "Enter see the standings   u undo   ? rules   q quit"
 }
 
 test "u brings back the screen where I picked, and the rivals keep the cards that they put down" {
@@ -533,7 +496,7 @@ test "u brings back the screen where I picked, and the rivals keep the cards tha
   back = me.press("4 u")
   expect back == before and back.contains("round 2") and back.contains("┏━ 4 ▌ Dam")
   expect line_of("You", back).contains("■■■■■· crisp   reach 6, pool 39     ▌ Dam")
-  expect words_of(line_of("Mina", back)).ends_with("Puff sails 4")
+  expect squeezed(line_of("Mina", back)).ends_with("Puff sails 4")
   expect back.contains("1824 ran in = 744 in the gutter + 356 drained + 724 out the end")
 
   next = me.press("1 ")
@@ -660,8 +623,8 @@ test "whatever I press, the race is that of the picks that I kept" (seed: Int, c
 
 test "as teatime nears, the word practice leaves room for all of the heading and the hint" {
   var me = practicing(256)
-  _ = me.press("\r{"1 ".repeat(40)}\r\r")
-  for key in "312124142141112132112412231344".chars { _ = me.press("{key} ") }
+  _ = me.press("{whole_race}\r")
+  _ = me.press(with_skips("312124142141112132112412231344"))
 
   screen = me.look()
   expect screen.contains("Hawthorn Grove · race 2 of 5 · round 31 of 40, and then it's teatime")
@@ -685,7 +648,7 @@ test "whatever I press, the screen says practice just when it is" (
   set_time_limit(120s)
   var me = if is_saved { saving(12) } else { practicing(12, trouble) }
 
-  _ = me.press("\r{"1 ".repeat(40)}\r".repeat(races_run))
+  _ = me.press(whole_race.repeat(races_run))
   for choice in choices {
     expect me.look().contains("practice") == not is_saved
     events = me.session.active_events()
@@ -695,10 +658,9 @@ test "whatever I press, the screen says practice just when it is" (
 
 test "practice shows its seed on all of its standings, and goes on to the next seed" {
   var me = practicing(12, each(none, some(Trouble.in_use)))
-  next_standings = "\r{"1 ".repeat(40)}\r"
-  for _ in 0..5 { expect me.press(next_standings).contains("--seed 12") }
+  for _ in 0..5 { expect me.press(whole_race).contains("--seed 12") }
   expect race.seats.map(seat => me.app.game.position.season.points(seat)) == [5, 24, 18, 18]
-  expect me.press(next_standings).contains("--seed 13")
+  expect me.press(whole_race).contains("--seed 13")
 }
 
 // Has the game draw these seeds, in order. Nothing else on a screen has so many digits.
@@ -716,11 +678,10 @@ test "whatever I press, each saved season has a fresh seed, which shows only onc
 ) {
   set_time_limit(120s)
   seeds = [831_374] + deal_fresh_seeds(choices.size)
-  race_keys = "{"1 ".repeat(40)}\r"
   var me = saving(seeds[0])
-  _ = me.press("\r{race_keys}".repeat(races_run + 1))
+  _ = me.press(whole_race.repeat(races_run + 1))
   for choice in choices {
-    screen = me.press(["\r", "1", " ", "?", "r", "g", "?gy", race_keys][choice % 8])
+    screen = me.press(["\r", "1", " ", "?", "r", "g", "?gy", "{finish_race}\r"][choice % 8])
     over = me.app.game.record.entries.size
     expect me.app.game.position.season.seed
       == seeds[if me.app.game.position.season.is_over() { over - 1 } else { over }]
@@ -730,8 +691,8 @@ test "whatever I press, each saved season has a fresh seed, which shows only onc
 
 test "at teatime, the boats that are left rank as they lie, and u brings back the last round" {
   var me = practicing(256)
-  _ = me.press("\r{"1 ".repeat(40)}\r\r")
-  for key in "3121241421411121321124122313444444444444".chars { _ = me.press("{key} ") }
+  _ = me.press("{whole_race}\r")
+  _ = me.press(with_skips("3121241421411121321124122313444444444444"))
 
   teatime = me.look()
   expect teatime.contains("Teatime! Your boat lies 4th.")
