@@ -1,26 +1,16 @@
 import random
-import system { FakeDisk, FakeEnv }
-import ./store { Trouble }
+import ./store { Trouble, fill_disk }
+import ./tests/player as players { saved_game, step }
 
-with Env = FakeEnv { vars: Map.of_pairs([("XDG_STATE_HOME", "/state")]) },
-  Fs, Disk, FileInfo, FileControl = FakeDisk.new()
-
-// Picks this slot, or goes on if there's nothing to pick. The playback is left running.
-fn App.step(edit self, slot: Slot) {
-  @skip_playback()
-  if @game.position.heat.awaits_player() { @play(slot) } else { @go_on() }
-}
-
-// What the next start would bring back.
-fn reopened(fresh_seed: Int) -> App { App(Game.open(fresh_seed).1) }
+with store
 
 test "a season is under way from my first pick until its final standings" {
   var app = App(Game.practice(12))
   expect app.game.to_saved().progress is none
-  app.step(0)
+  step(edit app, 0)
   while not app.game.position.season.is_over() {
     expect app.game.to_saved().progress is not none
-    app.step(0)
+    step(edit app, 0)
   }
 
   expect app.game.to_saved().progress is none
@@ -31,15 +21,15 @@ test "a season is under way from my first pick until its final standings" {
 test "stopping after every step of a season changes nothing" {
   set_time_limit(120s)
   seed = each(3, 12)
-  var rng = random.new(seed), steady = App(Game.practice(seed)), stopping = reopened(seed)
+  var rng = random.new(seed), steady = App(Game.practice(seed)), stopping = App(saved_game(seed))
   loop {
     slot = Slot(rng.below(hand_size))
-    steady.step(slot)
-    stopping.step(slot)
+    step(edit steady, slot)
+    step(edit stopping, slot)
     if steady.game.position.season.is_over() { break }
 
     steady.skip_playback()
-    stopping = reopened(0)
+    stopping = App(saved_game(0))
     expect stopping.game.position.season == steady.game.position.season
       and stopping.game.position.stage == steady.game.position.stage
     expect stopping.game.position.heat.race == steady.game.position.heat.race
@@ -77,14 +67,15 @@ test "taking back every pick of a race goes through each place where I picked, l
   seed = each(3, 12)
   var app = App(Game.practice(seed)), rng = random.new(seed)
   for _ in 0..each(0, 4) {
-    while app.game.position.stage is :racing { app.step(0) }
+    while app.game.position.stage is :racing { step(edit app, 0) }
     app.go_on()
   }
 
   var places = List<App>()
   while app.game.position.heat.awaits_player() {
     slot = Slot(rng.below(hand_size))
-    places.push(App { ..app, selected: slot })
+    app.move_selection(slot - app.selected)
+    places.push(app)
     app.play(slot)
     app.skip_playback()
   }
@@ -100,7 +91,7 @@ test "taking back every pick of a race goes through each place where I picked, l
 
 test "a pick that took me over the line goes with any rounds that the rivals have raced since" {
   var app = App(Game.practice(12))
-  for key in [1, 1, 1, 1, 1, 1, 2, 2, 2, 1, 1, 4, 1, 4, 1] { app.step(key - 1) }
+  for key in [1, 1, 1, 1, 1, 1, 2, 2, 2, 1, 1, 4, 1, 4, 1] { step(edit app, key - 1) }
   app.skip_playback()
   before = copy app
 
@@ -118,13 +109,13 @@ test "a pick that took me over the line goes with any rounds that the rivals hav
 
 test "no pick can be taken back from the standings, or in a saved season" {
   var practice = App(Game.practice(12, each(none, some(Trouble.in_use))))
-  while not practice.game.position.heat.race.is_over() { practice.step(0) }
+  while not practice.game.position.heat.race.is_over() { step(edit practice, 0) }
   expect practice.game.can_take_back()
   practice.go_on()
   expect not practice.game.can_take_back()
 
-  var saved = reopened(12)
-  if each(false, true) { Fs.free_bytes = 0 }
+  var saved = App(saved_game(12))
+  if each(false, true) { fill_disk() }
   saved.play(0)
   expect not saved.game.can_take_back()
 }

@@ -1,60 +1,11 @@
-// These tests start and stop the real main on a simulated machine, with one disk for all its runs.
-import codec
 import io
-import extra/tui
 import server/scenarios {
-  HostProcess, main_host, read_file_bytes, set_disk_fault, start_command, wait, write_file,
+  main_host, read_file_bytes, set_disk_fault, start_command, wait, write_file,
 }
-import ./game { Game }
-import ./helpers { early_finish, finish_race, line_of, squeezed_lines, whole_race }
-import ./main
-
-const folder = "/state/paper-boats"
-const file = "/state/paper-boats/seasons"
-
-fn on_machine(state_home: Str = "/state", scene: fn()) {
-  scenarios.run(main.main, autostart: false, settings: ["XDG_STATE_HOME={state_home}"], scene)
-}
-
-fn start_game(arguments: Str = "") -> HostProcess {
-  game = start_command(arguments, has_terminal: true)
-  wait(1s)
-  game
-}
-
-fn start_with_fresh_seed(seed: Int) -> HostProcess {
-  Random.below.answer_next(seed)
-  start_game()
-}
-
-// What the screen shows, with a single space between the words of a line.
-fn screen(game: HostProcess) -> Text {
-  var pane = tui.Pane.new(80, 24, 0)
-  _ = pane.push(game.terminal_output().bytes)
-  squeezed_lines(pane.frame(0).text()).join("\n")
-}
-
-// Keys that come together are drawn once, after all of their saves, and each save takes time.
-fn press(game: HostProcess, keys: Str) -> Text {
-  game.type_text(keys)
-  wait(50ms * keys.size)
-  screen(game)
-}
-
-// Fails if the game asks first.
-fn quit(game: HostProcess) {
-  game.type_text("q")
-  expect game.wait_for_exit(1s) == 0
-}
-
-fn kill(game: HostProcess) {
-  game.signal(:kill)
-  expect game.wait_for_exit(1s) is not none
-}
-
-// The heading of a season's first round.
-fn opening_of(seed: Int) -> Text {
-  "{Game.practice(seed).position.heat.race.street.name} · race 1 of 5 · round 1"
+import ./helpers { early_finish, finish_race, line_of, whole_race }
+import ./tests/machine {
+  before_last_pick, file, folder, kill, move, on_machine, opening_of, points_of, press, quit,
+  quit_anyway, remove_folder, screen, start_game, start_with_fresh_seed,
 }
 
 test "a game that's stopped as soon as the rivals' cards show carries on from there"
@@ -266,12 +217,6 @@ test "a season that's quit after every pick ends as in practice, and is recorded
   })
 }
 
-fn points_of(name: Str, standings: Str) -> Int? {
-  line =
-    try standings.lines().first_where(line => line.words().get(1) == name and line.contains("█"))
-  (try line.words().get(7)).to_int()
-}
-
 test "I can give up a season once I've picked in it, and then a fresh seed is ready"
     with scenarios {
   set_time_limit(120s)
@@ -299,13 +244,6 @@ test "I can give up a season once I've picked in it, and then a fresh seed is re
     expect screen(next) == page and press(next, "r") == record
   })
 }
-
-// A file from the first release that saved. Its record has two seasons, and seed 12 has been played
-// with card 1 up to the last pick of the last race. If the format or the races change, this still
-// has to open.
-const before_last_pick =
-  "c485f96082fc014e8581abeda202842de9ece0186883fdc753db2afa02130118698377123a451971"
-    + "c0dfd082ba26e9ec6444030102004403010200440102030044020103000c4d00000000000000000000000000"
 
 const first_two = "105 2nd 19 Otto\n104 gave up"
 
@@ -359,7 +297,7 @@ test "whenever a kill or a fault comes, nothing that I saw is undone, or recorde
     with scenarios {
   set_time_limit(120s)
   on_machine(() => {
-    write_file(file, codec.from_hex(before_last_pick) else panic("it's hex"))
+    write_file(file, before_last_pick())
     promised = simulate(play_through_milestones)
     wait(1m)
 
@@ -376,7 +314,7 @@ test "whenever a kill or a fault comes, nothing that I saw is undone, or recorde
 
 test "with no fault, a file from the first release plays through every milestone" with scenarios {
   on_machine(() => {
-    write_file(file, codec.from_hex(before_last_pick) else panic("it's hex"))
+    write_file(file, before_last_pick())
     expect play_through_milestones() == milestones.size - 1
   })
 }
@@ -401,18 +339,6 @@ test "a second game says that it is practice all through its season, and the fir
       }
     }
   })
-}
-
-fn move(from: Path, to: Path) { main_host().run_function(() => io.rename(from, to)) }
-
-fn remove_folder() { main_host().run_function(() => io.remove_tree(folder)) }
-
-// Presses q, which has to ask, and then y.
-fn quit_anyway(game: HostProcess) {
-  question = press(game, "q")
-  expect question.contains("Go indoors?") and question.ends_with("not saved")
-  game.type_text("y")
-  expect game.wait_for_exit(1s) == 0
 }
 
 test "a backup that I copy over the save of a running game is left as it is" with scenarios {
@@ -496,7 +422,7 @@ test "q asks just when the next start would lack some play, and loses none that 
 ) with scenarios {
   set_time_limit(120s)
   on_machine(() => {
-    backup = codec.from_hex(before_last_pick) else panic("it's hex")
+    backup = before_last_pick()
     write_file("/state/backup", backup)
     game = start_with_fresh_seed(12)
     _ = press(game, "\r4 ")
@@ -539,7 +465,7 @@ test "q asks just when the next start would lack some play, and loses none that 
 
 test "q doesn't ask if the save that failed had no play in it that the file lacks" with scenarios {
   on_machine(() => {
-    write_file(file, codec.from_hex(before_last_pick) else panic("it's hex"))
+    write_file(file, before_last_pick())
     game = start_game()
     expect press(game, "\r1 \r").contains("Enter a new season")
     set_disk_fault(:full)
@@ -616,7 +542,7 @@ test "a saved season shows its seed only once it's over" with scenarios {
 
 test "each saved season of a sitting draws a fresh seed" with scenarios {
   on_machine(() => {
-    write_file(file, codec.from_hex(before_last_pick) else panic("it's hex"))
+    write_file(file, before_last_pick())
     game = start_game()
     expect press(game, "\r1 \r").contains("--seed 12")
     _ = press(game, "\r1?gy".repeat(3))

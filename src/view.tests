@@ -1,66 +1,25 @@
 // A Session runs the view with no terminal.
-import system { FakeDisk, FakeEnv }
 import ./drawing { ordinal }
 import ./game { Game }
 import ./heat { player }
 import ./helpers { early_finish, finish_race, line_of, squeezed, whole_race, with_skips }
 import ./race
 import ./save_format
+import ./store { fill_disk, put_on_disk }
 import ./street
+import ./tests/player as players { Choices, Player, deal_fresh_seeds, hint_of, saved_game }
 
-with Env = FakeEnv { vars: Map.of_pairs([("XDG_STATE_HOME", "/state")]) },
-  Fs, Disk, FileInfo, FileControl = FakeDisk.new()
+with store
 
 const left = "\x1b[D"
 const right = "\x1b[C"
 
-type Player { app: App, session: ui.Session }
-
-// Every game starts on the page of rules.
-fn Player.new(take app: App) -> Player { Player { app, session: ui.Session.new((80, 24)) } }
-
-fn practicing(seed: Int, trouble: Trouble? = none) -> Player {
-  Player(App(Game.practice(seed, trouble)))
-}
-
-// Practice, just past the page of rules.
-fn racing(seed: Int) -> Player {
-  var me = practicing(seed)
-  _ = me.press("\r")
-  me
-}
-
-fn Player.look(edit self) -> Text {
-  @session.render((edit provider) => with ui.View = edit provider { show(edit @app) }).text()
-}
-
-fn Player.press(edit self, keys: Str) -> Text {
-  _ = @look()
-  @session.send_keys(keys)
-  @look()
-}
-
-fn Player.wait(edit self, beats: Int) -> Text {
-  for _ in 0..beats {
-    @session.advance(playback.beat)
-    _ = @look()
-  }
-
-  @look()
-}
-
-fn Player.my_last_card(self) -> cards.Card? {
-  @app.game.position.last_turns.first_where(turn => turn.seat == player)?.move.card
-}
-
-// Waits for the playback to end by itself.
-fn Player.watch(edit self) -> Text {
-  while @app.playback is not none { _ = @wait(1) }
-  @look()
+fn last_card_of(me: Player) -> cards.Card? {
+  me.position().last_turns.first_where(turn => turn.seat == player)?.move.card
 }
 
 test "a race opens with the street, the hand and the keys, and none of the rivals' cards" {
-  var me = racing(1)
+  var me = Player(Game.practice(1), "\r")
   screen = me.look()
   expect screen.contains("Close · race 1 of 5 · round 1") and screen.contains("q quit")
   expect screen.contains("4 ▌ Dam") and screen.contains("▜Y▛")
@@ -68,39 +27,39 @@ test "a race opens with the street, the hand and the keys, and none of the rival
 }
 
 test "a number plays that card" {
-  var me = racing(1)
+  var me = Player(Game.practice(1), "\r")
   slot = each(0..4)
-  card = me.app.game.position.heat.hand.cards[slot]
+  card = me.position().heat.hand.cards[slot]
   _ = me.press("{slot + 1}")
-  expect me.my_last_card() == card and me.app.game.position.heat.race.rounds_played == 1
+  expect last_card_of(me) == card and me.race().rounds_played == 1
   expect me.press(" ").contains("┏━ {slot + 1} ")
 }
 
 test "the arrows look at a card without playing it, and Enter plays it" {
-  var me = racing(1)
+  var me = Player(Game.practice(1), "\r")
   expect me.press(right + left + left).contains("┏━ 4 ▌ Dam")
-  expect me.app.game.position.heat.race.rounds_played == 0
+  expect me.race().rounds_played == 0
   _ = me.press("\r")
-  expect me.my_last_card() == :dam
+  expect last_card_of(me) == :dam
 }
 
 test "the course on the water is the marked card's" {
-  var me = racing(1)
+  var me = Player(Game.practice(1), "\r")
   landing = me.look().lines().first_where(line => line.contains("[3]"))
   dam_landing = me.press(left).lines().first_where(line => line.contains("[3]"))
   expect landing is not none and dam_landing is not none and dam_landing != landing
 }
 
 test "I still pick every card once my paper has given out" {
-  var me = racing(1)
+  var me = Player(Game.practice(1), "\r")
   _ = me.press("4 ".repeat(6) + "4")
   screen = if each(true, false) { me.press(" ") } else { me.wait(100) }
-  expect me.app.game.position.heat.race.boats[player].paper == 0 and screen.contains("round 8")
+  expect me.race().boats[player].paper == 0 and screen.contains("round 8")
   expect me.app.playback is none
 }
 
 test "once my paper has given out, nothing promises me a pool" {
-  var me = racing(1)
+  var me = Player(Game.practice(1), "\r")
   screen = me.press("4 ".repeat(6))
   expect screen.contains("······ pulp") and screen.contains("pool 0")
   expect not screen.contains("build a pool")
@@ -108,7 +67,7 @@ test "once my paper has given out, nothing promises me a pool" {
 }
 
 test "a downspout over my pool adds to it, as the Dam's forecast says" {
-  var me = practicing(19)
+  var me = Player(Game.practice(19))
   expect me.press("\r4 2 ").lines()[20].ends_with("│ next reach 11    │")
 
   screen = me.press("4 ")
@@ -118,7 +77,7 @@ test "a downspout over my pool adds to it, as the Dam's forecast says" {
 }
 
 test "the cards are shown, then the moves, and then it's my turn again" {
-  var me = racing(1)
+  var me = Player(Game.practice(1), "\r")
   shown = me.press("4")
   expect shown.contains("round 1") and shown.contains("▌ Dam") and not shown.contains("aground")
   expect me.wait(12).contains("2, runs aground")
@@ -126,18 +85,17 @@ test "the cards are shown, then the moves, and then it's my turn again" {
 }
 
 test "Space skips the playback, as its hint says, and plays nothing" {
-  var me = practicing(12)
+  var me = Player(Game.practice(12))
   playing = me.press("\r4")
   expect playing.contains("Space skip ahead") and not playing.contains("Enter")
 
   picking = me.press(" ")
   expect picking.contains("round 2") and picking.contains("Enter play it")
-  expect me.app.game.position.heat.race.rounds_played == 1
+  expect me.race().rounds_played == 1
 }
 
 test "a skip that comes too late plays no card" {
-  var me = practicing(12)
-  _ = me.press("\r4")
+  var me = Player(Game.practice(12), "\r4")
   _ = me.watch()
   late = me.press("   ")
   expect late.contains("round 2") and me.app.playback is none
@@ -148,41 +106,33 @@ test "a skip that comes too late plays no card" {
 }
 
 test "Enter and the numbers do nothing during the playback, and aren't kept for later" {
-  var me = practicing(12), patient = practicing(12)
+  var me = Player(Game.practice(12)), patient = Player(Game.practice(12))
   expect me.press("\r4" + each("\r1", "\r", "1", "2", "3", "4")) == patient.press("\r4")
   while patient.app.playback is not none { expect me.wait(1) == patient.wait(1) }
-  expect me.wait(100).contains("round 2") and me.app.game.position.heat.awaits_player()
-  expect me.app.game.position.heat.race.rounds_played == 1
+  expect me.wait(100).contains("round 2") and me.position().heat.awaits_player()
+  expect me.race().rounds_played == 1
 }
 
 type Effect = skips | plays_my_card | takes_back | neither
 
 // Tries the event on a copy of the game.
-fn effect_of(event: tui.Event, app: App) -> Effect {
-  var me = Player(app)
-  _ = me.look()
+fn effect_of(event: tui.Event, before: Player) -> Effect {
+  var me = copy before
   me.session.send_event(event)
   _ = me.look()
-  if me.app.game.position.heat.race.rounds_played < app.game.position.heat.race.rounds_played {
-    return :takes_back
-  }
-
-  if app.game.position.heat.awaits_player()
-      and me.app.game.position.heat.race != app.game.position.heat.race {
-    return :plays_my_card
-  }
-
-  if app.playback is not none and me.app.playback is none { :skips } else { :neither }
+  if me.race().rounds_played < before.race().rounds_played { return :takes_back }
+  if before.position().heat.awaits_player() and me.race() != before.race() { return :plays_my_card }
+  if before.app.playback is not none and me.app.playback is none { :skips } else { :neither }
 }
 
 test "no key that skips the playback ever plays a card of mine, however early or late it comes" {
   set_time_limit(120s)
-  var me = practicing(1)
+  var me = Player(Game.practice(1))
   var skipping = List<tui.Event>(), playing = List<tui.Event>()
   _ = me.press("\r")
-  while me.app.playback is not none or not me.app.game.position.heat.race.is_over() {
+  while me.app.playback is not none or not me.race().is_over() {
     for event in me.session.active_events() {
-      match effect_of(event, me.app) {
+      match effect_of(event, me) {
         :skips => skipping.push_unique(event)
         :plays_my_card => playing.push_unique(event)
         :takes_back => expect event == :key(:char('u'), :plain)
@@ -199,7 +149,7 @@ test "no key that skips the playback ever plays a card of mine, however early or
 }
 
 test "Space does nothing on the rules, at the end of a race or on the standings, and Enter goes on" {
-  var me = practicing(12)
+  var me = Player(Game.practice(12))
   page = me.look()
   expect page.contains("P A P E R") and me.press(" ") == page
   expect me.press("\r").contains("race 1 of 5 · round 1")
@@ -213,17 +163,17 @@ test "Space does nothing on the rules, at the end of a race or on the standings,
 }
 
 test "five races make a season, and then a new one begins" {
-  var me = racing(1)
+  var me = Player(Game.practice(1), "\r")
   for number in 1..=5 {
     expect me.look().contains("race {number} of 5 · round 1")
-    expect me.app.game.position.heat.race == me.app.game.position.season.next_heat().race
+    expect me.race() == me.position().season.next_heat().race
     banner = me.press(finish_race)
     expect banner.contains("see the standings")
 
-    placings = me.app.game.position.heat.race.placings()
+    placings = me.race().placings()
     place = placings.find(player) else panic("I have no place")
     expect banner.contains(
-      if me.app.game.position.heat.race.finishers.has(player) {
+      if me.race().finishers.has(player) {
         "You cross the line {ordinal(place)}!"
       } else {
         "The others are home, and you come 4th."
@@ -231,29 +181,27 @@ test "five races make a season, and then a new one begins" {
     )
 
     table_shown = me.press("\r")
-    expect me.app.game.position.season.results.size == number
-      and me.app.game.position.season.results.last() == placings
-    expect table_shown.contains(
-      "You came {ordinal(place)} on {me.app.game.position.heat.race.street.name}"
-    )
+    expect me.position().season.results.size == number
+      and me.position().season.results.last() == placings
+    expect table_shown.contains("You came {ordinal(place)} on {me.race().street.name}")
     expect table_shown.contains("★") == (number == 5)
     _ = me.press("\r")
   }
 
-  expect me.look().contains("race 1 of 5") and me.app.game.position.season.seed == 2
+  expect me.look().contains("race 1 of 5") and me.position().season.seed == 2
 }
 
 test "once I'm over the line, the others race on by themselves, to the same end if I skip it" {
   (seed, keys) = early_finish()
-  var me = racing(seed), impatient = racing(seed)
-  expect me.press(keys) == impatient.press(keys) and me.app.game.position.is_watching()
-  expect me.watch().contains("You cross the line") and me.app.game.position.heat.race.is_over()
+  var me = Player(Game.practice(seed), "\r"), impatient = Player(Game.practice(seed), "\r")
+  expect me.press(keys) == impatient.press(keys) and me.position().is_watching()
+  expect me.watch().contains("You cross the line") and me.race().is_over()
   expect impatient.press("\r1234").contains("Space skip ahead")
   expect impatient.press(" ") == me.look()
 }
 
 test "? shows the rules, which fit the screen and take no cards" {
-  var me = racing(1)
+  var me = Player(Game.practice(1), "\r")
   page = me.press("?1")
   expect page.contains("crisp 5/14, damp 4/10, soggy 3/6, pulp 2/0")
   expect page.contains("The places score 6, 4, 2, 1.") and page.contains("Enter play")
@@ -261,17 +209,16 @@ test "? shows the rules, which fit the screen and take no cards" {
 }
 
 test "q asks before it throws a season away" {
-  var me = racing(1)
+  var me = Player(Game.practice(1), "\r")
   expect me.press("1 q1").contains("won't be saved") and not me.session.has_quit()
   expect not me.press(each("n", "\x1b")).contains("won't be saved")
-  expect me.app.game.position.heat.race.rounds_played == 1
+  expect me.race().rounds_played == 1
   _ = me.press("qy")
   expect me.session.has_quit()
 }
 
 test "in a window of 30 by 4, I can see how to answer q, and each key does as it says" {
-  var me = racing(1)
-  _ = me.press("1 ")
+  var me = Player(Game.practice(1), "\r1 ")
   me.session.resize((30, 4))
   question = me.press("q")
   expect question.contains("y quit") and question.contains("n keep racing")
@@ -282,8 +229,7 @@ test "in a window of 30 by 4, I can see how to answer q, and each key does as it
 
 test "every window of at least 30 by 4 shows how to quit, and all of the question that follows" {
   set_time_limit(120s)
-  var me = racing(1)
-  _ = me.press("1 ")
+  var me = Player(Game.practice(1), "\r1 ")
   for columns in 30..=82 {
     for rows in 4..=26 {
       me.session.resize((columns, rows))
@@ -299,7 +245,7 @@ test "every window of at least 30 by 4 shows how to quit, and all of the questio
 }
 
 test "q asks at the start of a later race, and not once the season is over" {
-  var me = racing(1)
+  var me = Player(Game.practice(1), "\r")
   for number in 1..=5 {
     if number > 1 { expect me.press("\rq").contains("won't be saved") }
     _ = me.press("n")
@@ -312,52 +258,40 @@ test "q asks at the start of a later race, and not once the season is over" {
   expect me.session.has_quit()
 }
 
-type Choices = List<u8> where it.size <= 150
-
 test "no keys break the game, and the water always adds up" (seed: Int, choices: Choices) {
   set_time_limit(120s)
-  var me = racing(seed)
+  var me = Player(Game.practice(seed), "\r")
   for choice in choices {
-    _ = me.look()
-    events = me.session.active_events()
-    me.session.send_event(events[choice % events.size])
+    _ = me.choose(choice)
     _ = me.wait(1)
-    gutter = me.app.game.position.heat.race.gutter
+    gutter = me.race().gutter
     expect gutter.total() + gutter.drained + gutter.left_the_end == gutter.arrived
   }
 }
 
 test "a small window asks to be enlarged, and no card is played unseen" {
-  var me = racing(1)
+  var me = Player(Game.practice(1), "\r")
   me.session.resize(each((79, 24), (80, 23)))
-  expect me.press("1").contains("at least 80 by 24")
-    and me.app.game.position.heat.race.rounds_played == 0
+  expect me.press("1").contains("at least 80 by 24") and me.race().rounds_played == 0
   _ = me.press("q")
   expect me.session.has_quit()
 }
 
 test "a screen of any size can be drawn" (columns: u8, rows: u8) {
-  var me = racing(1)
+  var me = Player(Game.practice(1), "\r")
   me.session.resize((Int(columns), Int(rows)))
   expect me.press("4").lines().size <= rows
 }
 
-// This lets go of the lock, so that a test can open the folder again to see what's saved.
-fn open_game(fresh_seed: Int) -> Game { Game.open(fresh_seed).1 }
-
-fn saving(seed: Int) -> Player { Player(App(open_game(seed))) }
-
-fn fill_disk() { Fs.free_bytes = 0 }
-
 test "after a save has failed, every screen says so beside all of its hint, and q asks" {
   set_time_limit(120s)
-  var me = saving(12)
+  var me = Player(saved_game(12))
   fill_disk()
   _ = me.press("\r")
-  while not me.app.game.position.season.is_over() {
+  while not me.position().season.is_over() {
     key = if me.app.playback is not none {
       " "
-    } else if me.app.game.position.heat.awaits_player() {
+    } else if me.position().heat.awaits_player() {
       "1"
     } else {
       "\r"
@@ -376,7 +310,7 @@ test "after a save has failed, every screen says so beside all of its hint, and 
 }
 
 test "r shows the record from the rules or the standings, and Enter, Esc or r goes back there" {
-  var me = saving(12)
+  var me = Player(saved_game(12))
   if each(false, true) {
     race_start = me.press("\r")
     expect not race_start.contains("r record") and me.press("r") == race_start
@@ -390,7 +324,7 @@ test "r shows the record from the rules or the standings, and Enter, Esc or r go
 }
 
 test "in practice, r and g do nothing and have no hints" {
-  var me = practicing(12)
+  var me = Player(Game.practice(12))
   page = me.look()
   expect not page.contains("r record") and me.press("r") == page
 
@@ -398,18 +332,18 @@ test "in practice, r and g do nothing and have no hints" {
   _ = me.press(finish_race)
   table_shown = me.press("\r")
   expect not table_shown.contains("r record") and me.press("r") == table_shown
-  expect me.press("?") == page and me.press("gy") == page and me.app.game.position.season.seed == 12
+  expect me.press("?") == page and me.press("gy") == page and me.position().season.seed == 12
 }
 
 test "a full record fits the screen, with its hint" {
   saved = save_format.Saved { record: helpers.twelve_seasons() }
-  Fs.files["/state/paper-boats/seasons"] = save_format.encode(saved)
-  var me = saving(1)
+  put_on_disk(saved)
+  var me = Player(saved_game(1))
   expect squeezed(me.press("r")).ends_with("103 1st 22 You Enter, Esc or r go back q quit")
 }
 
 test "g works only on the rules, and its question takes only y, n or Esc" {
-  var me = saving(12)
+  var me = Player(saved_game(12))
   picking = me.press("\r1 ")
   expect not picking.contains("give up") and me.press("gy") == picking
 
@@ -421,8 +355,7 @@ test "g works only on the rules, and its question takes only y, n or Esc" {
 }
 
 test "a small window hides the question of giving up, so that q works and y gives nothing up" {
-  var me = saving(12)
-  _ = me.press("\r1?g")
+  var me = Player(saved_game(12), "\r1?g")
   me.session.resize((30, 4))
   expect squeezed(me.press("y")).contains("q to quit") and me.app.game.record.entries.is_empty()
   _ = me.press("q")
@@ -430,7 +363,7 @@ test "a small window hides the question of giving up, so that q works and y give
 }
 
 test "a season can be given up until its final standings appear, and not after" {
-  var me = saving(12)
+  var me = Player(saved_game(12))
   for _ in 0..4 { _ = me.press(whole_race) }
   _ = me.press("\r{finish_race}")
   has_seen_standings = each(false, true)
@@ -446,40 +379,22 @@ test "whatever I press, what's saved opens again, and has each season that's ove
 ) {
   set_time_limit(120s)
   seeds = [12] + deal_fresh_seeds(choices.size)
-  var me = saving(12)
-  for choice in choices {
-    _ = me.look()
-    events = me.session.active_events()
-    me.session.send_event(events[choice % events.size])
-    _ = me.look()
-  }
+  var me = Player(saved_game(12))
+  for choice in choices { _ = me.choose(choice) }
 
-  back = open_game(me.app.game.position.season.seed)
-  earlier = seeds.find(me.app.game.position.season.seed) else panic("that seed wasn't dealt")
-  over = earlier + if me.app.game.position.season.is_over() { 1 } else { 0 }
+  back = saved_game(me.position().season.seed)
+  earlier = seeds.find(me.position().season.seed) else panic("that seed wasn't dealt")
+  over = earlier + if me.position().season.is_over() { 1 } else { 0 }
   expect back.record.entries.map(entry => entry.seed) == seeds[..over]
 
   me.app.skip_playback()
-  expect me.app.game.position.season.is_over()
-    or back.position.heat.race == me.app.game.position.heat.race
-}
-
-// Starts `--seed 12`, goes past the rules, and presses these keys, skipping each playback.
-fn Player.after(keys: Str) -> Player {
-  var me = practicing(12)
-  _ = me.press("\r")
-  _ = me.press(with_skips(keys))
-  me
-}
-
-fn hint_of(screen: Str) -> Text {
-  screen.trim().lines().last()?.trim() else panic("it's blank")
+  expect me.position().season.is_over() or back.position.heat.race == me.race()
 }
 
 fn has_hand(screen: Str, titles: [Str]) -> Bool { titles.all(title => screen.contains(title)) }
 
 test "the hint shows u once I have a pick to take back, beside all of its other keys" {
-  var me = Player.after("")
+  var me = Player(Game.practice(12), "\r")
   start = me.look()
   expect hint_of(start) == "1-4 play a card   ←→ look at a card   Enter play it   ? rules   q quit"
   expect me.press("u") == start
@@ -491,7 +406,7 @@ test "the hint shows u once I have a pick to take back, beside all of its other 
 }
 
 test "u brings back the screen where I picked, and the rivals keep the cards that they put down" {
-  var me = Player.after("4")
+  var me = Player(Game.practice(12), "\r4 ")
   before = me.look()
   back = me.press("4 u")
   expect back == before and back.contains("round 2") and back.contains("┏━ 4 ▌ Dam")
@@ -507,7 +422,7 @@ test "u brings back the screen where I picked, and the rivals keep the cards tha
 }
 
 test "u during the playback ends it, and I draw the same card when I pick again" {
-  var me = Player.after("")
+  var me = Player(Game.practice(12), "\r")
   start = me.look()
   _ = me.press("1")
   expect me.wait(each(0, 12, 30)).contains("Space skip ahead")
@@ -521,7 +436,7 @@ test "u during the playback ends it, and I draw the same card when I pick again"
 }
 
 test "u goes back as far as round 1, where q doesn't ask" {
-  var me = Player.after("442uuuuu")
+  var me = Player(Game.practice(12), "\r" + with_skips("442uuuuu"))
   back = me.look()
   expect back.contains("round 1") and back.contains("┏━ 4 ▌ Dam") and not back.contains("u undo")
   expect line_of("You", back).contains("■■■■■■")
@@ -530,25 +445,24 @@ test "u goes back as far as round 1, where q doesn't ask" {
 }
 
 test "u takes back the pick that crossed the line, and the round that the rivals raced after it" {
-  var me = Player.after("1111112221141411")
+  var me = Player(Game.practice(12), "\r" + with_skips("1111112221141411"))
   expect me.look().contains("You cross the line 1st!") and me.look().contains("round 17")
 
   back = me.press("u")
-  expect back.contains("round 16") and me.app.game.position.heat.race.finishers.is_empty()
+  expect back.contains("round 16") and me.race().finishers.is_empty()
   expect line_of("You", back).contains("reach 5")
   expect back.contains("5856 ran in = 945 in the gutter + 1605 drained + 3306 out the end")
-  expect me.press("1 \r").contains("for 6 points")
-    and me.app.game.position.season.points(player) == 6
+  expect me.press("1 \r").contains("for 6 points") and me.position().season.points(player) == 6
 }
 
 test "u works at the end of a race, but not on its standings or at the start of the next" {
-  var me = Player.after("1".repeat(16))
+  var me = Player(Game.practice(12), "\r" + "1 ".repeat(16))
   expect me.look().contains("The others are home, and you come 4th.")
-  expect me.press("u").contains("round 16") and me.app.game.position.heat.race.finishers.is_empty()
+  expect me.press("u").contains("round 16") and me.race().finishers.is_empty()
 
   table_shown = me.press("1 \r")
   expect not table_shown.contains("u undo") and me.press("u") == table_shown
-  expect race.seats.map(seat => me.app.game.position.season.points(seat)) == [1, 4, 2, 6]
+  expect race.seats.map(seat => me.position().season.points(seat)) == [1, 4, 2, 6]
 
   start = me.press("\r")
   expect start.contains("race 2 of 5 · round 1") and not start.contains("u undo")
@@ -556,7 +470,7 @@ test "u works at the end of a race, but not on its standings or at the start of 
 }
 
 test "u does nothing on the rules, under a question or in a small window, and has no hint there" {
-  var me = Player.after("4")
+  var me = Player(Game.practice(12), "\r4 ")
   before = me.look()
   page = me.press("?")
   expect not page.contains("u undo") and me.press("u") == page and me.press("\r") == before
@@ -572,41 +486,39 @@ test "u does nothing on the rules, under a question or in a small window, and ha
 
 test "a season with a Dam taken back in every round ends as if I had only played card 1" {
   set_time_limit(120s)
-  var me = Player.after(""), steady = Player.after("")
-  while not me.app.game.position.season.is_over() {
-    if me.app.game.position.heat.awaits_player() {
+  var me = Player(Game.practice(12), "\r"), steady = Player(Game.practice(12), "\r")
+  while not me.position().season.is_over() {
+    if me.position().heat.awaits_player() {
       expect me.press("4 u1 ") == steady.press("1 ")
     } else {
       expect me.press("\r") == steady.press("\r")
     }
   }
 
-  expect race.seats.map(seat => me.app.game.position.season.points(seat)) == [5, 24, 18, 18]
+  expect race.seats.map(seat => me.position().season.points(seat)) == [5, 24, 18, 18]
 }
 
 test "in a saved season, u does nothing on any screen and has no hint, even if saves fail" {
-  var me = saving(12)
+  var me = Player(saved_game(12))
   if each(false, true) { fill_disk() }
   for key in "r\r\r4 ?gn\r{"1 ".repeat(20)}\r".chars {
     screen = me.press("{key}")
     expect not screen.contains("u undo") and me.press("u") == screen
   }
 
-  expect me.app.game.position.stage is :standings
+  expect me.position().stage is :standings
 }
 
 // The model is a list of the picks that I kept, which a second game plays with no u at all.
 test "whatever I press, the race is that of the picks that I kept" (seed: Int, choices: Choices) {
   set_time_limit(120s)
-  var me = racing(seed), kept = List<Slot>()
+  var me = Player(Game.practice(seed), "\r"), kept = List<Slot>()
   for choice in choices {
     key = ["u", "1 ", "2 ", "3 ", "4 ", "1", "4", " "][choice % 8]
     if key == "u" {
       _ = kept.pop()
     } else if key.trim().to_int() is some(number) {
-      if me.app.playback is none and me.app.game.position.heat.awaits_player() {
-        kept.push(number - 1)
-      }
+      if me.app.playback is none and me.position().heat.awaits_player() { kept.push(number - 1) }
     }
 
     _ = me.press(key)
@@ -616,14 +528,13 @@ test "whatever I press, the race is that of the picks that I kept" (seed: Int, c
   for slot in kept { steady.play(slot) }
   steady.skip_playback()
   me.app.skip_playback()
-  expect me.app.game.position.heat.race == steady.game.position.heat.race
-    and me.app.game.position.last_turns == steady.game.position.last_turns
-  expect me.app.game.position.heat.hand.cards == steady.game.position.heat.hand.cards
+  expect me.race() == steady.game.position.heat.race
+    and me.position().last_turns == steady.game.position.last_turns
+  expect me.position().heat.hand.cards == steady.game.position.heat.hand.cards
 }
 
 test "as teatime nears, the word practice leaves room for all of the heading and the hint" {
-  var me = practicing(256)
-  _ = me.press("{whole_race}\r")
+  var me = Player(Game.practice(256), "{whole_race}\r")
   _ = me.press(with_skips("312124142141112132112412231344"))
 
   screen = me.look()
@@ -646,28 +557,20 @@ test "whatever I press, the screen says practice just when it is" (
   choices: Choices,
 ) {
   set_time_limit(120s)
-  var me = if is_saved { saving(12) } else { practicing(12, trouble) }
+  var me = if is_saved { Player(saved_game(12)) } else { Player(Game.practice(12, trouble)) }
 
   _ = me.press(whole_race.repeat(races_run))
   for choice in choices {
     expect me.look().contains("practice") == not is_saved
-    events = me.session.active_events()
-    me.session.send_event(events[choice % events.size])
+    _ = me.choose(choice)
   }
 }
 
 test "practice shows its seed on all of its standings, and goes on to the next seed" {
-  var me = practicing(12, each(none, some(Trouble.in_use)))
+  var me = Player(Game.practice(12, each(none, some(Trouble.in_use))))
   for _ in 0..5 { expect me.press(whole_race).contains("--seed 12") }
-  expect race.seats.map(seat => me.app.game.position.season.points(seat)) == [5, 24, 18, 18]
+  expect race.seats.map(seat => me.position().season.points(seat)) == [5, 24, 18, 18]
   expect me.press(whole_race).contains("--seed 13")
-}
-
-// Has the game draw these seeds, in order. Nothing else on a screen has so many digits.
-fn deal_fresh_seeds(count: Size) -> List<Int> {
-  seeds = List.filled_by(count, at => 987_654 - 1_009 * at)
-  for seed in seeds { Random.below.answer_next(seed) }
-  seeds
 }
 
 type FewChoices = List<u8> where it.size <= 30
@@ -678,20 +581,19 @@ test "whatever I press, each saved season has a fresh seed, which shows only onc
 ) {
   set_time_limit(120s)
   seeds = [831_374] + deal_fresh_seeds(choices.size)
-  var me = saving(seeds[0])
+  var me = Player(saved_game(seeds[0]))
   _ = me.press(whole_race.repeat(races_run + 1))
   for choice in choices {
     screen = me.press(["\r", "1", " ", "?", "r", "g", "?gy", "{finish_race}\r"][choice % 8])
     over = me.app.game.record.entries.size
-    expect me.app.game.position.season.seed
-      == seeds[if me.app.game.position.season.is_over() { over - 1 } else { over }]
+    expect me.position().season.seed
+      == seeds[if me.position().season.is_over() { over - 1 } else { over }]
     expect seeds[over..].all(seed => not screen.contains("{seed}"))
   }
 }
 
 test "at teatime, the boats that are left rank as they lie, and u brings back the last round" {
-  var me = practicing(256)
-  _ = me.press("{whole_race}\r")
+  var me = Player(Game.practice(256), "{whole_race}\r")
   _ = me.press(with_skips("3121241421411121321124122313444444444444"))
 
   teatime = me.look()
@@ -704,13 +606,12 @@ test "at teatime, the boats that are left rank as they lie, and u brings back th
   expect me.press("4 ") == teatime
 
   _ = me.press("\r")
-  expect me.app.game.position.season.standings() == [1, 3, 2, 0]
-  expect race.seats.map(seat => me.app.game.position.season.points(seat)) == [2, 12, 4, 8]
+  expect me.position().season.standings() == [1, 3, 2, 0]
+  expect race.seats.map(seat => me.position().season.points(seat)) == [2, 12, 4, 8]
 }
 
 test "the page of rules holds the playback up, and so does a small window" {
-  var me = practicing(12)
-  _ = me.press("\r4")
+  var me = Player(Game.practice(12), "\r4")
   if each(true, false) {
     _ = me.press("?")
     _ = me.wait(100)
@@ -726,7 +627,7 @@ test "the page of rules holds the playback up, and so does a small window" {
 }
 
 test "the playback runs on under q's question" {
-  var me = practicing(12)
+  var me = Player(Game.practice(12))
   expect me.press("\r4q").contains("Go indoors?")
   _ = me.wait(100)
   picking = me.press("n")
@@ -734,7 +635,7 @@ test "the playback runs on under q's question" {
 }
 
 test "a window of 192 columns shows the finishing line from the start, halfway down" {
-  var me = practicing(12)
+  var me = Player(Game.practice(12))
   me.session.resize((192, 50))
   wide = me.press("\r")
   expect wide.contains("▀▄▀") and wide.lines()[13].contains("race 1 of 5 · round 1")
@@ -744,7 +645,7 @@ test "a window of 192 columns shows the finishing line from the start, halfway d
 }
 
 test "q can ask over the question of giving up, which is back once I answer n" {
-  var me = saving(12)
+  var me = Player(saved_game(12))
   fill_disk()
   _ = me.press("\r1")
   question = me.press("?g")
