@@ -54,11 +54,14 @@ pub fn App.ask_to_quit(edit self) { @is_asking_to_quit = true }
 
 pub fn App.keep_racing(edit self) { @is_asking_to_quit = false }
 
+// Tries any save that's behind, and finds out whether quitting would lose any play.
 pub fn App.catch_up(edit self) { @game.catch_up() }
 
 // Closes the question. The next season is then ready behind the page of rules.
 pub fn App.give_up(edit self) {
   require @page is :give_up_question
+
+  claim Game.give_up.calls.size == 1
 
   @game.give_up()
   @leave_race()
@@ -66,6 +69,8 @@ pub fn App.give_up(edit self) {
 }
 
 pub fn App.go_on(edit self) {
+  claim Game.go_on.calls.size == 1
+
   @game.go_on()
   @leave_race()
 }

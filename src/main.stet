@@ -8,7 +8,7 @@ import terminal
 import extra/term_ui as ui
 import ./app { App }
 import ./flow
-import ./game as games { Game, draw_fresh_seed }
+import ./game { Game, draw_fresh_seed }
 import ./gutter { Gutter }
 import ./store
 import ./view
@@ -22,6 +22,12 @@ claim never uses Gutter.send_off_end except [flow.tick]
 // Nothing else reaches the disk, so what these claim of practice covers the whole game.
 claim never uses files except [store.open, Game.save, Game.catch_up]
 claim never uses store.open except [start_game]
+
+// App never swaps its game for practice, or ends a race or a season on the side. So what Game
+// claims of its methods holds of App's too.
+claim never uses Game.practice except [start_game]
+claim never uses Game.go_on except [App.go_on]
+claim never uses Game.give_up except [App.give_up]
 
 // Race paper boats down a gutter against three rivals.
 data Options {

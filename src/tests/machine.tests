@@ -3,7 +3,7 @@ import codec
 import io
 import extra/tui
 import server/scenarios { HostProcess, main_host, start_command, wait }
-import /src/game as games { Game }
+import /src/game { Game }
 import /src/helpers { squeezed_lines }
 import /src/main
 
