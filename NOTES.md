@@ -71,6 +71,7 @@ These are the rules that SPEC.md, README.md and the game's page of rules don't g
 - A question takes only y, n and Esc, which is the same as n. A window that's too small hides the
   question of giving up until it's enlarged. q's question shows both of its keys in any window of at
   least 30 by 4.
+- Enter, Esc or ? leaves the page of rules, and Enter, Esc or r leaves the record.
 - Ctrl-C doesn't ask, and exits with 130.
 - In practice, the race's screen and the standings say "practice" at the top, and r and g do nothing.
 - u brings back the screen where I made my latest pick, with that card marked, and the same report
@@ -90,9 +91,9 @@ These are the rules that SPEC.md, README.md and the game's page of rules don't g
 - For q, the file holds the game if carrying on from it would bring back my season and my record.
   So it needn't have the rounds that the rivals raced without me, and with no record and no season
   under way, there needn't be a file. One that can't be read doesn't hold the game.
-- The saved file counts as changed only by what it holds, and saving resumes once it again holds
-  what the game last put there. After a save that failed partway, both that save and the one before
-  count as the game's own until the file has been read back.
+- The saved file counts as changed only by what it holds. Saves then fail, until it again holds what
+  the game last put there. After a save that failed partway, both that save and the one before count
+  as the game's own until the file has been read back.
 
 **The record**
 - It has how many seasons I've played and won, my most points in a finished one, my current and

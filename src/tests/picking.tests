@@ -81,3 +81,19 @@ test "no keys break the game, and the water always adds up" (seed: Int, choices:
     expect gutter.total() + gutter.drained + gutter.left_the_end == gutter.arrived
   }
 }
+
+test "the first two rounds of seed 12 go as README.md shows" {
+  var me = Player(Game.practice(12), "\r")
+  expect me.press("4 ").lines()[13..17].map(line => copy line.trim()) == [
+    "1 Mina   ■■■■■■ crisp   reach 2              » Puff       sails 4",
+    "2 Otto   ■■■■■■ crisp   reach 3              ↘ Right      sails 3",
+    "3 You    ■■■■■· crisp   reach 6, pool 39     ▌ Dam        2, runs aground",
+    "4 Priya  ■■■■■■ crisp   reach 3              → Straight   2, hits a boat",
+  ]
+  expect me.press("1 ").lines()[13..17].map(line => copy line.trim()) == [
+    "1 You    ■■■■■· crisp   reach 3              ↘ Right      surges 6!",
+    "2 Mina   ■■■■■■ crisp   reach 3              ↗ Left       sails 2",
+    "3 Otto   ■■■■■■ crisp   reach 3              ∩ Hop        sails 3",
+    "4 Priya  ■■■■■■ crisp   reach 3              ↗ Left       sails 3",
+  ]
+}
