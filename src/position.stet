@@ -26,6 +26,7 @@ pub type Position {
   // The race, every hand and the cards that are face down all follow from the season and the picks.
   claim identical(replayed(opening_of(@season, @stage), @picks), some(@heat))
 
+  // A race opens on the player's turn, so any picks include one of their own to go back to.
   claim if @picks.is_empty() {
     @heat.awaits_player()
   } else {
